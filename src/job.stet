@@ -1,0 +1,70 @@
+// What the foreman enters. Each field is an option of the command.
+//
+// The ranges are far wider than any real job needs. They catch a number that's given in the wrong
+// unit, and keep the arithmetic exact.
+import cli
+
+type Tenths = Decimal(1)
+type Hundredths = Decimal(2)
+
+type Length = Int where 1 <= it <= 20_000
+type Width = Hundredths where 0.5 <= it <= 16
+type Thickness = Int where 10 <= it <= 300
+type Density = Int where 1000 <= it <= 3000
+type Tonnes = Tenths where 1 <= it <= 100
+
+pub data Job {
+  length: Length = 800,  // length of the road, in meters
+  width: Width = 3.7,  // width of the mat, in meters
+  thickness: Thickness = 50,  // thickness of the rolled mat, in millimeters
+  density: Density = 2400,  // of the rolled mat, in kilograms per cubic meter
+  trucks: Fleet = Fleet { sizes: [20, 20, 20, 20, 18, 18] },  // what each truck carries, in tonnes
+}
+
+pub Job is cli.Cli {
+  length as "--length M",
+  width as "--width M",
+  thickness as "--thickness MM",
+  density as "--density KG",
+  trucks as "--trucks T,T,..."
+}
+
+// The asphalt that the road takes, rounded up to a whole kilogram.
+pub fn Job.total_kg(self) -> Int {
+  (@length * @width.units * @thickness * @density).ceil_div(100 * 1000)
+}
+
+// The trucks, in the order that they take turns.
+pub data Fleet { sizes: List<Tonnes> } where sizes.size > 0
+
+pub Fleet is Shown {
+  fn text(self) -> Text { numbers_text(@sizes.map(size => Tenths(size))) }
+}
+
+pub Fleet is FromText {
+  misfit = "must be sizes from 1 to 100 tonnes, such as 20,20,18.5"
+
+  fn read(text: Str) -> Fleet? {
+    var sizes = List<Tonnes>()
+    for part in text.split(',') { sizes.push(try Tonnes.of(try Tenths.read(part))) }
+    Fleet { sizes }
+  }
+}
+
+pub type TruckKg = Int where 1000 <= it <= 100_000
+
+pub fn Fleet.sizes_kg(self) -> List<TruckKg> { @sizes.map(size => TruckKg(size.units * 100)) }
+
+fn numbers_text(numbers: [Tenths]) -> Text {
+  numbers.map(number => number.text().without_trailing_zeros()).join(",")
+}
+
+expect Job { length: 100, width: 4, thickness: 50, density: 2400 }.total_kg() == 48_000
+expect Job { length: 1, width: 0.55, thickness: 10, density: 1000 }.total_kg() == 6
+
+test "a fleet is a list of sizes" {
+  expect Fleet.read("20,18.5")?.sizes_kg() == [20_000, 18_500]
+  expect Fleet.read(each("", "20,", "20,x", "0.9", "100.1", "-20", "18.55")) is none
+}
+
+test "a fleet reads back as it prints" (fleet: Fleet) { expect Fleet.read("{fleet}") == fleet }

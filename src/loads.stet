@@ -1,0 +1,43 @@
+// Splits the road's asphalt into truckloads.
+import ./job { TruckKg }
+
+pub type LoadKg = Int where 1 <= it <= 100_000
+
+pub data Load {
+  truck: Size,  // The truck's position in the fleet.
+  kg: LoadKg,
+  before_kg: Size,  // The weight of all earlier loads.
+}
+
+pub fn Load.after_kg(self) -> Int { @before_kg + @kg }
+
+// The trucks take turns, and each goes full, apart from the one that takes the remainder.
+pub fn split_into_loads(total_kg: Size, sizes_kg: [TruckKg]) -> List<Load> {
+  require sizes_kg.size > 0
+
+  // The loads add up to just what the road needs, and no truck is overloaded.
+  claim result.sum(load => load.kg) == total_kg
+  claim every load in result {
+    load.truck < sizes_kg.size and load.kg <= sizes_kg[load.truck]
+  }
+
+  var loads = List<Load>(), before_kg = 0, truck = 0
+  while before_kg < total_kg {
+    kg = min(sizes_kg[truck], total_kg - before_kg)
+    loads.push(Load { truck, kg, before_kg })
+    before_kg += kg
+    truck = if truck + 1 == sizes_kg.size { 0 } else { truck + 1 }
+  }
+
+  loads
+}
+
+test "trucks take turns, and the last takes the remainder" {
+  expect split_into_loads(45_000, [20_000, 18_000]) == [
+    Load { truck: 0, kg: 20_000, before_kg: 0 },
+    Load { truck: 1, kg: 18_000, before_kg: 20_000 },
+    Load { truck: 0, kg: 7000, before_kg: 38_000 },
+  ]
+}
+
+expect split_into_loads(40_000, [20_000]).size == 2
