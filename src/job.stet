@@ -3,15 +3,22 @@
 // The ranges are far wider than any real job needs. They catch a number that's given in the wrong
 // unit, and keep the arithmetic exact.
 import cli
+import time
+import ./units { Micros, Pace, hour, minute }
 
-type Tenths = Decimal(1)
-type Hundredths = Decimal(2)
+pub type Tenths = Decimal(1)
+pub type Hundredths = Decimal(2)
 
 type Length = Int where 1 <= it <= 20_000
 type Width = Hundredths where 0.5 <= it <= 16
 type Thickness = Int where 10 <= it <= 300
 type Density = Int where 1000 <= it <= 3000
 type Tonnes = Tenths where 1 <= it <= 100
+type Haul = Int where 1 <= it <= 360
+type Early = Int where 0 <= it <= 60
+type PlantRate = Int where 10 <= it <= 2000
+
+const nine_at_night = time.TimeOfDay { hour: 21, minute: 0, second: 0, ms: 0 }
 
 pub data Job {
   length: Length = 800,  // length of the road, in meters
@@ -19,6 +26,11 @@ pub data Job {
   thickness: Thickness = 50,  // thickness of the rolled mat, in millimeters
   density: Density = 2400,  // of the rolled mat, in kilograms per cubic meter
   trucks: Fleet = Fleet { sizes: [20, 20, 20, 20, 18, 18] },  // what each truck carries, in tonnes
+  haul: Haul = 20,  // the drive from the plant to the paver, in minutes each way
+  early: Early = 7,  // minutes that each truck is timed to have in hand
+  plant: PlantRate = 300,  // tonnes an hour that the plant can load
+  hopper: Tonnes = 8,  // what the paver's hopper holds, in tonnes
+  start: time.TimeOfDay = nine_at_night,  // when the first truck starts to load
 }
 
 pub Job is cli.Cli {
@@ -26,13 +38,23 @@ pub Job is cli.Cli {
   width as "--width M",
   thickness as "--thickness MM",
   density as "--density KG",
-  trucks as "--trucks T,T,..."
+  trucks as "--trucks T,T,...",
+  haul as "--haul MIN",
+  early as "--early MIN",
+  plant as "--plant TPH",
+  hopper as "--hopper T",
+  start as "--start HH:MM"
 }
 
 // The asphalt that the road takes, rounded up to a whole kilogram.
 pub fn Job.total_kg(self) -> Int {
   (@length * @width.units * @thickness * @density).ceil_div(100 * 1000)
 }
+
+pub fn Job.hopper_kg(self) -> Int { @hopper.units * 100 }
+pub fn Job.haul_time(self) -> Micros { @haul * minute }
+pub fn Job.early_time(self) -> Micros { @early * minute }
+pub fn Job.plant_pace(self) -> Pace { hour.ceil_div(@plant * 1000) }
 
 // The trucks, in the order that they take turns.
 pub data Fleet { sizes: List<Tonnes> } where sizes.size > 0
@@ -54,6 +76,9 @@ pub Fleet is FromText {
 pub type TruckKg = Int where 1000 <= it <= 100_000
 
 pub fn Fleet.sizes_kg(self) -> List<TruckKg> { @sizes.map(size => TruckKg(size.units * 100)) }
+
+pub fn Fleet.total_kg(self) -> Int { @sizes_kg().sum() }
+pub fn Fleet.largest_kg(self) -> TruckKg { @sizes_kg().max() else panic("a fleet has a truck") }
 
 fn numbers_text(numbers: [Tenths]) -> Text {
   numbers.map(number => number.text().without_trailing_zeros()).join(",")

@@ -21,6 +21,10 @@ pub fn split_into_loads(total_kg: Size, sizes_kg: [TruckKg]) -> List<Load> {
     load.truck < sizes_kg.size and load.kg <= sizes_kg[load.truck]
   }
 
+  claim every index, load in result {
+    load.before_kg == if index == 0 { 0 } else { result[index - 1].after_kg() }
+  }
+
   var loads = List<Load>(), before_kg = 0, truck = 0
   while before_kg < total_kg {
     kg = min(sizes_kg[truck], total_kg - before_kg)

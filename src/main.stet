@@ -1,8 +1,8 @@
 // The command, which is the only part of the program that reaches the outside world.
 import cli
 import io
+import ./haulage
 import ./job { Job }
-import ./loads
 import ./sheet
 
 // Plans a night of road paving.
@@ -15,8 +15,8 @@ Options is cli.Cli { out as "-o --out FILE" }
 
 fn main() -> u8 {
   options = cli.read<Options>("paver") catch e { return cli.report(e) }
-  all_loads = loads.split_into_loads(options.job.total_kg(), options.job.trucks.sizes_kg())
-  output = sheet.dispatch_sheet(all_loads)
+  trips = haulage.schedule(options.job, haulage.supply_pace(options.job))
+  output = sheet.dispatch_sheet(options.job, trips)
   io.save_or_print(options.out?.path(), add => add(output)) catch e {
     return io.report(1, "paver: {e}")
   }

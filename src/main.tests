@@ -7,15 +7,15 @@ fn refusal(message: Str) -> CommandResult {
   CommandResult { exit_code: 2, stderr: "paver: {message} (see --help)\n" }
 }
 
-const small_job = "--length 100 --width 4 --trucks 20,18"
+const small_job = "--length 100 --width 4 --trucks 20,18 --haul 10"
 
 test "the sheet lists each load" with scenarios {
   with_tool(() => {
     expect run_command(small_job).stdout == """
-      Load  Truck  Tonnes
-         1      1  20.000
-         2      2  18.000
-         3      1  10.000
+      Load  Truck  Tonnes  Loads  Leaves  Arrives   Tips  Empty   Back
+         1      1  20.000  21:00   21:04    21:14  21:14  21:30  21:40
+         2      2  18.000  21:14   21:17    21:27  21:30  21:42  21:52
+         3      1  10.000  21:40   21:42    21:52  21:52  21:54  22:04
 
       """
   })

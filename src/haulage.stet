@@ -1,0 +1,153 @@
+// Schedules each load's trip from the plant to the road, for a paver that keeps to a given pace.
+import ./job { Job }
+import ./loads { Load, split_into_loads }
+import ./units { Micros, Pace, minute, second }
+
+// The time for one truck to pull away from the paver and the next to back in.
+pub const changeover = 45 * second
+
+// A truck tips ten tonnes a minute, if the hopper has room.
+pub const tipping_pace = minute / 10_000
+
+pub type Trip {
+  pub readonly load: Load,
+  pub readonly loading_at: Micros,
+  pub readonly leaves_at: Micros,
+  pub readonly arrives_at: Micros,  // It joins the queue.
+  pub readonly tipping_at: Micros,
+  pub readonly emptied_at: Micros,
+  pub readonly back_at: Micros,
+  pub readonly laying_at: Micros,  // The paver lays the load's first kilogram.
+  pub readonly laid_at: Micros,
+}
+  claim 0 <= @loading_at < @leaves_at < @arrives_at < @tipping_at < @emptied_at < @back_at
+
+  // Asphalt isn't laid before it's tipped.
+  claim @tipping_at <= @laying_at < @laid_at and @emptied_at <= @laid_at
+
+// The paver stands still, with an empty hopper.
+pub data Stop { laid_kg: Int, from: Micros, until: Micros }
+
+// The time for the largest truck to go around once, if it never has to wait.
+pub fn round_trip(job: Job) -> Micros {
+  job.trucks.largest_kg() * (job.plant_pace() + tipping_pace) + 2 * job.haul_time() + changeover
+}
+
+// The average supply: what the trucks can bring, or what the plant can load if that's less.
+pub fn supply_pace(job: Job) -> Pace {
+  max(round_trip(job).ceil_div(job.trucks.total_kg()), job.plant_pace())
+}
+
+// When the paver sets off. Even the largest truck has had time to get there early.
+pub fn paving_starts_at(job: Job) -> Micros {
+  job.trucks.largest_kg() * job.plant_pace() + job.haul_time() + changeover + job.early_time()
+}
+
+// The plant sends asphalt out at the pace at which the paver lays it, so that none cools for longer
+// than it has to. A load goes late if its truck isn't back, or the plant is busy.
+pub fn schedule(job: Job, pace: Pace) -> List<Trip> {
+  claim result.sum(trip => trip.load.kg) == job.total_kg()
+  claim every trip in result {
+    fits_its_truck(trip.load, job) and takes_its_time(trip, job, pace)
+  }
+
+  claim every index in 1..result.size { follows(result[index - 1], result[index]) }
+
+  // No truck is in two places at once.
+  claim every later in 0..result.size {
+    every earlier in 0..later {
+      if result[earlier].load.truck == result[later].load.truck {
+        result[earlier].back_at <= result[later].loading_at
+      }
+    }
+  }
+
+  loads = split_into_loads(job.total_kg(), job.trucks.sizes_kg())
+  var trips = List<Trip>(), trucks_back_at = List.filled(job.trucks.sizes.size, 0)
+  var free_at = FreeAt { plant: 0, hopper: 0, screed: paving_starts_at(job) }
+  for index, load in loads {
+    invariant trips.size == index and every done, trip in trips { trip.load == loads[done] }
+    invariant every trip in trips { trip.back_at <= trucks_back_at[trip.load.truck] }
+    invariant if trips.last() is some(last) { free_at == free_after(last) }
+
+    trip = plan_trip(job, pace, load, trucks_back_at[load.truck], free_at)
+    trucks_back_at[load.truck] = trip.back_at
+    free_at = free_after(trip)
+    trips.push(trip)
+  }
+
+  trips
+}
+
+// When each of the things that handle one load at a time is done with the last one.
+data FreeAt { plant: Micros, hopper: Micros, screed: Micros }
+
+fn free_after(trip: Trip) -> FreeAt {
+  FreeAt { plant: trip.leaves_at, hopper: trip.emptied_at, screed: trip.laid_at }
+}
+
+fn plan_trip(job: Job, pace: Pace, load: Load, truck_back_at: Micros, free_at: FreeAt) -> Trip {
+  claim takes_its_time(result, job, pace)
+
+  loading_at = max(load.before_kg * pace, max(truck_back_at, free_at.plant))
+  leaves_at = loading_at + load.kg * job.plant_pace()
+  arrives_at = leaves_at + job.haul_time()
+  tipping_at = max(arrives_at, free_at.hopper) + changeover
+  laying_at = max(tipping_at, free_at.screed)
+  laid_at = laying_at + load.kg * pace
+
+  // The truck stays until the paver has made room in the hopper for the last of its load.
+  has_room_at = laid_at - job.hopper_kg() * pace
+  emptied_at = max(tipping_at + load.kg * min(tipping_pace, pace), has_room_at)
+  back_at = emptied_at + job.haul_time()
+  Trip {
+    load,
+    loading_at,
+    leaves_at,
+    arrives_at,
+    tipping_at,
+    emptied_at,
+    back_at,
+    laying_at,
+    laid_at,
+  }
+}
+
+pub spec fn fits_its_truck(load: Load, job: Job) -> Bool {
+  load.truck < job.trucks.sizes.size and load.kg <= job.trucks.sizes[load.truck].units * 100
+}
+
+// Nothing is done faster than the job allows.
+pub spec fn takes_its_time(trip: Trip, job: Job, pace: Pace) -> Bool {
+  (trip.leaves_at - trip.loading_at) * job.plant * 1000 >= trip.load.kg * 3_600_000_000
+    and trip.arrives_at - trip.leaves_at == job.haul * 60_000_000
+    and trip.back_at - trip.emptied_at == job.haul * 60_000_000
+    and trip.laid_at - trip.laying_at == trip.load.kg * pace
+}
+
+// The plant, the hopper and the screed each take one load at a time.
+pub spec fn follows(earlier: Trip, later: Trip) -> Bool {
+  later.load.before_kg == earlier.load.before_kg + earlier.load.kg
+    and earlier.leaves_at <= later.loading_at
+    and earlier.emptied_at + changeover <= later.tipping_at
+    and earlier.laid_at <= later.laying_at
+}
+
+pub fn find_stops(trips: [Trip]) -> List<Stop> {
+  claim result.is_empty()
+    == every index in 1..trips.size { trips[index].laying_at <= trips[index - 1].laid_at }
+
+  var stops = List<Stop>()
+  for index in 1..trips.size {
+    (earlier, later) = (trips[index - 1], trips[index])
+    if earlier.laid_at < later.laying_at {
+      stops.push(Stop {
+        laid_kg: later.load.before_kg,
+        from: earlier.laid_at,
+        until: later.laying_at,
+      })
+    }
+  }
+
+  stops
+}

@@ -1,0 +1,11 @@
+// The plan is worked out in whole kilograms and microseconds, so its sums are exact.
+
+// Microseconds. A time is counted from when the first truck starts to load.
+pub type Micros = Int
+
+pub const second = 1_000_000
+pub const minute = 60 * second
+pub const hour = 60 * minute
+
+// The microseconds that it takes to handle one kilogram. A larger pace is slower.
+pub type Pace = Int where it >= 1
