@@ -62,6 +62,10 @@ pub fn schedule(job: Job, pace: Pace) -> List<Trip> {
     }
   }
 
+  claim if can_keep_up(job, pace) {
+    every trip in result { is_on_time(trip, job, pace) }
+  }
+
   loads = split_into_loads(job.total_kg(), job.trucks.sizes_kg())
   var trips = List<Trip>(), trucks_back_at = List.filled(job.trucks.sizes.size, 0)
   var free_at = FreeAt { plant: 0, hopper: 0, screed: paving_starts_at(job) }
@@ -69,6 +73,10 @@ pub fn schedule(job: Job, pace: Pace) -> List<Trip> {
     invariant trips.size == index and every done, trip in trips { trip.load == loads[done] }
     invariant every trip in trips { trip.back_at <= trucks_back_at[trip.load.truck] }
     invariant if trips.last() is some(last) { free_at == free_after(last) }
+    invariant if can_keep_up(job, pace) and index < loads.size {
+      is_free_in_time(free_at, loads[index].before_kg, job, pace)
+        and every later in loads[index..] { trucks_back_at[later.truck] <= later.before_kg * pace }
+    }
 
     trip = plan_trip(job, pace, load, trucks_back_at[load.truck], free_at)
     trucks_back_at[load.truck] = trip.back_at
@@ -88,6 +96,20 @@ fn free_after(trip: Trip) -> FreeAt {
 
 fn plan_trip(job: Job, pace: Pace, load: Load, truck_back_at: Micros, free_at: FreeAt) -> Trip {
   claim takes_its_time(result, job, pace)
+
+  // One load that goes on time leaves everything free in time for the next.
+  spec goes_on_time = can_keep_up(job, pace)
+    and load.kg <= job.trucks.largest_kg()
+    and truck_back_at <= load.before_kg * pace
+    and is_free_in_time(free_at, load.before_kg, job, pace)
+  claim if goes_on_time {
+    is_on_time(result, job, pace)
+      and result.back_at <= (load.before_kg + job.trucks.total_kg()) * pace
+  }
+
+  claim if goes_on_time and load.kg >= job.trucks.smallest_kg() {
+    is_free_in_time(free_after(result), load.before_kg + load.kg, job, pace)
+  }
 
   loading_at = max(load.before_kg * pace, max(truck_back_at, free_at.plant))
   leaves_at = loading_at + load.kg * job.plant_pace()
@@ -131,6 +153,29 @@ pub spec fn follows(earlier: Trip, later: Trip) -> Bool {
     and earlier.leaves_at <= later.loading_at
     and earlier.emptied_at + changeover <= later.tipping_at
     and earlier.laid_at <= later.laying_at
+}
+
+// The plant, the hopper and the fleet can each handle asphalt as fast as the paver lays it.
+pub spec fn can_keep_up(job: Job, pace: Pace) -> Bool {
+  (fleet_kg, largest_kg) = (job.trucks.total_kg(), job.trucks.largest_kg())
+  away = paving_starts_at(job) + job.haul_time()
+  pace >= job.plant_pace()
+    and job.hopper_kg() * pace >= changeover
+    and job.trucks.smallest_kg() * (pace - tipping_pace) >= changeover
+    and fleet_kg * pace >= away + largest_kg * tipping_pace
+    and (fleet_kg - largest_kg + job.hopper_kg()) * pace >= away
+}
+
+// The paver reaches this load just when it would if it had never stopped.
+pub spec fn is_on_time(trip: Trip, job: Job, pace: Pace) -> Bool {
+  trip.laying_at == paving_starts_at(job) + trip.load.before_kg * pace
+}
+
+spec fn is_free_in_time(free_at: FreeAt, before_kg: Int, job: Job, pace: Pace) -> Bool {
+  needed_at = paving_starts_at(job) + before_kg * pace
+  free_at.plant <= before_kg * pace
+    and free_at.hopper + changeover <= needed_at
+    and free_at.screed == needed_at
 }
 
 pub fn find_stops(trips: [Trip]) -> List<Stop> {

@@ -8,6 +8,7 @@ import ./units { Micros, Pace, hour, minute }
 
 pub type Tenths = Decimal(1)
 pub type Hundredths = Decimal(2)
+pub type Speed = Decimal(3)
 
 type Length = Int where 1 <= it <= 20_000
 type Width = Hundredths where 0.5 <= it <= 16
@@ -51,6 +52,11 @@ pub fn Job.total_kg(self) -> Int {
   (@length * @width.units * @thickness * @density).ceil_div(100 * 1000)
 }
 
+// The paver's speed in meters a minute, rounded down.
+pub fn Job.speed_at(self, pace: Pace) -> Speed {
+  Speed.units(@length * minute * 1000 / (@total_kg() * pace))
+}
+
 pub fn Job.hopper_kg(self) -> Int { @hopper.units * 100 }
 pub fn Job.haul_time(self) -> Micros { @haul * minute }
 pub fn Job.early_time(self) -> Micros { @early * minute }
@@ -78,6 +84,7 @@ pub type TruckKg = Int where 1000 <= it <= 100_000
 pub fn Fleet.sizes_kg(self) -> List<TruckKg> { @sizes.map(size => TruckKg(size.units * 100)) }
 
 pub fn Fleet.total_kg(self) -> Int { @sizes_kg().sum() }
+pub fn Fleet.smallest_kg(self) -> TruckKg { @sizes_kg().min() else panic("a fleet has a truck") }
 pub fn Fleet.largest_kg(self) -> TruckKg { @sizes_kg().max() else panic("a fleet has a truck") }
 
 fn numbers_text(numbers: [Tenths]) -> Text {

@@ -25,12 +25,32 @@ pub fn split_into_loads(total_kg: Size, sizes_kg: [TruckKg]) -> List<Load> {
     load.before_kg == if index == 0 { 0 } else { result[index - 1].after_kg() }
   }
 
+  // Each truck but the last goes full, and the whole fleet goes before it goes again.
+  claim every index in 0..result.size - 1 { result[index].kg == sizes_kg[result[index].truck] }
+  claim every later in 0..result.size {
+    every earlier in 0..later {
+      if result[earlier].truck == result[later].truck {
+        result[earlier].before_kg + sizes_kg.sum() <= result[later].before_kg
+      }
+    }
+  }
+
   var loads = List<Load>(), before_kg = 0, truck = 0
+  spec var round_kg = 0  // What was sent before this round of the fleet.
   while before_kg < total_kg {
+    invariant 0 <= truck < sizes_kg.size
+    invariant if before_kg < total_kg { before_kg == round_kg + sizes_kg[..truck].sum() }
+    invariant every load in loads {
+      load.truck < sizes_kg.size
+        and load.before_kg - sizes_kg[..load.truck].sum()
+          <= if load.truck < truck { round_kg } else { round_kg - sizes_kg.sum() }
+    }
+
     kg = min(sizes_kg[truck], total_kg - before_kg)
     loads.push(Load { truck, kg, before_kg })
     before_kg += kg
     truck = if truck + 1 == sizes_kg.size { 0 } else { truck + 1 }
+    spec round_kg += if truck == 0 { sizes_kg.sum() } else { 0 }
   }
 
   loads

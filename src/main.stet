@@ -1,9 +1,11 @@
 // The command, which is the only part of the program that reaches the outside world.
 import cli
 import io
-import ./haulage
 import ./job { Job }
+import ./night { Night }
+import ./pacing
 import ./sheet
+import ./summary
 
 // Plans a night of road paving.
 data Options {
@@ -15,11 +17,12 @@ Options is cli.Cli { out as "-o --out FILE" }
 
 fn main() -> u8 {
   options = cli.read<Options>("paver") catch e { return cli.report(e) }
-  trips = haulage.schedule(options.job, haulage.supply_pace(options.job))
-  output = sheet.dispatch_sheet(options.job, trips)
+  steady = Night(options.job, pacing.steady_pace(options.job))
+  output = sheet.dispatch_sheet(steady)
   io.save_or_print(options.out?.path(), add => add(output)) catch e {
     return io.report(1, "paver: {e}")
   }
 
+  io.print_error(summary.summary(steady))
   0
 }

@@ -9,13 +9,20 @@ fn refusal(message: Str) -> CommandResult {
 
 const small_job = "--length 100 --width 4 --trucks 20,18 --haul 10"
 
-test "the sheet lists each load" with scenarios {
+test "the sheet lists each load, and the summary gives the speed" with scenarios {
   with_tool(() => {
-    expect run_command(small_job).stdout == """
+    run = run_command(small_job)
+    expect run.stdout == """
       Load  Truck  Tonnes  Loads  Leaves  Arrives   Tips  Empty   Back
-         1      1  20.000  21:00   21:04    21:14  21:14  21:30  21:40
-         2      2  18.000  21:14   21:17    21:27  21:30  21:42  21:52
-         3      1  10.000  21:40   21:42    21:52  21:52  21:54  22:04
+         1      1  20.000  21:00   21:04    21:14  21:14  21:36  21:46
+         2      2  18.000  21:24   21:28    21:38  21:38  21:58  22:08
+         3      1  10.000  21:46   21:48    21:58  21:59  22:10  22:20
+
+      """
+    expect run.stderr == """
+      Road:    100 m by 4 m, 50 mm thick, takes 48.000 t in 3 loads.
+      Supply:  on average, enough for 2.95 m/min.
+      Steady:  1.7 m/min, limited by the trucks' round trip.
 
       """
   })

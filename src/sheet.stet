@@ -1,14 +1,13 @@
 // The dispatch sheet, which has a line for each load.
 import unicode
-import ./haulage { Trip }
-import ./job { Job }
+import ./night { Night }
 import ./words
 
-pub fn dispatch_sheet(job: Job, trips: [Trip]) -> Text {
+pub fn dispatch_sheet(night: Night) -> Text {
   var rows: List<List<Text>> = [
     ["Load", "Truck", "Tonnes", "Loads", "Leaves", "Arrives", "Tips", "Empty", "Back"],
   ]
-  for index, trip in trips {
+  for index, trip in night.trips {
     times = [
       trip.loading_at,
       trip.leaves_at,
@@ -18,7 +17,7 @@ pub fn dispatch_sheet(job: Job, trips: [Trip]) -> Text {
       trip.back_at,
     ]
     var row: List<Text> = ["{index + 1}", "{trip.load.truck + 1}", words.tonnes(trip.load.kg)]
-    for at in times { row.push(words.clock(job.start, at)) }
+    for at in times { row.push(words.clock(night.job.start, at)) }
     rows.push(row)
   }
 

@@ -1,11 +1,26 @@
 // Writes quantities as the crew would read them.
 import time { TimeOfDay }
-import ./units { Micros, hour, minute, second }
+import ./job { Job }
+import ./units { Micros, Pace, hour, minute, second }
 
 type Tonnes = Decimal(3)
 
 // Gives every kilogram, so that a column of these adds up.
 pub fn tonnes(kg: Int) -> Text { Tonnes.units(kg).text().with_commas() }
+
+pub fn road(job: Job) -> Text {
+  width = job.width.text().without_trailing_zeros()
+  "{job.length.with_commas()} m by {width} m, {job.thickness} mm thick"
+}
+
+// Rounds down, so that a crew that keeps to this speed isn't faster than the plan.
+pub fn speed(job: Job, pace: Pace) -> Text {
+  exact = job.speed_at(pace)
+  if exact == 0 { return "under 0.001 m/min" }
+  shown =
+    exact.round(if exact < 1 { 3 } else { 2 }, :down) else panic("rounding down can't overflow")
+  "{shown.text().without_trailing_zeros()} m/min"
+}
 
 // Rounds up, so that no stop is too short to count.
 pub fn minutes(span: Micros) -> Text { "{span.ceil_div(minute).with_commas()} min" }
@@ -24,6 +39,14 @@ pub fn clock(start: TimeOfDay, at: Micros) -> Text {
 
 expect tonnes(1_234_050) == "1,234.050"
 expect minutes(1) == "1 min" and minutes(hour) == "60 min"
+
+test "a speed is rounded down" {
+  job = Job { width: 4 }  // It takes 480 kg a meter.
+  expect speed(job, 25_000) == "5 m/min"
+  expect speed(job, 25_001) == "4.99 m/min"
+  expect speed(job, 1_000_000) == "0.125 m/min"
+  expect speed(job, 200_000_000) == "under 0.001 m/min"
+}
 
 test "the clock runs past midnight" {
   start = TimeOfDay { hour: 23, minute: 30, second: 0, ms: 0 }

@@ -1,0 +1,11 @@
+// All that happens in one night, with the paver at one pace.
+import ./haulage { Stop, Trip }
+import ./job { Job }
+import ./units { Pace }
+
+pub data Night { job: Job, pace: Pace, trips: List<Trip>, stops: List<Stop> }
+
+pub fn Night.new(job: Job, pace: Pace) -> Night {
+  trips = haulage.schedule(job, pace)
+  Night { job, pace, stops: haulage.find_stops(trips), trips }
+}
