@@ -51,6 +51,7 @@ pub fn schedule(job: Job, pace: Pace) -> List<Trip> {
     fits_its_truck(trip.load, job) and takes_its_time(trip, job, pace)
   }
 
+  claim is_in_order(result)
   claim every index in 1..result.size { follows(result[index - 1], result[index]) }
 
   // No truck is in two places at once.
@@ -68,7 +69,11 @@ pub fn schedule(job: Job, pace: Pace) -> List<Trip> {
 
   loads = split_into_loads(job.total_kg(), job.trucks.sizes_kg())
   var trips = List<Trip>(), trucks_back_at = List.filled(job.trucks.sizes.size, 0)
-  var free_at = FreeAt { plant: 0, hopper: 0, screed: paving_starts_at(job) }
+
+  // The first truck waits for the paver to set off, since nothing makes room in the hopper till
+  // then.
+  starts_at = paving_starts_at(job)
+  var free_at = FreeAt { plant: 0, hopper: starts_at - changeover, screed: starts_at }
   for index, load in loads {
     invariant trips.size == index and every done, trip in trips { trip.load == loads[done] }
     invariant every trip in trips { trip.back_at <= trucks_back_at[trip.load.truck] }
@@ -147,10 +152,20 @@ pub spec fn takes_its_time(trip: Trip, job: Job, pace: Pace) -> Bool {
     and trip.laid_at - trip.laying_at == trip.load.kg * pace
 }
 
+// Loads leave and are laid in turn, and each knows the weight of those before it.
+pub spec fn is_in_order(trips: [Trip]) -> Bool {
+  every later in 0..trips.size {
+    trips[later].load.before_kg == trips[..later].sum(trip => trip.load.kg)
+      and every earlier in 0..later {
+        trips[earlier].leaves_at <= trips[later].leaves_at
+          and trips[earlier].laid_at <= trips[later].laid_at
+      }
+  }
+}
+
 // The plant, the hopper and the screed each take one load at a time.
 pub spec fn follows(earlier: Trip, later: Trip) -> Bool {
-  later.load.before_kg == earlier.load.before_kg + earlier.load.kg
-    and earlier.leaves_at <= later.loading_at
+  earlier.leaves_at <= later.loading_at
     and earlier.emptied_at + changeover <= later.tipping_at
     and earlier.laid_at <= later.laying_at
 }

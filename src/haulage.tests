@@ -19,7 +19,7 @@ fn seconds(trip: Trip) -> List<Int> {
 test "a schedule that was worked out by hand" {
   trips = schedule(small_job, two_tonnes_a_minute)
   expect trips.map(trip => seconds(trip)) == [
-    [0, 240, 840, 885, 1545],        // It's held until 12 of its 20 tonnes are laid.
+    [0, 240, 840, 1185, 1545],       // It's held until 12 of its 20 tonnes are laid.
     [600, 840, 1440, 1590, 2145],    // It's timed for the paver, and queues behind the first.
     [2145, 2241, 2841, 2886, 2934],  // It goes late, as soon as the first truck is back.
   ]
