@@ -18,6 +18,8 @@ type Tonnes = Tenths where 1 <= it <= 100
 type Haul = Int where 1 <= it <= 360
 type Early = Int where 0 <= it <= 60
 type PlantRate = Int where 10 <= it <= 2000
+type Celsius = Int where 20 <= it <= 250
+type Cooling = Hundredths where 0.01 <= it <= 50
 
 const nine_at_night = time.TimeOfDay { hour: 21, minute: 0, second: 0, ms: 0 }
 
@@ -32,7 +34,10 @@ pub data Job {
   plant: PlantRate = 300,  // tonnes an hour that the plant can load
   hopper: Tonnes = 8,  // what the paver's hopper holds, in tonnes
   start: time.TimeOfDay = nine_at_night,  // when the first truck starts to load
-}
+  cooling: Cooling = 2.5,  // degrees Celsius that the mat loses each minute
+  mix_temp: Celsius = 150,  // of the mix as it leaves the plant
+  min_temp: Celsius = 80,  // below which rolling does no good
+} where min_temp < mix_temp, "--min-temp must be below --mix-temp"
 
 pub Job is cli.Cli {
   length as "--length M",
@@ -44,7 +49,10 @@ pub Job is cli.Cli {
   early as "--early MIN",
   plant as "--plant TPH",
   hopper as "--hopper T",
-  start as "--start HH:MM"
+  start as "--start HH:MM",
+  cooling as "--cooling C",
+  mix_temp as "--mix-temp C",
+  min_temp as "--min-temp C"
 }
 
 // The asphalt that the road takes, rounded up to a whole kilogram.
@@ -61,6 +69,9 @@ pub fn Job.hopper_kg(self) -> Int { @hopper.units * 100 }
 pub fn Job.haul_time(self) -> Micros { @haul * minute }
 pub fn Job.early_time(self) -> Micros { @early * minute }
 pub fn Job.plant_pace(self) -> Pace { hour.ceil_div(@plant * 1000) }
+
+// How long asphalt that came straight from the plant would stay warm enough to roll.
+pub fn Job.warm_time(self) -> Micros { (@mix_temp - @min_temp) * 100 * minute / @cooling.units }
 
 // The trucks, in the order that they take turns.
 pub data Fleet { sizes: List<Tonnes> } where sizes.size > 0

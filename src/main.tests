@@ -41,6 +41,7 @@ test "a job that makes no sense is refused" with scenarios {
   with_tool(() => {
     expect run_command("--length 0") == refusal("--length must be 1 to 20000")
     expect run_command("--width 370") == refusal("--width must be 0.5 to 16")
+    expect run_command("--min-temp 150") == refusal("--min-temp must be below --mix-temp")
     expect run_command("--trucks 20,0")
       == refusal("--trucks must be sizes from 1 to 100 tonnes, such as 20,20,18.5")
   })
