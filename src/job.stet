@@ -20,6 +20,10 @@ type Early = Int where 0 <= it <= 60
 type PlantRate = Int where 10 <= it <= 2000
 type Celsius = Int where 20 <= it <= 250
 type Cooling = Hundredths where 0.01 <= it <= 50
+type RollerSpeed = Tenths where 0.5 <= it <= 20
+type Drum = Hundredths where 0.5 <= it <= 3
+type Overlap = Hundredths where 0.01 <= it <= 1.5
+type Passes = Int where 1 <= it <= 20
 
 const nine_at_night = time.TimeOfDay { hour: 21, minute: 0, second: 0, ms: 0 }
 
@@ -37,7 +41,13 @@ pub data Job {
   cooling: Cooling = 2.5,  // degrees Celsius that the mat loses each minute
   mix_temp: Celsius = 150,  // of the mix as it leaves the plant
   min_temp: Celsius = 80,  // below which rolling does no good
-} where min_temp < mix_temp, "--min-temp must be below --mix-temp"
+  rollers: Speeds = Speeds { speeds: [4.5, 4] },  // each roller's speed, in kilometers an hour
+  drum: Drum = 1.7,  // width of a roller's drum, in meters
+  overlap: Overlap = 0.15,  // the least overlap between roller lanes, in meters
+  passes: Passes = 4,  // roller passes that each patch needs while it's warm
+}
+  where min_temp < mix_temp, "--min-temp must be below --mix-temp",
+    overlap * 2 <= drum, "--overlap can't be more than half of --drum"
 
 pub Job is cli.Cli {
   length as "--length M",
@@ -52,7 +62,10 @@ pub Job is cli.Cli {
   start as "--start HH:MM",
   cooling as "--cooling C",
   mix_temp as "--mix-temp C",
-  min_temp as "--min-temp C"
+  min_temp as "--min-temp C",
+  rollers as "--rollers KMH,KMH,...",
+  drum as "--drum M",
+  overlap as "--overlap M"
 }
 
 // The asphalt that the road takes, rounded up to a whole kilogram.
@@ -98,6 +111,23 @@ pub fn Fleet.total_kg(self) -> Int { @sizes_kg().sum() }
 pub fn Fleet.smallest_kg(self) -> TruckKg { @sizes_kg().min() else panic("a fleet has a truck") }
 pub fn Fleet.largest_kg(self) -> TruckKg { @sizes_kg().max() else panic("a fleet has a truck") }
 
+// The rollers' speeds, in the order that they follow the paver.
+pub data Speeds { speeds: List<RollerSpeed> } where speeds.size > 0
+
+pub Speeds is Shown {
+  fn text(self) -> Text { numbers_text(@speeds.map(speed => Tenths(speed))) }
+}
+
+pub Speeds is FromText {
+  misfit = "must be speeds from 0.5 to 20 km/h, such as 4.5,4"
+
+  fn read(text: Str) -> Speeds? {
+    var speeds = List<RollerSpeed>()
+    for part in text.split(',') { speeds.push(try RollerSpeed.of(try Tenths.read(part))) }
+    Speeds { speeds }
+  }
+}
+
 fn numbers_text(numbers: [Tenths]) -> Text {
   numbers.map(number => number.text().without_trailing_zeros()).join(",")
 }
@@ -111,3 +141,5 @@ test "a fleet is a list of sizes" {
 }
 
 test "a fleet reads back as it prints" (fleet: Fleet) { expect Fleet.read("{fleet}") == fleet }
+
+test "speeds read back as they print" (speeds: Speeds) { expect Speeds.read("{speeds}") == speeds }

@@ -42,6 +42,9 @@ test "a job that makes no sense is refused" with scenarios {
     expect run_command("--length 0") == refusal("--length must be 1 to 20000")
     expect run_command("--width 370") == refusal("--width must be 0.5 to 16")
     expect run_command("--min-temp 150") == refusal("--min-temp must be below --mix-temp")
+    expect run_command("--overlap 0.9") == refusal("--overlap can't be more than half of --drum")
+    expect run_command("--rollers 4,0")
+      == refusal("--rollers must be speeds from 0.5 to 20 km/h, such as 4.5,4")
     expect run_command("--trucks 20,0")
       == refusal("--trucks must be sizes from 1 to 100 tonnes, such as 20,20,18.5")
   })
