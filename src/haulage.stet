@@ -165,7 +165,8 @@ pub spec fn is_in_order(trips: [Trip]) -> Bool {
 
 // The plant, the hopper and the screed each take one load at a time.
 pub spec fn follows(earlier: Trip, later: Trip) -> Bool {
-  earlier.leaves_at <= later.loading_at
+  later.load.before_kg == earlier.load.before_kg + earlier.load.kg
+    and earlier.leaves_at <= later.loading_at
     and earlier.emptied_at + changeover <= later.tipping_at
     and earlier.laid_at <= later.laying_at
 }

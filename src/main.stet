@@ -2,7 +2,6 @@
 import cli
 import io
 import ./job { Job }
-import ./night { Night }
 import ./pacing
 import ./sheet
 import ./summary
@@ -17,7 +16,7 @@ Options is cli.Cli { out as "-o --out FILE" }
 
 fn main() -> u8 {
   options = cli.read<Options>("paver") catch e { return cli.report(e) }
-  steady = Night(options.job, pacing.steady_pace(options.job))
+  steady = pacing.steady_night(options.job)
   output = sheet.dispatch_sheet(steady)
   io.save_or_print(options.out?.path(), add => add(output)) catch e {
     return io.report(1, "paver: {e}")

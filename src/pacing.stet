@@ -1,6 +1,8 @@
 // Picks the speed that the crew can keep up all night.
-import ./haulage { changeover, paving_starts_at, schedule, tipping_pace }
+import ./haulage { changeover, paving_starts_at, tipping_pace }
 import ./job { Job }
+import ./lanes { usual_stretch_m }
+import ./night { Night }
 import ./units { Pace }
 
 // What can hold the paver back.
@@ -8,6 +10,7 @@ pub table Limit | description: Str {
   trucks        | "the trucks' round trip"
   plant         | "the plant's output"
   changeovers   | "the time to change trucks"
+  rollers       | "the rollers"
 }
 
 // The fastest pace that one limit allows. A truck's round includes the minutes that it has in hand,
@@ -26,7 +29,16 @@ fn fastest_pace(job: Job, limit: Limit) -> Pace {
       to_tip_the_smallest = tipping_pace + changeover.ceil_div(job.trucks.smallest_kg())
       max(to_tip_the_smallest, changeover.ceil_div(job.hopper_kg()))
     }
+    :rollers => rollers_pace(job)
   }
+}
+
+// The pace at which the busiest roller just keeps up, if it works in stretches of the usual length.
+fn rollers_pace(job: Job) -> Pace {
+  rollers = lanes.share_passes(job, lanes.plan_lanes(job).size)
+  stretch_times = rollers.map(roller => roller.pattern.size * roller.pass_time(usual_stretch_m))
+  longest = stretch_times.max() else panic("some roller has work")
+  (longest * job.length).ceil_div(usual_stretch_m * job.total_kg())
 }
 
 pub fn tightest_limit(job: Job) -> Limit {
@@ -51,7 +63,9 @@ pub fn steady_pace(job: Job) -> Pace {
   fastest_pace(job, tightest_limit(job))
 }
 
-// The harm that the steady pace is there to prevent.
-pub proof fn the_steady_paver_never_stops(job: Job) {
-  claim haulage.find_stops(schedule(job, steady_pace(job))).is_empty()
+pub fn steady_night(job: Job) -> Night {
+  // The harm that the steady pace is there to prevent.
+  claim result.stops.is_empty()
+
+  Night(job, steady_pace(job))
 }

@@ -1,4 +1,4 @@
-import ./job { Fleet }
+import ./job { Fleet, Speeds }
 
 fn fleet(count: Size) -> Fleet { Fleet { sizes: List.filled(count, 20) } }
 
@@ -15,12 +15,20 @@ test "a lone truck has to get around while the paver lays one hopperful" {
 }
 
 test "more trucks don't help once the plant or the hopper is the limit" {
-  expect tightest_limit(Job { trucks: fleet(30) }) == :plant
-  expect tightest_limit(Job { trucks: fleet(30), hopper: 1 }) == :changeovers
+  expect tightest_limit(Job { trucks: fleet(30), passes: 1 }) == :plant
+  expect tightest_limit(Job { trucks: fleet(30), hopper: 1, passes: 1 }) == :changeovers
 }
 
 test "with no minutes in hand, a hundredth more speed stops the paver" {
   job = Job { length: 5000, early: 0 }
-  expect haulage.find_stops(schedule(job, steady_pace(job))).is_empty()
-  expect not haulage.find_stops(schedule(job, steady_pace(job) * 100 / 101)).is_empty()
+  expect haulage.find_stops(haulage.schedule(job, steady_pace(job))).is_empty()
+  expect not haulage.find_stops(haulage.schedule(job, steady_pace(job) * 100 / 101)).is_empty()
+}
+
+test "one slow roller holds the paver back" {
+  job = Job { width: 4, rollers: Speeds { speeds: [3.6] } }
+  expect tightest_limit(job) == :rollers
+
+  // It makes 13 passes of 36 seconds while 30 meters, or 14,400 kg, are laid.
+  expect steady_pace(job) == 32_500
 }

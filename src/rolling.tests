@@ -1,0 +1,84 @@
+import ./job { Speeds }
+import ./night { Night }
+import ./samples { Sample }
+import ./units { minute, second }
+
+// The paver lays a row a minute, and stops for an hour after the eighth.
+fn rows_with_a_stop() -> List<Row> {
+  List.filled_by(12, index => {
+    laying_at = (index + if index < 8 { 0 } else { 60 }) * minute
+    Row {
+      from_m: index * 5,
+      to_m: index * 5 + 5,
+      laying_at,
+      laid_at: laying_at + minute,
+      cold_at: 0,
+    }
+  })
+}
+
+test "passes that were worked out by hand" {
+  job = Job { cooling: 1.75, rollers: Speeds { speeds: [3.6] } }  // A meter a second.
+  [shift] = plan_shifts(job, rows_with_a_stop(), lanes.share_passes(Job { ..job, passes: 3 }, 1))
+    else panic("there's one roller")
+  expect shift.passes.map(pass => (pass.from_m, pass.to_m, pass.starts_at / second)) == [
+    (0, 25, 366),
+    (25, 0, 397),
+    (0, 25, 428),
+    // After five minutes it stops waiting for the paver, and rolls what it can reach.
+    (25, 35, 726),
+    (35, 25, 742),
+    (25, 35, 758),
+    (35, 60, 4326),
+    (60, 35, 4357),
+    (35, 60, 4388),
+  ]
+}
+
+// Where a roller's drum is, or none before its first pass.
+fn position_at(shift: Shift, at: Micros) -> F64? {
+  pass = try shift.passes.last_where(pass => pass.starts_at <= at)
+  done = F64(min(at, pass.ends_at()) - pass.starts_at) / F64(pass.ends_at() - pass.starts_at)
+  F64(pass.from_m) + F64(pass.to_m - pass.from_m) * done
+}
+
+// A machine that has reached the end of the road drives off it, and is out of the way.
+fn machine_ahead_at(night: Night, place: Size, at: Micros) -> F64? {
+  if place == 0 {
+    laid = try night.rows.last_where(row => row.laid_at <= at)
+    return if laid.to_m == night.job.length { F64.infinity() } else { F64(laid.to_m) }
+  }
+
+  ahead = night.shifts[place - 1]
+  has_finished = ahead.passes[ahead.passes.size - 1].ends_at() <= at
+  if has_finished { F64.infinity() } else { position_at(ahead, at) }
+}
+
+test "a roller never drives into the machine ahead" (sample: Sample) {
+  night = sample.night()
+  for place, shift in night.shifts {
+    for pass in shift.passes.first_items(40) + shift.passes.last_items(40) {
+      ahead_m = machine_ahead_at(night, place, pass.starts_at) else panic("it has overtaken")
+      expect F64(max(pass.from_m, pass.to_m)) < ahead_m
+    }
+  }
+}
+
+test "a roller drives on from where it was, and gives each row its whole pattern" (sample: Sample) {
+  night = sample.night()
+  for shift in night.shifts {
+    for index in 1..shift.passes.size {
+      (last, next) = (shift.passes[index - 1], shift.passes[index])
+      expect next.from_m == last.to_m and next.starts_at >= last.ends_at() + reversal
+    }
+
+    for row in night.rows {
+      over = shift.passes.filter(
+        pass => min(pass.from_m, pass.to_m) <= row.from_m
+          and row.to_m <= max(pass.from_m, pass.to_m)
+      )
+      expect over.map(pass => pass.lane) == shift.roller.pattern
+      expect over.all(pass => pass.starts_at > row.laid_at)
+    }
+  }
+}
