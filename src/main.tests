@@ -24,6 +24,7 @@ test "the sheet lists each load, and the summary gives the speed" with scenarios
       Supply:  on average, enough for 2.95 m/min.
       Rolling: 3 lanes; on each stretch, roller 1 makes 7 passes, roller 2 makes 5 passes.
       Steady:  1.7 m/min, limited by the trucks' round trip.
+               No stops. No cold patches. Laid by 22:20.
 
       """
   })

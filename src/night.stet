@@ -3,7 +3,8 @@ import ./haulage { Stop, Trip }
 import ./job { Job }
 import ./lanes { Lane }
 import ./mat { Row }
-import ./rolling { Shift }
+import ./patches { Patch }
+import ./rolling { Pass, Shift }
 import ./units { Pace }
 
 pub data Night {
@@ -14,15 +15,29 @@ pub data Night {
   rows: List<Row>,
   lanes: List<Lane>,
   shifts: List<Shift>,
+  cold: List<Patch>,
 }
 
 pub fn Night.new(job: Job, pace: Pace) -> Night {
   claim result.pace == pace
   claim if haulage.can_keep_up(job, pace) { result.stops.is_empty() }
+  claim patches.marks_just_the_cold(
+    result.cold,
+    result.rows,
+    result.lanes.size,
+    all_passes(result.shifts),
+    job.passes,
+  )
 
   trips = haulage.schedule(job, pace)
   rows = mat.lay_rows(job, pace, trips)
   roller_lanes = lanes.plan_lanes(job)
   shifts = rolling.plan_shifts(job, rows, lanes.share_passes(job, roller_lanes.size))
-  Night { job, pace, stops: haulage.find_stops(trips), trips, rows, lanes: roller_lanes, shifts }
+  stops = haulage.find_stops(trips)
+  cold = patches.find_cold_patches(rows, roller_lanes.size, all_passes(shifts), job.passes)
+  Night { job, pace, trips, stops, rows, lanes: roller_lanes, shifts, cold }
 }
+
+pub fn all_passes(shifts: [Shift]) -> List<Pass> { shifts.flat_map(shift => shift.passes) }
+
+pub fn Night.patch_count(self) -> Int { @rows.size * @lanes.size }

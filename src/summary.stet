@@ -11,6 +11,7 @@ pub fn summary(steady: Night) -> Text {
     Supply:  on average, enough for {words.speed(job, haulage.supply_pace(job))}.
     Rolling: {rolling_plan(steady)}.
     Steady:  {words.speed(job, steady.pace)}, limited by {pacing.tightest_limit(job).description}.
+             {outcome(steady)}
     """
 }
 
@@ -21,4 +22,22 @@ fn rolling_plan(night: Night) -> Text {
   })
 
   "{night.lanes.size.with_noun("lane", "lanes")}; on each stretch, {shares.join(", ")}"
+}
+
+pub fn outcome(night: Night) -> Text {
+  stopped_for = words.minutes(night.stops.sum(stop => stop.until - stop.from))
+  stops = if night.stops.is_empty() {
+    "No stops"
+  } else {
+    "{night.stops.size.with_noun("stop", "stops")}, for {stopped_for}"
+  }
+
+  cold = if night.cold.is_empty() {
+    "No cold patches"
+  } else {
+    "{night.cold.size.with_commas()} of {night.patch_count().with_noun("patch", "patches")} left cold"
+  }
+
+  laid_at = night.trips[night.trips.size - 1].laid_at
+  "{stops}. {cold}. Laid by {words.clock(night.job.start, laid_at)}."
 }
