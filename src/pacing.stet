@@ -47,25 +47,63 @@ pub fn tightest_limit(job: Job) -> Limit {
   Limit.all.max_by(limit => fastest_pace(job, limit)) else panic("there are limits")
 }
 
-pub fn steady_pace(job: Job) -> Pace {
-  // The speed never outruns the average supply: in the time that the paver takes to lay a load from
-  // every truck, any truck can load, drive, tip and return. Nor does it outrun the plant.
-  claim every size in job.trucks.sizes {
-    job.trucks.total_kg() * result
+// The fastest pace that all the limits allow.
+pub fn sustained_pace(job: Job) -> Pace {
+  claim is_within_supply(job, result) and haulage.can_keep_up(job, result)
+
+  pace = fastest_pace(job, tightest_limit(job))
+  proof keeping_up_is_within_supply(job, pace)
+  pace
+}
+
+proof fn keeping_up_is_within_supply(job: Job, pace: Pace) {
+  require haulage.can_keep_up(job, pace)
+  claim is_within_supply(job, pace)
+
+  prove job.plant_pace() * job.plant * 1000 >= 3_600_000_000
+  prove every index, size in job.trucks.sizes { size.units * 100 == job.trucks.sizes_kg()[index] }
+  prove every size in job.trucks.sizes { size.units * 100 <= job.trucks.largest_kg() }
+}
+
+// In the time that the paver takes to lay a load from every truck, any truck can load, drive, tip
+// and return. And the paver lays no more in an hour than the plant makes.
+pub spec fn is_within_supply(job: Job, pace: Pace) -> Bool {
+  pace * job.plant * 1000 >= 3_600_000_000 and every size in job.trucks.sizes {
+    job.trucks.total_kg() * pace
       >= size.units * 100 * (job.plant_pace() + tipping_pace)
         + 2 * job.haul * 60_000_000
         + changeover
   }
-
-  claim result * job.plant * 1000 >= 3_600_000_000
-  claim haulage.can_keep_up(job, result)
-
-  fastest_pace(job, tightest_limit(job))
 }
 
+// Rollers that keep up can still trail too far behind a mat that cools quickly. So if patches go
+// cold, this tries slower paces, down to half the speed, and keeps the first that leaves fewest.
 pub fn steady_night(job: Job) -> Night {
-  // The harm that the steady pace is there to prevent.
+  // The chosen speed never outruns the average supply, and the paver never stops.
+  claim is_within_supply(job, result.pace)
   claim result.stops.is_empty()
 
-  Night(job, steady_pace(job))
+  sustained = sustained_pace(job)
+  var best = Night(job, sustained)
+  for tenths in 1..=10 {
+    if best.cold.is_empty() { break }
+    slower_pace = sustained + sustained * tenths / 10
+    proof slower_keeps_up_too(job, sustained, slower_pace)
+    proof keeping_up_is_within_supply(job, slower_pace)
+    slower = Night(job, slower_pace)
+    if slower.cold.size < best.cold.size { best = slower }
+  }
+
+  best
+}
+
+proof fn slower_keeps_up_too(job: Job, pace: Pace, slower: Pace) {
+  require slower >= pace, haulage.can_keep_up(job, pace)
+  claim haulage.can_keep_up(job, slower)
+}
+
+// What set the speed of a steady night.
+pub fn reason_for_speed(steady: Night) -> Str {
+  if steady.pace > sustained_pace(steady.job) { return "the cooling of the mat" }
+  tightest_limit(steady.job).description
 }

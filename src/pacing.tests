@@ -7,11 +7,11 @@ test "six trucks are limited by their round trip" {
   expect tightest_limit(job) == :trucks
 
   // A truck is away from the hopper for 51.75 minutes, while 100 + 8 tonnes are laid.
-  expect steady_pace(job) == 28_750
+  expect sustained_pace(job) == 28_750
 }
 
 test "a lone truck has to get around while the paver lays one hopperful" {
-  expect steady_pace(Job { trucks: fleet(1) }) == 388_125
+  expect sustained_pace(Job { trucks: fleet(1) }) == 388_125
 }
 
 test "more trucks don't help once the plant or the hopper is the limit" {
@@ -21,8 +21,8 @@ test "more trucks don't help once the plant or the hopper is the limit" {
 
 test "with no minutes in hand, a hundredth more speed stops the paver" {
   job = Job { length: 5000, early: 0 }
-  expect haulage.find_stops(haulage.schedule(job, steady_pace(job))).is_empty()
-  expect not haulage.find_stops(haulage.schedule(job, steady_pace(job) * 100 / 101)).is_empty()
+  expect haulage.find_stops(haulage.schedule(job, sustained_pace(job))).is_empty()
+  expect not haulage.find_stops(haulage.schedule(job, sustained_pace(job) * 100 / 101)).is_empty()
 }
 
 test "one slow roller holds the paver back" {
@@ -30,5 +30,19 @@ test "one slow roller holds the paver back" {
   expect tightest_limit(job) == :rollers
 
   // It makes 13 passes of 36 seconds while 30 meters, or 14,400 kg, are laid.
-  expect steady_pace(job) == 32_500
+  expect sustained_pace(job) == 32_500
+}
+
+test "the paver slows down if that lets the rollers reach the mat while it's warm" {
+  job = Job { rollers: Speeds { speeds: [3.6] }, cooling: 4 }
+  steady = steady_night(job)
+  expect not Night(job, sustained_pace(job)).cold.is_empty()
+  expect steady.cold.is_empty() and steady.pace > sustained_pace(job)
+  expect reason_for_speed(steady) == "the cooling of the mat"
+}
+
+test "the paver doesn't slow down if that saves nothing" {
+  job = Job { length: 100, haul: 360 }
+  steady = steady_night(job)
+  expect steady.cold.size == steady.patch_count() and steady.pace == sustained_pace(job)
 }

@@ -11,5 +11,5 @@ pub data Sample { job: Job, length: ShortLength, haste_percent: Haste }
 
 pub fn Sample.night(self) -> Night {
   job = Job { ..@job, length: @length }
-  Night(job, pacing.steady_pace(job) * 100 / @haste_percent)
+  Night(job, pacing.sustained_pace(job) * 100 / @haste_percent)
 }

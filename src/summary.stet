@@ -10,7 +10,7 @@ pub fn summary(steady: Night) -> Text {
     Road:    {words.road(job)}, takes {words.tonnes(job.total_kg())} t in {steady.trips.size.with_noun("load", "loads")}.
     Supply:  on average, enough for {words.speed(job, haulage.supply_pace(job))}.
     Rolling: {rolling_plan(steady)}.
-    Steady:  {words.speed(job, steady.pace)}, limited by {pacing.tightest_limit(job).description}.
+    Steady:  {words.speed(job, steady.pace)}, limited by {pacing.reason_for_speed(steady)}.
              {outcome(steady)}
     """
 }
