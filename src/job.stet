@@ -24,6 +24,7 @@ type RollerSpeed = Tenths where 0.5 <= it <= 20
 type Drum = Hundredths where 0.5 <= it <= 3
 type Overlap = Hundredths where 0.01 <= it <= 1.5
 type Passes = Int where 1 <= it <= 20
+pub type PaverSpeed = Speed where 0.001 <= it <= 100
 
 const nine_at_night = time.TimeOfDay { hour: 21, minute: 0, second: 0, ms: 0 }
 
@@ -38,7 +39,7 @@ pub data Job {
   plant: PlantRate = 300,  // tonnes an hour that the plant can load
   hopper: Tonnes = 8,  // what the paver's hopper holds, in tonnes
   start: time.TimeOfDay = nine_at_night,  // when the first truck starts to load
-  cooling: Cooling = 2.5,  // degrees Celsius that the mat loses each minute
+  cooling: Cooling = 3.5,  // degrees Celsius that the mat loses each minute
   mix_temp: Celsius = 150,  // of the mix as it leaves the plant
   min_temp: Celsius = 80,  // below which rolling does no good
   rollers: Speeds = Speeds { speeds: [4.5, 4] },  // each roller's speed, in kilometers an hour
@@ -76,6 +77,10 @@ pub fn Job.total_kg(self) -> Int {
 // The paver's speed in meters a minute, rounded down.
 pub fn Job.speed_at(self, pace: Pace) -> Speed {
   Speed.units(@length * minute * 1000 / (@total_kg() * pace))
+}
+
+pub fn Job.pace_at(self, speed: PaverSpeed) -> Pace {
+  @length * minute * 1000 / (@total_kg() * speed.units)
 }
 
 pub fn Job.hopper_kg(self) -> Int { @hopper.units * 100 }

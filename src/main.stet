@@ -1,27 +1,40 @@
 // The command, which is the only part of the program that reaches the outside world.
 import cli
 import io
-import ./job { Job }
+import system
+import ./job { Job, PaverSpeed }
 import ./pacing
 import ./sheet
 import ./summary
+import ./words
 
 // Plans a night of road paving.
 data Options {
   job: Job,
-  out: cli.File?,  // save to this file instead of printing
+  hurry: PaverSpeed?,  // a speed to compare, in meters a minute, if not twice the steady one
+  out: cli.File?,      // save to this file instead of printing
 }
 
-Options is cli.Cli { out as "-o --out FILE" }
+Options is cli.Cli { hurry as "--hurry SPEED", out as "-o --out FILE" }
 
 fn main() -> u8 {
   options = cli.read<Options>("paver") catch e { return cli.report(e) }
   steady = pacing.steady_night(options.job)
+  hurried = pacing.hurried_night(steady, options.hurry) else {
+    speed = words.speed(steady.job, steady.pace)
+    return cli.report(
+      cli.invalid(
+        "paver",
+        "--hurry must be above the steady speed of {system.unquoted_line(speed)}",
+      )
+    )
+  }
+
   output = sheet.dispatch_sheet(steady)
   io.save_or_print(options.out?.path(), add => add(output)) catch e {
     return io.report(1, "paver: {e}")
   }
 
-  io.print_error(summary.summary(steady))
+  io.print_error(summary.summary(steady, hurried))
   0
 }

@@ -25,6 +25,8 @@ test "the sheet lists each load, and the summary gives the speed" with scenarios
       Rolling: 3 lanes; on each stretch, roller 1 makes 7 passes, roller 2 makes 5 passes.
       Steady:  1.7 m/min, limited by the trucks' round trip.
                No stops. No cold patches. Laid by 22:20.
+      Hurried: 3.41 m/min, for comparison.
+               1 stop, for 7 min. No cold patches. Laid by 21:57.
 
       """
   })
@@ -49,5 +51,13 @@ test "a job that makes no sense is refused" with scenarios {
       == refusal("--rollers must be speeds from 0.5 to 20 km/h, such as 4.5,4")
     expect run_command("--trucks 20,0")
       == refusal("--trucks must be sizes from 1 to 100 tonnes, such as 20,20,18.5")
+  })
+}
+
+test "the hurried speed can be given, but has to be a hurry" with scenarios {
+  with_tool(() => {
+    expect run_command("{small_job} --hurry 7.5").stderr.contains("Hurried: 7.5 m/min")
+    expect run_command("{small_job} --hurry 1.7")
+      == refusal("--hurry must be above the steady speed of 1.7 m/min")
   })
 }

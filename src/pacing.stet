@@ -1,6 +1,6 @@
 // Picks the speed that the crew can keep up all night.
 import ./haulage { changeover, paving_starts_at, tipping_pace }
-import ./job { Job }
+import ./job { Job, PaverSpeed }
 import ./lanes { usual_stretch_m }
 import ./night { Night }
 import ./units { Pace }
@@ -106,4 +106,12 @@ proof fn slower_keeps_up_too(job: Job, pace: Pace, slower: Pace) {
 pub fn reason_for_speed(steady: Night) -> Str {
   if steady.pace > sustained_pace(steady.job) { return "the cooling of the mat" }
   tightest_limit(steady.job).description
+}
+
+// The same job at a speed that nobody should choose, which is twice the steady one unless it's
+// given. Returns none if that speed is no faster.
+pub fn hurried_night(steady: Night, speed: PaverSpeed?) -> Night? {
+  pace = if speed is some(given) { steady.job.pace_at(given) } else { steady.pace / 2 }
+  if pace >= steady.pace { return none }
+  Night(steady.job, pace)
 }

@@ -46,3 +46,16 @@ test "the paver doesn't slow down if that saves nothing" {
   steady = steady_night(job)
   expect steady.cold.size == steady.patch_count() and steady.pace == sustained_pace(job)
 }
+
+test "hurrying brings stops and cold patches" {
+  steady = steady_night(Job {})
+  hurried = hurried_night(steady, none) else panic("twice the speed is faster")
+  expect steady.stops.is_empty() and steady.cold.is_empty()
+  expect hurried.stops.size == 3 and not hurried.cold.is_empty()
+}
+
+test "with asphalt to spare, it's the rollers that fall behind a hurried paver" {
+  steady = steady_night(Job { trucks: fleet(30), plant: 1000 })
+  hurried = hurried_night(steady, 14) else panic("the rollers limit it to 8.56 m/min")
+  expect hurried.stops.is_empty() and hurried.cold.size > hurried.patch_count() / 2
+}

@@ -4,7 +4,7 @@ import ./night { Night }
 import ./pacing
 import ./words
 
-pub fn summary(steady: Night) -> Text {
+pub fn summary(steady: Night, hurried: Night) -> Text {
   job = steady.job
   """
     Road:    {words.road(job)}, takes {words.tonnes(job.total_kg())} t in {steady.trips.size.with_noun("load", "loads")}.
@@ -12,6 +12,8 @@ pub fn summary(steady: Night) -> Text {
     Rolling: {rolling_plan(steady)}.
     Steady:  {words.speed(job, steady.pace)}, limited by {pacing.reason_for_speed(steady)}.
              {outcome(steady)}
+    Hurried: {words.speed(job, hurried.pace)}, for comparison.
+             {outcome(hurried)}
     """
 }
 
