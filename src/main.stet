@@ -4,15 +4,18 @@ import io
 import system
 import ./job { Job, PaverSpeed }
 import ./pacing
+import ./picture/page
 import ./sheet
 import ./summary
 import ./words
 
-// Plans a night of road paving.
+// Plans a night of road paving, and writes it as an animated SVG.
 data Options {
   job: Job,
   hurry: PaverSpeed?,  // a speed to compare, in meters a minute, if not twice the steady one
-  out: cli.File?,      // save to this file instead of printing
+  playback: page.Playback,
+  sheet: Bool,     // write the dispatch sheet instead of the picture
+  out: cli.File?,  // save to this file instead of printing
 }
 
 Options is cli.Cli { hurry as "--hurry SPEED", out as "-o --out FILE" }
@@ -30,7 +33,12 @@ fn main() -> u8 {
     )
   }
 
-  output = sheet.dispatch_sheet(steady)
+  output = if options.sheet {
+    sheet.dispatch_sheet(steady)
+  } else {
+    page.draw(steady, hurried, options.playback)
+  }
+
   io.save_or_print(options.out?.path(), add => add(output)) catch e {
     return io.report(1, "paver: {e}")
   }

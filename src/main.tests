@@ -11,7 +11,7 @@ const small_job = "--length 100 --width 4 --trucks 20,18 --haul 10"
 
 test "the sheet lists each load, and the summary gives the speed" with scenarios {
   with_tool(() => {
-    run = run_command(small_job)
+    run = run_command("{small_job} --sheet")
     expect run.stdout == """
       Load  Truck  Tonnes  Loads  Leaves  Arrives   Tips  Empty   Back
          1      1  20.000  21:00   21:04    21:14  21:21  21:36  21:46
@@ -59,5 +59,14 @@ test "the hurried speed can be given, but has to be a hurry" with scenarios {
     expect run_command("{small_job} --hurry 7.5").stderr.contains("Hurried: 7.5 m/min")
     expect run_command("{small_job} --hurry 1.7")
       == refusal("--hurry must be above the steady speed of 1.7 m/min")
+  })
+}
+
+test "the picture repeats, unless it's to play once" with scenarios {
+  with_tool(() => {
+    picture = run_command(small_job).stdout
+    expect picture.starts_with("<svg ") and picture.ends_with("</svg>\n")
+    expect picture.contains("indefinite") and not picture.contains("freeze")
+    expect not run_command("{small_job} --once").stdout.contains("indefinite")
   })
 }

@@ -5,7 +5,7 @@ import ./lanes { Lane }
 import ./mat { Row }
 import ./patches { Patch }
 import ./rolling { Pass, Shift }
-import ./units { Pace }
+import ./units { Micros, Pace }
 
 pub data Night {
   job: Job,
@@ -41,3 +41,6 @@ pub fn Night.new(job: Job, pace: Pace) -> Night {
 pub fn all_passes(shifts: [Shift]) -> List<Pass> { shifts.flat_map(shift => shift.passes) }
 
 pub fn Night.patch_count(self) -> Int { @rows.size * @lanes.size }
+
+pub fn Night.laid_at(self) -> Micros { @trips[@trips.size - 1].laid_at }
+pub fn Night.rolled_at(self) -> Micros { @shifts[@shifts.size - 1].cleared_at[@rows.size - 1] }

@@ -40,6 +40,5 @@ pub fn outcome(night: Night) -> Text {
     "{night.cold.size.with_commas()} of {night.patch_count().with_noun("patch", "patches")} left cold"
   }
 
-  laid_at = night.trips[night.trips.size - 1].laid_at
-  "{stops}. {cold}. Laid by {words.clock(night.job.start, laid_at)}."
+  "{stops}. {cold}. Laid by {words.clock(night.job.start, night.laid_at())}."
 }

@@ -1,0 +1,25 @@
+// Where things are in the overhead view, in pixels, and their colors.
+import /src/job { Job }
+
+pub const view_width = 1160.0
+pub const view_height = 196.0
+
+// The view follows the paver, so its screed stays in one place.
+pub const screed_x = 660.0
+pub const pixels_per_meter = 5.0
+
+// Every mat is drawn equally wide, so that its lanes can be seen.
+pub const mat_y = 94.0
+pub const mat_height = 72.0
+
+pub const hot: Literal = "#ff7a12"
+pub const cooled: Literal = "#6b6e75"
+pub const unpaved: Literal = "#2b2926"
+pub const machine_yellow: Literal = "#ffd23f"
+
+pub fn along(meters: Int) -> F64 { F64(meters) * pixels_per_meter }
+
+// How far along the road the screed is, once it has laid this much.
+pub fn along_after(job: Job, laid_kg: Int) -> F64 {
+  along(job.length) * F64(laid_kg) / F64(job.total_kg())
+}

@@ -1,0 +1,13 @@
+<style>
+text { fill: #e9ecf2; font: 14px "Helvetica Neue", Arial, sans-serif }
+.title { font-size: 26px; font-weight: bold }
+.heading { font-size: 18px; font-weight: bold }
+.dim { fill: #a3adc0 }
+.small text, text.small { font-size: 11px; fill: #a3adc0 }
+.middle { text-anchor: middle }
+.end { text-anchor: end }
+.cones { stroke: #cfd4de; stroke-width: 4; stroke-linecap: round; stroke-dasharray: 0 40 }
+</style>
+<linearGradient id="beam">
+<stop stop-color="#fff3c4" stop-opacity=".3"/><stop offset="1" stop-color="#fff3c4" stop-opacity="0"/>
+</linearGradient>
