@@ -1,5 +1,6 @@
 // Where things are in the overhead view, in pixels, and their colors.
 import /src/job { Job }
+import /src/units { second }
 
 pub const view_width = 1160.0
 pub const view_height = 196.0
@@ -12,12 +13,19 @@ pub const pixels_per_meter = 5.0
 pub const mat_y = 94.0
 pub const mat_height = 72.0
 
+// A machine takes this long to drive off the end of the mat.
+pub const pull_off_time = 30 * second
+
 pub const hot: Literal = "#ff7a12"
 pub const cooled: Literal = "#6b6e75"
 pub const unpaved: Literal = "#2b2926"
 pub const machine_yellow: Literal = "#ffd23f"
 
 pub fn along(meters: Int) -> F64 { F64(meters) * pixels_per_meter }
+
+pub fn across(job: Job, centimeters: Int) -> F64 {
+  mat_height * F64(centimeters) / F64(job.width.units)
+}
 
 // How far along the road the screed is, once it has laid this much.
 pub fn along_after(job: Job, laid_kg: Int) -> F64 {

@@ -6,9 +6,11 @@ import /src/summary
 import /src/units { Micros, minute, second }
 import /src/words
 import ./film { Film, Key }
-import ./layout { mat_y, screed_x, view_height, view_width }
+import ./layout { along, mat_y, pull_off_time, screed_x, view_height, view_width }
+import ./marks
 import ./paver
 import ./road
+import ./rollers
 
 const style: Html = embed "style.html"
 
@@ -62,11 +64,28 @@ fn panel(film: Film, night: Night, name: Literal) -> Html {
 }
 
 fn overhead_view(film: Film, night: Night) -> Html {
-  scroll = road.screed_keys(night).map(key => Key { at: key.at, x: screed_x - key.x, y: mat_y })
-  ground: Html = "{road.roadside(night)}{road.mat(film, night)}"
+  ground: Html = """
+    {road.roadside(night)}
+    {road.mat(film, night)}
+    {rollers.tracks(film, night)}
+    {marks.cold_patches(film, night)}
+    {marks.stop_lines(film, night)}
+    {marks.stop_labels(film, night)}
+    {rollers.rollers(film, night)}
+    """
   """
     <rect width='{view_width}' height='{view_height}' fill='#15211f'/>
-    {film.animate(:slide, scroll, ground)}
-    <g transform='translate({screed_x} {mat_y})'>{paver.paver(film, night)}</g>
+    {film.animate(:slide, scroll_keys(night), ground)}
+    <g transform='translate({screed_x} {mat_y})'>{paver.paver(film, night)}{marks.empty_sign(film, night)}</g>
     """
+}
+
+// The ground slides back under the paver, which drives on a little once it has finished.
+fn scroll_keys(night: Night) -> List<Key> {
+  parked = Key {
+    at: night.laid_at() + pull_off_time,
+    x: along(night.job.length) + rollers.parking_length(night),
+  }
+
+  (road.screed_keys(night) + [parked]).map(key => Key { at: key.at, x: screed_x - key.x, y: mat_y })
 }

@@ -7,6 +7,11 @@ text { fill: #e9ecf2; font: 14px "Helvetica Neue", Arial, sans-serif }
 .middle { text-anchor: middle }
 .end { text-anchor: end }
 .cones { stroke: #cfd4de; stroke-width: 4; stroke-linecap: round; stroke-dasharray: 0 40 }
+.badge { font-size: 11px; font-weight: bold; fill: #10131a; text-anchor: middle }
+.cold { fill: #2f9bff; stroke: #c4e4ff; vector-effect: non-scaling-stroke }
+.stop { stroke: #ff3355; stroke-width: 3; vector-effect: non-scaling-stroke }
+rect.alarm { fill: #d81b3f }
+text.alarm { font-size: 12px; font-weight: bold; fill: #fff; text-anchor: middle }
 </style>
 <linearGradient id="beam">
 <stop stop-color="#fff3c4" stop-opacity=".3"/><stop offset="1" stop-color="#fff3c4" stop-opacity="0"/>
