@@ -42,7 +42,7 @@ pub spec fn dispatched_by(trips: [Trip], at: Micros) -> Int {
   trips.sum(trip => if trip.leaves_at <= at { trip.load.kg } else { 0 })
 }
 
-fn stock_of_load(trip: Trip, at: Micros) -> Stock {
+pub fn stock_of_load(trip: Trip, at: Micros) -> Stock {
   claim result.dispatched_kg == if at >= trip.leaves_at { trip.load.kg } else { 0 }
 
   // It's all on the truck until that tips, none is on a truck that has left, and it's all laid.

@@ -11,6 +11,7 @@ import ./marks
 import ./paver
 import ./road
 import ./rollers
+import ./trucks
 
 const style: Html = embed "style.html"
 
@@ -77,6 +78,9 @@ fn overhead_view(film: Film, night: Night) -> Html {
     <rect width='{view_width}' height='{view_height}' fill='#15211f'/>
     {film.animate(:slide, scroll_keys(night), ground)}
     <g transform='translate({screed_x} {mat_y})'>{paver.paver(film, night)}{marks.empty_sign(film, night)}</g>
+    {trucks.haul_road(night)}
+    {trucks.trucks(film, night)}
+    {trucks.plant()}
     """
 }
 

@@ -37,12 +37,15 @@ pub fn roadside(night: Night) -> Html {
 pub fn mat(film: Film, night: Night) -> Html {
   var glows = List<Html>()
   for row in night.rows {
-    heat = F64(row.cold_at - row.laying_at) / F64(night.job.warm_time())
+    warm_for = row.cold_at - row.laying_at
+    heat = [warm_for, warm_for / 2, warm_for / 6, 0].map(left => Key {
+      at: row.cold_at - left,
+      x: layout.glow(night.job, left),
+    })
+
     glow: Html =
       "<rect x='{along(row.from_m)}' width='{along(row.to_m - row.from_m)}' height='{mat_height}'/>"
-    glows.push(
-      film.animate(:fade, [Key { at: row.laying_at, x: heat }, Key { at: row.cold_at, x: 0 }], glow)
-    )
+    glows.push(film.animate(:fade, heat, glow))
   }
 
   length = along(night.job.length)
