@@ -16,6 +16,7 @@ pub const mat_height = 72.0
 // A machine takes this long to drive off the end of the mat.
 pub const pull_off_time = 30 * second
 
+pub const background: Literal = "#0d1220"
 pub const hot: Literal = "#ff7a12"
 pub const cooled: Literal = "#787b83"
 pub const unpaved: Literal = "#2b2926"

@@ -1,12 +1,18 @@
 // Puts the whole picture together, with the steady night above the hurried one.
 import cli
 import markup
+import /src/job { Job }
 import /src/night { Night }
+import /src/pacing
 import /src/summary
 import /src/units { Micros, minute, second }
 import /src/words
+import ./charts
 import ./film { Film, Key }
-import ./layout { along, mat_y, pull_off_time, screed_x, view_height, view_width }
+import ./layout {
+  along, background, cooled, hot, mat_height, mat_y, pull_off_time, screed_x, view_height,
+  view_width,
+}
 import ./marks
 import ./paver
 import ./road
@@ -28,15 +34,18 @@ pub fn draw(steady: Night, hurried: Night, playback: Playback) -> Text {
   film = film_of([steady, hurried], playback)
   job = steady.job
   page: Html = """
-    <svg xmlns='http://www.w3.org/2000/svg' viewBox='0 0 1200 720' style='background:#0d1220'>
+    <svg xmlns='http://www.w3.org/2000/svg' viewBox='0 0 1200 850' style='background:#0d1220'>
     <title>Keeping the Paver Fed</title>
     {style}
     <clipPath id='view'><rect width='{view_width}' height='{view_height}' rx='8'/></clipPath>
-    <rect width='1200' height='720' fill='#0d1220'/>
+    <rect width='1200' height='850' fill='{background}'/>
     <text class='title' x='20' y='38'>Keeping the Paver Fed</text>
-    <text class='dim' x='20' y='60'>{words.road(job)}. The same trucks and rollers, at two speeds.</text>
+    <text class='dim' x='20' y='60'>{words.road(job)}. The same trucks and rollers, at two speeds.
+    The steady one is limited by {pacing.reason_for_speed(steady)}.</text>
     <g transform='translate(20 76)'>{panel(film, steady, "Steady")}</g>
-    <g transform='translate(20 376)'>{panel(film, hurried, "Hurried")}</g>
+    <g transform='translate(20 380)'>{panel(film, hurried, "Hurried")}</g>
+    <g transform='translate(20 724)'>{charts.speed_chart(film, steady, hurried)}</g>
+    <g transform='translate(20 816)'>{legend(job)}</g>
     </svg>
 
     """
@@ -60,17 +69,31 @@ fn panel(film: Film, night: Night, name: Literal) -> Html {
   """
     <text class='heading' y='20'>{name}: {words.speed(night.job, night.pace)}</text>
     <text class='end' x='{view_width}' y='20'>{summary.outcome(night)}</text>
-    <g transform='translate(0 30)' clip-path='url(#view)'>{overhead_view(film, night)}</g>
+    <g transform='translate(0 30)' clip-path='url(#view)'>{overhead_view(film, night, name)}</g>
+    <g transform='translate(0 238)'>{whole_road(night, name)}</g>
+    <g transform='translate(820 238)'>{charts.stock_bar(film, night)}</g>
     """
 }
 
-fn overhead_view(film: Film, night: Night) -> Html {
+// The overhead view's mat again, shrunk so that no mark is out of sight.
+fn whole_road(night: Night, name: Literal) -> Html {
+  """
+    <use href='#mat-{name}' transform='scale({790 / along(night.job.length)} {22 / mat_height})'/>
+    <text class='small' y='37'>The whole road</text>
+    <text class='small end' x='790' y='37'>{night.job.length.with_commas()} m</text>
+    """
+}
+
+fn overhead_view(film: Film, night: Night, name: Literal) -> Html {
   ground: Html = """
     {road.roadside(night)}
+    <g id='mat-{name}'>
     {road.mat(film, night)}
     {rollers.tracks(film, night)}
     {marks.cold_patches(film, night)}
+    {road.cover(film, night)}
     {marks.stop_lines(film, night)}
+    </g>
     {marks.stop_labels(film, night)}
     {rollers.rollers(film, night)}
     """
@@ -92,4 +115,19 @@ fn scroll_keys(night: Night) -> List<Key> {
   }
 
   (road.screed_keys(night) + [parked]).map(key => Key { at: key.at, x: screed_x - key.x, y: mat_y })
+}
+
+fn legend(job: Job) -> Html {
+  """
+    <rect width='22' height='14' fill='{hot}'/>
+    <text x='30' y='12'>Fresh from the plant, {job.mix_temp} °C</text>
+    <rect x='250' width='22' height='14' fill='{cooled}'/>
+    <text x='280' y='12'>Too cool to roll, under {job.min_temp} °C</text>
+    <rect x='510' width='22' height='14' class='cold'/>
+    <text x='540' y='12'>Rollers fell behind: cold before {job.passes.with_noun("pass", "passes")}</text>
+    <path d='M850 -2v18' class='stop'/>
+    <text x='862' y='12'>Paver stopped</text>
+    <rect x='1010' width='14' height='14' rx='3' fill='#3ddc84'/>
+    <text x='1032' y='12'>Roller</text>
+    """
 }

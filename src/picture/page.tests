@@ -1,5 +1,3 @@
-import /src/job { Job }
-import /src/pacing
 import /src/samples { Sample }
 
 // The values of an attribute, wherever it's given.
@@ -10,7 +8,7 @@ fn attributes(svg: Str, name: Str) -> List<Text> {
 test "each cold patch and each stop is drawn" (sample: Sample) {
   night = sample.night()
   film = film_of([night], Playback {})
-  svg = overhead_view(film, night).xml()
+  svg = overhead_view(film, night, "Steady").xml()
   expect svg.count("class='cold'") == night.cold.size
   expect svg.count("class='stop'") == night.stops.size
   expect night.cold.all(patch => film.from < night.rows[patch.row].cold_at < film.until)

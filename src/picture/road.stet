@@ -1,7 +1,7 @@
 // Draws the road from its start, with the mat that's laid on it.
 import markup
 import /src/night { Night }
-import ./film { Film, Key, number }
+import ./film { Film, Key }
 import ./layout { along, along_after, cooled, hot, mat_height, unpaved, view_width }
 
 const label_every_m = 25
@@ -33,7 +33,7 @@ pub fn roadside(night: Night) -> Html {
     """
 }
 
-// The mat is gray, under a glow that fades as each row cools. A cover draws back with the screed.
+// The mat is gray, under a glow that fades as each row cools.
 pub fn mat(film: Film, night: Night) -> Html {
   var glows = List<Html>()
   for row in night.rows {
@@ -48,18 +48,16 @@ pub fn mat(film: Film, night: Night) -> Html {
     glows.push(film.animate(:fade, heat, glow))
   }
 
+  """
+    <rect width='{along(night.job.length)}' height='{mat_height}' fill='{cooled}'/>
+    <g fill='{hot}' shape-rendering='crispEdges'>{glows}</g>
+    """
+}
+
+// Hides the part of the mat that isn't laid yet.
+pub fn cover(film: Film, night: Night) -> Html {
   length = along(night.job.length)
   still_to_lay = screed_keys(night).map(key => Key { ..key, x: length - key.x })
-  cover = film.animate(
-    :stretch,
-    still_to_lay,
-    "<rect x='-1' width='1' height='{mat_height}' fill='{unpaved}'/>",
-  )
-  """
-    <g shape-rendering='crispEdges'>
-    <rect width='{length}' height='{mat_height}' fill='{cooled}'/>
-    <g fill='{hot}'>{glows}</g>
-    <g transform='translate({number(length)})'>{cover}</g>
-    </g>
-    """
+  ground: Html = "<rect x='-1' y='-1' width='1' height='{mat_height + 2}' fill='{unpaved}'/>"
+  "<g transform='translate({length})'>{film.animate(:stretch, still_to_lay, ground)}</g>"
 }

@@ -12,6 +12,10 @@ text { fill: #e9ecf2; font: 14px "Helvetica Neue", Arial, sans-serif }
 .stop { stroke: #ff3355; stroke-width: 3; vector-effect: non-scaling-stroke }
 rect.alarm { fill: #d81b3f }
 text.alarm { font-size: 12px; font-weight: bold; fill: #fff; text-anchor: middle }
+tspan.steady { fill: #3ddc84; font-weight: bold }
+tspan.hurried { fill: #ff5c7a; font-weight: bold }
+path.steady { stroke: #3ddc84; stroke-width: 3; fill: none }
+path.hurried { stroke: #ff5c7a; stroke-width: 2; fill: none }
 </style>
 <linearGradient id="beam">
 <stop stop-color="#fff3c4" stop-opacity=".3"/><stop offset="1" stop-color="#fff3c4" stop-opacity="0"/>
