@@ -112,7 +112,12 @@ pub type TruckKg = Int where 1000 <= it <= 100_000
 
 pub fn Fleet.sizes_kg(self) -> List<TruckKg> { @sizes.map(size => TruckKg(size.units * 100)) }
 
-pub fn Fleet.total_kg(self) -> Int { @sizes_kg().sum() }
+pub fn Fleet.total_kg(self) -> Int {
+  claim result == @sizes.sum(size => size.units * 100)
+
+  @sizes_kg().sum()
+}
+
 pub fn Fleet.smallest_kg(self) -> TruckKg { @sizes_kg().min() else panic("a fleet has a truck") }
 pub fn Fleet.largest_kg(self) -> TruckKg { @sizes_kg().max() else panic("a fleet has a truck") }
 

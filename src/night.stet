@@ -20,7 +20,7 @@ pub data Night {
 
 pub fn Night.new(job: Job, pace: Pace) -> Night {
   claim result.pace == pace
-  claim if haulage.can_keep_up(job, pace) { result.stops.is_empty() }
+  claim if haulage.can_keep_up(job, pace) { never_stops(result) }
   claim patches.marks_just_the_cold(
     result.cold,
     result.rows,
@@ -36,6 +36,13 @@ pub fn Night.new(job: Job, pace: Pace) -> Night {
   stops = haulage.find_stops(trips)
   cold = patches.find_cold_patches(rows, roller_lanes.size, all_passes(shifts), job.passes)
   Night { job, pace, trips, stops, rows, lanes: roller_lanes, shifts, cold }
+}
+
+// The paver starts on each load just as it finishes the last, and no stop is reported.
+pub spec fn never_stops(night: Night) -> Bool {
+  night.stops.is_empty() and every index in 1..night.trips.size {
+    night.trips[index].laying_at == night.trips[index - 1].laid_at
+  }
 }
 
 pub fn all_passes(shifts: [Shift]) -> List<Pass> { shifts.flat_map(shift => shift.passes) }

@@ -2,7 +2,7 @@
 import ./haulage { changeover, paving_starts_at, tipping_pace }
 import ./job { Job, PaverSpeed }
 import ./lanes { usual_stretch_m }
-import ./night { Night }
+import ./night { Night, never_stops }
 import ./units { Pace }
 
 // What can hold the paver back.
@@ -81,7 +81,7 @@ pub spec fn is_within_supply(job: Job, pace: Pace) -> Bool {
 pub fn steady_night(job: Job) -> Night {
   // The chosen speed never outruns the average supply, and the paver never stops.
   claim is_within_supply(job, result.pace)
-  claim result.stops.is_empty()
+  claim never_stops(result)
 
   sustained = sustained_pace(job)
   var best = Night(job, sustained)
