@@ -4,11 +4,19 @@ set -eu
 
 "$PROGRAM" --help | grep -q usage
 
-"$PROGRAM" > printed
-"$PROGRAM" --out saved
-cmp printed saved
+"$PROGRAM" > printed.svg 2> summary
+"$PROGRAM" --out saved.svg 2> summary
+cmp printed.svg saved.svg
+grep -q 'Steady:  4.52 m/min' summary
 
 code=0
 "$PROGRAM" --length 0 2> error || code=$?
 [ "$code" = 2 ]
 grep -q -- '--length must be' error
+
+# The largest road, whose loads have to add up to 288,000 tonnes.
+largest='--length 20000 --width 16 --thickness 300 --density 3000'
+"$PROGRAM" $largest --sheet > sheet 2> summary
+[ "$(awk 'NR > 1 { tonnes += $3 } END { print tonnes }' sheet)" = 288000 ]
+"$PROGRAM" $largest --out largest.svg 2> summary
+[ "$(tail -n 1 largest.svg)" = '</svg>' ]
