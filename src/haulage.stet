@@ -173,12 +173,20 @@ pub spec fn follows(earlier: Trip, later: Trip) -> Bool {
 
 // The plant, the hopper and the fleet can each handle asphalt as fast as the paver lays it.
 pub spec fn can_keep_up(job: Job, pace: Pace) -> Bool {
+  pace >= job.plant_pace() and has_time_to_change(job, pace) and has_time_to_return(job, pace)
+}
+
+// The hopper doesn't run out while one truck makes way for the next.
+pub spec fn has_time_to_change(job: Job, pace: Pace) -> Bool {
+  job.hopper_kg() * pace >= changeover
+    and job.trucks.smallest_kg() * (pace - tipping_pace) >= changeover
+}
+
+// A truck is back by its next turn, whether it tips at once or a full hopper holds it.
+pub spec fn has_time_to_return(job: Job, pace: Pace) -> Bool {
   (fleet_kg, largest_kg) = (job.trucks.total_kg(), job.trucks.largest_kg())
   away = paving_starts_at(job) + job.haul_time()
-  pace >= job.plant_pace()
-    and job.hopper_kg() * pace >= changeover
-    and job.trucks.smallest_kg() * (pace - tipping_pace) >= changeover
-    and fleet_kg * pace >= away + largest_kg * tipping_pace
+  fleet_kg * pace >= away + largest_kg * tipping_pace
     and (fleet_kg - largest_kg + job.hopper_kg()) * pace >= away
 }
 

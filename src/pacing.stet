@@ -3,7 +3,7 @@ import ./haulage { changeover, paving_starts_at, tipping_pace }
 import ./job { Job, PaverSpeed }
 import ./lanes { usual_stretch_m }
 import ./night { Night, never_stops }
-import ./units { Pace }
+import ./units { Micros, Pace }
 
 // What can hold the paver back.
 pub table Limit | description: Str {
@@ -13,24 +13,45 @@ pub table Limit | description: Str {
   rollers       | "the rollers"
 }
 
-// The fastest pace that one limit allows. A truck's round includes the minutes that it has in hand,
-// and the time that a full hopper holds it, so this is slower than the bare average supply.
+// The fastest pace that one limit allows.
 fn fastest_pace(job: Job, limit: Limit) -> Pace {
   match limit {
-    :trucks => {
-      (fleet_kg, largest_kg) = (job.trucks.total_kg(), job.trucks.largest_kg())
-      away = paving_starts_at(job) + job.haul_time()
-      if_tipped_at_once = (away + largest_kg * tipping_pace).ceil_div(fleet_kg)
-      if_held = away.ceil_div(fleet_kg - largest_kg + job.hopper_kg())
-      max(if_tipped_at_once, if_held)
-    }
+    :trucks => trucks_pace(job)
     :plant => job.plant_pace()
-    :changeovers => {
-      to_tip_the_smallest = tipping_pace + changeover.ceil_div(job.trucks.smallest_kg())
-      max(to_tip_the_smallest, changeover.ceil_div(job.hopper_kg()))
-    }
+    :changeovers => changeovers_pace(job)
     :rollers => rollers_pace(job)
   }
+}
+
+// A truck's round includes the minutes that it has in hand, and the time that a full hopper holds
+// it, so this is slower than the bare average supply.
+fn trucks_pace(job: Job) -> Pace {
+  claim every pace: Pace {
+    if pace >= result { haulage.has_time_to_return(job, pace) }
+  }
+
+  (fleet_kg, largest_kg) = (job.trucks.total_kg(), job.trucks.largest_kg())
+  away = paving_starts_at(job) + job.haul_time()
+  if_tipped_at_once = pace_to_last(away + largest_kg * tipping_pace, fleet_kg)
+  if_held = pace_to_last(away, fleet_kg - largest_kg + job.hopper_kg())
+  max(if_tipped_at_once, if_held)
+}
+
+fn changeovers_pace(job: Job) -> Pace {
+  claim every pace: Pace {
+    if pace >= result { haulage.has_time_to_change(job, pace) }
+  }
+
+  to_tip_the_smallest = tipping_pace + pace_to_last(changeover, job.trucks.smallest_kg())
+  max(to_tip_the_smallest, pace_to_last(changeover, job.hopper_kg()))
+}
+
+// The fastest pace at which this much asphalt lasts this long.
+fn pace_to_last(time: Micros, kg: Int) -> Pace {
+  require time > 0, kg > 0
+  claim every pace: Int { (kg * pace >= time) == (pace >= result) }
+
+  time.ceil_div(kg)
 }
 
 // The pace at which the busiest roller just keeps up, if it works in stretches of the usual length.
