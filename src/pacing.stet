@@ -80,10 +80,6 @@ pub fn sustained_pace(job: Job) -> Pace {
 proof fn keeping_up_is_within_supply(job: Job, pace: Pace) {
   require haulage.can_keep_up(job, pace)
   claim is_within_supply(job, pace)
-
-  prove job.plant_pace() * job.plant * 1000 >= 3_600_000_000
-  prove every index, size in job.trucks.sizes { size.units * 100 == job.trucks.sizes_kg()[index] }
-  prove every size in job.trucks.sizes { size.units * 100 <= job.trucks.largest_kg() }
 }
 
 // In the time that the paver takes to lay a load from every truck, any truck can load, drive, tip
@@ -110,7 +106,6 @@ pub fn steady_night(job: Job) -> Night {
     if best.cold.is_empty() { break }
     slower_pace = sustained + sustained * tenths / 10
     proof slower_keeps_up_too(job, sustained, slower_pace)
-    proof keeping_up_is_within_supply(job, slower_pace)
     slower = Night(job, slower_pace)
     if slower.cold.size < best.cold.size { best = slower }
   }

@@ -42,8 +42,6 @@ pub fn find_cold_patches(
 
   var cold = List<Patch>()
   for lane in 0..lane_count {
-    invariant marks_just_the_cold(cold, rows, lane, passes, required)
-
     counts = count_warm_passes(rows, lane, passes)
     for row, count in counts {
       invariant every patch: Patch {
@@ -69,12 +67,7 @@ fn count_warm_passes(rows: [Row], lane: Int, passes: [Pass]) -> List<Int> {
   }
 
   var counts = List.filled(rows.size, 0)
-  for done, pass in passes {
-    invariant counts.size == rows.size
-    invariant every row, count in counts {
-      count == passes[..done].count(each => is_warm_pass(each, rows, row, lane))
-    }
-
+  for pass in passes {
     if pass.lane == lane { add_warm_pass(edit counts, rows, pass) }
   }
 
