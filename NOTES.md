@@ -12,3 +12,26 @@
 5. No truck is in two places at once, and the hopper never overflows.
 6. Roller lanes overlap and leave no gap, and a roller never drives through the machine ahead.
 7. Any patch that cools before it has had its required passes is marked, and stays marked. No other patch is.
+
+## Other rules
+**Trucks**
+- Trucks take turns in the order given, and go full, apart from the last load. The plant loads one at a time, and sends asphalt out at the pace at which it's laid. A load counts as dispatched when it leaves.
+- One truck tips at a time, at up to 10 t a minute, or faster if the paver lays faster. Changing trucks takes 45 seconds. A truck stays until the rest of its load fits in the hopper.
+- The paver sets off as the first truck starts to tip. It has one speed, or stands still.
+
+**Speed**
+- The average supply is the whole fleet's load for each round trip of its largest truck, or the plant's output if that's less.
+- The steady speed is the fastest that the trucks, the plant, the changing of trucks and the rollers could keep up on an endless road, even if the job is short. It allows for the `--early` minutes, and for trucks that a full hopper holds.
+- If patches go cold at that speed, slower ones are tried, down to half of it. The fastest that leaves the fewest cold is chosen, and those that remain are marked.
+- The hurried night may end sooner, since it spends the minutes in hand. A `--hurry` that's no faster than the steady speed is refused.
+- Speeds are shown rounded down, clock times cut to the minute, and stops rounded up to one.
+
+**Rolling**
+- A patch is 5 m of one roller lane. It goes cold when its oldest asphalt does. Only passes in its own lane count, so an overlap is a margin and not an extra pass.
+- The rollers share the passes by speed, follow in the order given, and stay a patch's length behind the machine ahead. One that isn't needed stays parked, and isn't drawn.
+- A roller works stretches of up to 50 m, with an odd number of passes, and takes 6 seconds to reverse. The first waits for 25 m of mat, but no longer than an eighth of the time that the mix stays warm. Cold patches are still rolled.
+
+**Picture and options**
+- The view follows the paver. Distance along the mat is to scale, but its width, the machines and the haul road aren't. Only four trucks of a queue are shown.
+- A mark stays until the night replays. A viewer that can't animate shows the end of the night.
+- Each number has a generous range, which `--help` gives. A job may outlast the night, and its times then count whole days, as in `03:10+1d`.
