@@ -38,6 +38,7 @@ pub fn draw(steady: Night, hurried: Night, playback: Playback) -> Text {
     <title>Keeping the Paver Fed</title>
     {style}
     <clipPath id='view'><rect width='{view_width}' height='{view_height}' rx='8'/></clipPath>
+    <clipPath id='strip'><rect y='-4' width='790' height='30'/></clipPath>
     <rect width='1200' height='850' fill='{background}'/>
     <text class='title' x='20' y='38'>Keeping the Paver Fed</text>
     <text class='dim' x='20' y='60'>{words.road(job)}. The same trucks and rollers, at two speeds.
@@ -75,10 +76,12 @@ fn panel(film: Film, night: Night, name: Literal) -> Html {
     """
 }
 
-// The overhead view's mat again, shrunk so that no mark is out of sight.
+// The overhead view's mat again, shrunk so that no mark or roller is out of sight.
 fn whole_road(night: Night, name: Literal) -> Html {
   """
+    <g clip-path='url(#strip)'>
     <use href='#mat-{name}' transform='scale({790 / along(night.job.length)} {22 / mat_height})'/>
+    </g>
     <text class='small' y='37'>The whole road</text>
     <text class='small end' x='790' y='37'>{night.job.length.with_commas()} m</text>
     """
@@ -93,9 +96,9 @@ fn overhead_view(film: Film, night: Night, name: Literal) -> Html {
     {marks.cold_patches(film, night)}
     {road.cover(film, night)}
     {marks.stop_lines(film, night)}
+    {rollers.rollers(film, night)}
     </g>
     {marks.stop_labels(film, night)}
-    {rollers.rollers(film, night)}
     """
   """
     <rect width='{view_width}' height='{view_height}' fill='#15211f'/>

@@ -42,10 +42,12 @@ fn route(night: Night, place: Size) -> List<Key> {
   keys
 }
 
+// The dot keeps its size when the road is shrunk, and otherwise blends into the cab.
 fn roller(drum: F64, number: Int) -> Html {
   """
     <path d='M-12 0h7v{drum}h-7zM5 0h7v{drum}h-7z' fill='#eef1f6' stroke='#1a1c22'/>
     <rect x='-7' y='{drum / 2 - 9}' width='14' height='18' rx='3' fill='#3ddc84' stroke='#1a1c22'/>
+    <path class='dot' d='M0 {drum / 2}h.01'/>
     <text class='badge' y='{drum / 2 + 4}'>{number}</text>
     """
 }

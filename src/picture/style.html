@@ -8,6 +8,7 @@ text { fill: #e9ecf2; font: 14px "Helvetica Neue", Arial, sans-serif }
 .end { text-anchor: end }
 .cones { stroke: #cfd4de; stroke-width: 4; stroke-linecap: round; stroke-dasharray: 0 40 }
 .badge { font-size: 11px; font-weight: bold; fill: #10131a; text-anchor: middle }
+.dot { stroke: #3ddc84; stroke-width: 8; stroke-linecap: round; vector-effect: non-scaling-stroke }
 .cold { fill: #2f9bff; stroke: #c4e4ff; vector-effect: non-scaling-stroke }
 .stop { stroke: #ff3355; stroke-width: 3; vector-effect: non-scaling-stroke }
 rect.alarm { fill: #d81b3f }
