@@ -13,7 +13,7 @@ test "the sheet lists each load, and the summary gives the speed" with scenarios
   with_tool(() => {
     run = run_command("{small_job} --sheet")
     expect run.stdout == """
-      Load  Truck  Tonnes  Loads  Leaves  Arrives   Tips  Empty   Back
+      Load  Truck  Tonnes  Fills  Leaves  Arrives   Tips  Empty   Back
          1      1  20.000  21:00   21:04    21:14  21:21  21:36  21:46
          2      2  18.000  21:24   21:28    21:38  21:38  21:58  22:08
          3      1  10.000  21:46   21:48    21:58  21:59  22:10  22:20

@@ -5,7 +5,7 @@ import ./words
 
 pub fn dispatch_sheet(night: Night) -> Text {
   var rows: List<List<Text>> = [
-    ["Load", "Truck", "Tonnes", "Loads", "Leaves", "Arrives", "Tips", "Empty", "Back"],
+    ["Load", "Truck", "Tonnes", "Fills", "Leaves", "Arrives", "Tips", "Empty", "Back"],
   ]
   for index, trip in night.trips {
     times = [
