@@ -70,3 +70,53 @@ test "the picture repeats, unless it's to play once" with scenarios {
     expect not run_command("{small_job} --once").stdout.contains("indefinite")
   })
 }
+
+fn summary_of(args: Str) -> Text { run_command("{args} --sheet").stderr }
+
+test "a roller that does harm stays parked, on both nights" with scenarios {
+  with_tool(() => {
+    run = run_command("--cooling 6 --rollers 4.5,4,4")
+    expect run.stderr.contains("No stops. No cold patches. Laid by 00:28.")
+    expect run.stderr.contains("3 stops, for 55 min. 136 of 480 patches left cold. Laid by 23:54.")
+    expect run == run_command("--cooling 6 --rollers 4.5,4")
+  })
+}
+
+test "a small job can be better off with the first roller alone" with scenarios {
+  with_tool(() => {
+    run = run_command("--length 80 --trucks 20,20 --sheet")
+    expect run.stderr.contains("on each stretch, roller 1 makes 13 passes.")
+    expect run.stdout == """
+      Load  Truck  Tonnes  Fills  Leaves  Arrives   Tips  Empty   Back
+         1      1  20.000  21:00   21:04    21:24  21:31  21:53  22:13
+         2      2  15.520  21:36   21:40    22:00  22:00  22:22  22:42
+
+      """
+  })
+}
+
+test "if every list of rollers leaves patches cold, the fewest wins" with scenarios {
+  with_tool(() => {
+    expect summary_of("--cooling 7 --rollers 4.5,4,4,4")
+      .contains("No stops. 149 of 480 patches left cold. Laid by 00:28.")
+  })
+}
+
+test "a tie goes to the faster speed, and then to the longer list" with scenarios {
+  with_tool(() => {
+    expect summary_of("--cooling 5.5 --trucks 20,20,20,20,20,20,20,20 --rollers 4.5,4,4")
+      .contains("Steady:  6.44 m/min, limited by the trucks' round trip.")
+    expect summary_of("--rollers 4.5,4,4")
+      .contains("roller 1 makes 5 passes, roller 2 makes 5 passes, roller 3 makes 3 passes.")
+  })
+}
+
+// With both rollers, the steady speed would be 4.52 m/min.
+test "--hurry is judged against the speed that was chosen" with scenarios {
+  with_tool(() => {
+    expect summary_of("--cooling 8 --hurry 4")
+      .contains("Steady:  3.23 m/min, limited by the cooling of the mat.")
+    expect run_command("--cooling 8 --hurry 3.2")
+      == refusal("--hurry must be above the steady speed of 3.23 m/min")
+  })
+}
