@@ -91,6 +91,15 @@ pub fn Job.plant_pace(self) -> Pace { hour.ceil_div(@plant * 1000) }
 // How long asphalt that came straight from the plant would stay warm enough to roll.
 pub fn Job.warm_time(self) -> Micros { (@mix_temp - @min_temp) * 100 * minute / @cooling.units }
 
+// The same job, with the rest of the rollers dropped from the end of the list.
+pub fn Job.with_first_rollers(self, count: Int) -> Job {
+  require 1 <= count <= @rollers.speeds.size
+  claim result.rollers.speeds == @rollers.speeds[..count]
+  claim Job { ..result, rollers: @rollers } == self
+
+  Job { ..self, rollers: Speeds { speeds: @rollers.speeds[..count] } }
+}
+
 // The trucks, in the order that they take turns.
 pub data Fleet { sizes: List<Tonnes> } where sizes.size > 0
 

@@ -113,6 +113,12 @@ pub fn steady_night(job: Job) -> Night {
   best
 }
 
+// Adding rollers to the end of a list never leaves more patches cold.
+pub proof fn more_rollers_do_no_harm(job: Job, count: Int) {
+  require 1 <= count <= job.rollers.speeds.size
+  claim steady_night(job).cold.size <= steady_night(job.with_first_rollers(count)).cold.size
+}
+
 proof fn slower_keeps_up_too(job: Job, pace: Pace, slower: Pace) {
   require slower >= pace, haulage.can_keep_up(job, pace)
   claim haulage.can_keep_up(job, slower)
