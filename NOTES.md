@@ -1,8 +1,7 @@
 # Notes
 
 ## Open questions
-- **Is a straight cooling line close enough?** The spec gives one cooling rate, so the mat loses the same degrees each minute, and a load loses a tenth of that until it's laid. A real mat cools fastest at first, so enter the average rate down to the lowest rolling temperature.
-- **What should be marked, if the chosen speed never stops the machine?** The same job is also run in a hurry, with the same trucks and rollers, and both nights are shown.
+None.
 
 ## Rules that must always hold
 1. Every kilogram dispatched is on a truck, in the hopper or on the road.
@@ -11,7 +10,8 @@
 4. At the chosen speed, the paver never stops for want of asphalt.
 5. No truck is in two places at once, and the hopper never overflows.
 6. Roller lanes overlap and leave no gap, and a roller never drives through the machine ahead.
-7. Any patch that cools before it has had its required passes is marked, and stays marked. No other patch is.
+7. Any patch that cools before the working rollers have given it its required passes is marked, and stays marked. No other patch is.
+8. Adding a roller to the end of the list never leaves more patches cold on the steady night.
 
 ## Other rules
 **Trucks**
@@ -23,10 +23,15 @@
 - The average supply is the whole fleet's load for each round trip of its largest truck, or the plant's output if that's less.
 - The steady speed is the fastest that the trucks, the plant, the changing of trucks and the rollers could keep up on an endless road, even if the job is short. It allows for the `--early` minutes, and for trucks that a full hopper holds.
 - If patches go cold at that speed, slower ones are tried, down to half of it. The fastest that leaves the fewest cold is chosen, and those that remain are marked.
-- The hurried night may end sooner, since it spends the minutes in hand. A `--hurry` that's no faster than the steady speed is refused.
+- The hurried night is the same job, with the same trucks and working rollers. It may end sooner, since it spends the minutes in hand. A `--hurry` that's no faster than the chosen steady speed is refused.
 - Speeds are shown rounded down, clock times cut to the minute, and stops rounded up to one.
 
+**Cooling**
+- Cooling is a straight line: the mat loses the same degrees each minute, and a load loses a tenth of that until it's laid. A real mat cools fastest at first, so enter the average rate down to the lowest rolling temperature.
+
 **Rolling**
+- The choices of rollers are the whole list, and each shorter one made by dropping rollers from its end, down to the first alone. Each gets its own steady speed. The one that leaves the fewest patches cold is taken, then the faster, then the longer list.
+- The summary, the sheet and the picture are just what the chosen list gives. No roller changes its place or its number.
 - A patch is 5 m of one roller lane. It goes cold when its oldest asphalt does. Only passes in its own lane count, so an overlap is a margin and not an extra pass.
 - The rollers share the passes by speed, follow in the order given, and stay a patch's length behind the machine ahead. One that isn't needed stays parked, and isn't drawn.
 - A roller works stretches of up to 50 m, with an odd number of passes, and takes 6 seconds to reverse. The first waits for 25 m of mat, but no longer than an eighth of the time that the mix stays warm. Cold patches are still rolled.

@@ -1,6 +1,6 @@
 # Keeping the Paver Fed
 
-`paver` shows a crew why the machine should creep along steadily. Give it a road, trucks, a haul time, a cooling rate and rollers. It schedules the loads, picks a speed that can be kept up all night, and plans overlapping roller passes behind it.
+`paver` shows a crew why the machine should creep along steadily. Give it a road, trucks, a haul time, a cooling rate and rollers. It schedules the loads, picks a speed that can be kept up all night, and plans overlapping roller passes behind it. Rollers at the end of your list stay parked if the night goes better without them.
 
 It writes an overhead animated SVG, to open in a browser. The steady night plays above the same job done in a hurry. Fresh asphalt fades from orange to gray, and trucks queue, tip and return. A red line marks each stop, and a blue patch marks asphalt that went cold before it had its passes.
 
@@ -31,10 +31,11 @@ These hold for every job that the program finishes planning.
 - At any moment, the loads that have left the plant weigh just what's on trucks, in the hopper and on the road, and none of the three is negative. The share in each place is only tested.
 - The loads add up to the job's tonnage, no truck is overloaded, and no truck loads again before it's back. Working out the tonnage from the road's size is only tested.
 - The chosen pace never outruns the fleet's average supply or the plant, and at that pace the paver never waits for a load. Turning the pace into m/min is only tested.
+- Adding rollers to the end of the list never leaves more patches cold on the steady night. Which list wins is only tested.
 - The roller lanes reach both edges of the mat, and each overlaps the next by at least `--overlap`.
 - A patch is listed as cold exactly when too few of the planned passes cross it by the time that it goes cold. Working out that time is only tested.
 
 ## What's only tested
-On generated jobs: the hopper never overflows, every lane is given its passes, no roller drives into the machine ahead, and the picture has a mark for each stop and each cold patch. On examples: the speed isn't needlessly slow, and a mark appears on time and stays. The picture's looks were checked by eye, in Chromium.
+On generated jobs: the list of rollers is the one that a slow model picks by planning them all, the hopper never overflows, every lane is given its passes, no roller drives into the machine ahead, and the picture has a mark for each stop and each cold patch. On examples: the speed isn't needlessly slow, and a mark appears on time and stays. The picture's looks were checked by eye, in Chromium.
 
 NOTES.md has what the model assumes about trucks, cooling and rollers.

@@ -19,15 +19,9 @@ pub data Night {
 }
 
 pub fn Night.new(job: Job, pace: Pace) -> Night {
-  claim result.pace == pace
+  claim result.job == job and result.pace == pace
   claim if haulage.can_keep_up(job, pace) { never_stops(result) }
-  claim patches.marks_just_the_cold(
-    result.cold,
-    result.rows,
-    result.lanes.size,
-    all_passes(result.shifts),
-    job.passes,
-  )
+  claim is_marked_truly(result)
 
   trips = haulage.schedule(job, pace)
   rows = mat.lay_rows(job, pace, trips)
@@ -43,6 +37,17 @@ pub spec fn never_stops(night: Night) -> Bool {
   night.stops.is_empty() and every index in 1..night.trips.size {
     night.trips[index].laying_at == night.trips[index - 1].laid_at
   }
+}
+
+// A patch is marked exactly when it cools before the working rollers have given it its passes.
+pub spec fn is_marked_truly(night: Night) -> Bool {
+  patches.marks_just_the_cold(
+    night.cold,
+    night.rows,
+    night.lanes.size,
+    night.shifts.flat_map(shift => shift.passes),
+    night.job.passes,
+  )
 }
 
 pub fn all_passes(shifts: [Shift]) -> List<Pass> { shifts.flat_map(shift => shift.passes) }

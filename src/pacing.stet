@@ -1,8 +1,8 @@
-// Picks the speed that the crew can keep up all night.
+// Picks the speed that the crew can keep up all night, and the rollers that work at it.
 import ./haulage { changeover, paving_starts_at, tipping_pace }
 import ./job { Job, PaverSpeed }
 import ./lanes { usual_stretch_m }
-import ./night { Night, never_stops }
+import ./night { Night, is_marked_truly, never_stops }
 import ./units { Micros, Pace }
 
 // What can hold the paver back.
@@ -95,10 +95,11 @@ pub spec fn is_within_supply(job: Job, pace: Pace) -> Bool {
 
 // Rollers that keep up can still trail too far behind a mat that cools quickly. So if patches go
 // cold, this tries slower paces, down to half the speed, and keeps the first that leaves fewest.
-pub fn steady_night(job: Job) -> Night {
-  // The chosen speed never outruns the average supply, and the paver never stops.
+fn night_with_whole_list(job: Job) -> Night {
+  claim result.job == job and result.pace >= sustained_pace(job)
   claim is_within_supply(job, result.pace)
   claim never_stops(result)
+  claim is_marked_truly(result)
 
   sustained = sustained_pace(job)
   var best = Night(job, sustained)
@@ -113,15 +114,92 @@ pub fn steady_night(job: Job) -> Night {
   best
 }
 
-// Adding rollers to the end of a list never leaves more patches cold.
-pub proof fn more_rollers_do_no_harm(job: Job, count: Int) {
-  require 1 <= count <= job.rollers.speeds.size
-  claim steady_night(job).cold.size <= steady_night(job.with_first_rollers(count)).cold.size
-}
-
 proof fn slower_keeps_up_too(job: Job, pace: Pace, slower: Pace) {
   require slower >= pace, haulage.can_keep_up(job, pace)
   claim haulage.can_keep_up(job, slower)
+}
+
+// Each roller waits for the one ahead, so another can make the last passes later. This drops
+// rollers from the end of the list if that gives a better night, whose job then lists the rest.
+pub fn steady_night(job: Job) -> Night {
+  // The chosen speed never outruns the average supply, and the paver never stops.
+  claim is_within_supply(job, result.pace)
+  claim never_stops(result)
+  claim is_marked_truly(result)
+
+  // It's the night of one of the choices, and no other choice beats it.
+  claim is_choice(job, result.job.rollers.speeds.size) returns _
+    and is_choice(job, result.job.rollers.speeds.size)
+  claim result.job == job.with_first_rollers(result.job.rollers.speeds.size)
+  claim night_with_whole_list(result.job) returns _ and night_with_whole_list(result.job) == result
+  claim every count: Int {
+    if is_choice(job, count) returns true {
+      if night_with_whole_list(job.with_first_rollers(count)) returns other {
+        not beats(other, result)
+      }
+    }
+  }
+
+  var best: Night? = none
+  for count in reverse 1..job.rollers.speeds.size + 1 {
+    invariant if best is some(kept) { kept.job.rollers.speeds.size >= count }
+    invariant every tried: Int {
+      if tried >= count and is_choice(job, tried) returns true {
+        if night_with_whole_list(job.with_first_rollers(tried)) returns other {
+          best is some(kept) and not beats(other, kept)
+        }
+      }
+    }
+
+    if not is_choice(job, count) { continue }
+    choice = job.with_first_rollers(count)
+
+    // Only a faster night can beat one with no cold patches, so most jobs plan just one night.
+    if best is some(kept) and kept.cold.is_empty() and kept.pace <= sustained_pace(choice) {
+      continue
+    }
+
+    night = night_with_whole_list(choice)
+    if best is some(kept) and not beats(night, kept) { continue }
+    best = night
+  }
+
+  best else panic("the first roller alone is a choice")
+}
+
+// A list whose last roller gets no passes gives the same night as the list without it, so it isn't
+// planned again.
+fn is_choice(job: Job, count: Int) -> Bool {
+  if not (1 <= count <= job.rollers.speeds.size) { return false }
+  working = lanes.share_passes(job.with_first_rollers(count), lanes.plan_lanes(job).size)
+  working.any(roller => roller.number == count)
+}
+
+// Fewer cold patches win, then the faster pace, and then the longer list of rollers.
+fn beats(night: Night, other: Night) -> Bool {
+  (night.cold.size, night.pace, -night.job.rollers.speeds.size)
+    < (other.cold.size, other.pace, -other.job.rollers.speeds.size)
+}
+
+// Adding rollers to the end of a list never leaves more patches cold.
+pub proof fn more_rollers_do_no_harm(job: Job, count: Int) {
+  require 1 <= count <= job.rollers.speeds.size
+  claim if steady_night(job) returns with_more {
+    if steady_night(job.with_first_rollers(count)) returns with_fewer {
+      with_more.cold.size <= with_fewer.cold.size
+    }
+  }
+
+  // Whatever is chosen from the shorter list is a choice for the longer one too.
+  fewer = job.with_first_rollers(count)
+  if steady_night(fewer) returns night {
+    chosen = night.job.rollers.speeds.size
+    prove 1 <= chosen <= count
+    prove identical(fewer.with_first_rollers(chosen), job.with_first_rollers(chosen))
+    prove is_choice(job, chosen) returns _ and is_choice(job, chosen)
+    prove night_with_whole_list(job.with_first_rollers(chosen)) returns _
+    prove night_with_whole_list(job.with_first_rollers(chosen)) == night
+  }
 }
 
 // What set the speed of a steady night.

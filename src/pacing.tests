@@ -92,3 +92,27 @@ test "one more roller never leaves more patches cold" (call: CloseCall) {
       <= steady_night(job.with_first_rollers(count)).cold.size
   }
 }
+
+// The model plans every list, with none of the short cuts.
+test "the choice of rollers matches a slow model" (call: CloseCall) {
+  job = call.job()
+  nights = List.filled_by(job.rollers.speeds.size, last => night_with_whole_list(Job {
+    ..job,
+    rollers: Speeds { speeds: job.rollers.speeds[..last + 1] },
+  }))
+
+  fewest = nights.filter(night => nights.all(other => night.cold.size <= other.cold.size))
+  longest = fewest.last_where(night => fewest.all(other => night.pace <= other.pace))
+    else panic("one of them is fastest")
+
+  // Their jobs may differ in rollers that have no passes, which nothing shows.
+  steady = steady_night(job)
+  expect Night { ..steady, job } == Night { ..longest, job }
+  expect reason_for_speed(steady) == reason_for_speed(longest)
+  expect hurried_night(steady, none)?.shifts == hurried_night(longest, none)?.shifts
+}
+
+test "a roller keeps its number when one ahead of it has no passes" {
+  job = Job { cooling: 6, rollers: Speeds { speeds: [4.5, 0.5, 4, 4] }, passes: 1 }
+  expect steady_night(job).shifts.map(shift => shift.roller.number) == [1, 3, 4]
+}

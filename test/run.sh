@@ -20,3 +20,9 @@ largest='--length 20000 --width 16 --thickness 300 --density 3000'
 [ "$(awk 'NR > 1 { tonnes += $3 } END { print tonnes }' sheet)" = 288000 ]
 "$PROGRAM" $largest --out largest.svg 2> summary
 [ "$(tail -n 1 largest.svg)" = '</svg>' ]
+
+# A long list of rollers, of which only the first two do any good.
+"$PROGRAM" --length 20000 --cooling 6 --rollers 4.5,4 --out two.svg 2> summary
+"$PROGRAM" --length 20000 --cooling 6 --rollers "4.5$(printf ',4%.0s' $(seq 2000))" \
+  --out many.svg 2> summary
+cmp two.svg many.svg
