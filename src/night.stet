@@ -50,7 +50,7 @@ pub spec fn is_marked_truly(night: Night) -> Bool {
   )
 }
 
-pub fn all_passes(shifts: [Shift]) -> List<Pass> { shifts.flat_map(shift => shift.passes) }
+fn all_passes(shifts: [Shift]) -> List<Pass> { shifts.flat_map(shift => shift.passes) }
 
 pub fn Night.patch_count(self) -> Int { @rows.size * @lanes.size }
 

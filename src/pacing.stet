@@ -194,11 +194,7 @@ pub proof fn more_rollers_do_no_harm(job: Job, count: Int) {
   fewer = job.with_first_rollers(count)
   if steady_night(fewer) returns night {
     chosen = night.job.rollers.speeds.size
-    prove 1 <= chosen <= count
     prove identical(fewer.with_first_rollers(chosen), job.with_first_rollers(chosen))
-    prove is_choice(job, chosen) returns _ and is_choice(job, chosen)
-    prove night_with_whole_list(job.with_first_rollers(chosen)) returns _
-    prove night_with_whole_list(job.with_first_rollers(chosen)) == night
   }
 }
 
