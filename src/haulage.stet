@@ -46,23 +46,7 @@ pub fn paving_starts_at(job: Job) -> Micros {
 // The plant sends asphalt out at the pace at which the paver lays it, so that none cools for longer
 // than it has to. A load goes late if its truck isn't back, or the plant is busy.
 pub fn schedule(job: Job, pace: Pace) -> List<Trip> {
-  claim result.sum(trip => trip.load.kg) == job.total_kg()
-  claim every trip in result {
-    fits_its_truck(trip.load, job) and takes_its_time(trip, job, pace)
-  }
-
-  claim is_in_order(result)
-  claim every index in 1..result.size { follows(result[index - 1], result[index]) }
-
-  // No truck is in two places at once.
-  claim every later in 0..result.size {
-    every earlier in 0..later {
-      if result[earlier].load.truck == result[later].load.truck {
-        result[earlier].back_at <= result[later].loading_at
-      }
-    }
-  }
-
+  claim is_schedule_of(result, job, pace)
   claim if can_keep_up(job, pace) {
     every trip in result { is_on_time(trip, job, pace) }
   }
@@ -137,6 +121,29 @@ fn plan_trip(job: Job, pace: Pace, load: Load, truck_back_at: Micros, free_at: F
     back_at,
     laying_at,
     laid_at,
+  }
+}
+
+// The loads add up to just what the road needs, and the job's trucks could really bring them so.
+pub spec fn is_schedule_of(trips: [Trip], job: Job, pace: Pace) -> Bool {
+  trips.size > 0
+    and trips.sum(trip => trip.load.kg) == job.total_kg()
+    and every trip in trips {
+      fits_its_truck(trip.load, job) and takes_its_time(trip, job, pace)
+    }
+    and is_in_order(trips)
+    and every index in 1..trips.size { follows(trips[index - 1], trips[index]) }
+    and is_never_double_booked(trips)
+}
+
+// No truck is in two places at once.
+pub spec fn is_never_double_booked(trips: [Trip]) -> Bool {
+  every later in 0..trips.size {
+    every earlier in 0..later {
+      if trips[earlier].load.truck == trips[later].load.truck {
+        trips[earlier].back_at <= trips[later].loading_at
+      }
+    }
   }
 }
 

@@ -71,6 +71,10 @@ pub Job is cli.Cli {
 
 // The asphalt that the road takes, rounded up to a whole kilogram.
 pub fn Job.total_kg(self) -> Int {
+  // Meters by centimeters by millimeters gives the volume in 100,000ths of a cubic meter.
+  spec volume = @length * @width.units * @thickness
+  claim (result - 1) * 100_000 < volume * @density <= result * 100_000
+
   (@length * @width.units * @thickness * @density).ceil_div(100 * 1000)
 }
 

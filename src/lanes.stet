@@ -8,18 +8,24 @@ pub const reversal = 6 * second
 // What a drum covers, in centimeters from the mat's left edge.
 pub data Lane { left_cm: Int, right_cm: Int }
 
+// The lanes reach both edges, none is wider than a drum or off the mat, and each overlaps the next.
+pub spec fn cover_the_mat(lanes: [Lane], job: Job) -> Bool {
+  lanes.size > 0
+    and lanes[0].left_cm == 0
+    and lanes[lanes.size - 1].right_cm == job.width.units
+    and every lane in lanes {
+      lane.right_cm - lane.left_cm == min(job.drum.units, job.width.units)
+        and 0 <= lane.left_cm
+        and lane.right_cm <= job.width.units
+    }
+    and every index in 1..lanes.size {
+      lanes[index - 1].right_cm - lanes[index].left_cm >= job.overlap.units
+    }
+}
+
 // The fewest lanes that overlap enough, spread evenly from edge to edge.
 pub fn plan_lanes(job: Job) -> List<Lane> {
-  claim result.size > 0
-    and result[0].left_cm == 0
-    and result[result.size - 1].right_cm == job.width.units
-  claim every lane in result {
-    lane.right_cm - lane.left_cm == min(job.drum.units, job.width.units)
-  }
-
-  claim every index in 1..result.size {
-    result[index - 1].right_cm - result[index].left_cm >= job.overlap.units
-  }
+  claim cover_the_mat(result, job)
 
   drum_cm = min(job.drum.units, job.width.units)
   spare_cm = job.width.units - drum_cm

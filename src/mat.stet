@@ -16,10 +16,17 @@ pub data Row {
   cold_at: Micros,    // Its oldest asphalt, which is at `from_m`, gets too cold to roll.
 }
 
+// The rows run from end to end of the road, and each is 5 m long, apart from the last.
+pub spec fn cover_the_road(rows: [Row], job: Job) -> Bool {
+  rows.size > 0 and rows[rows.size - 1].to_m == job.length and every index, row in rows {
+    row.from_m == index * 5
+      and row.from_m < row.to_m
+      and row.to_m == min(row.from_m + 5, job.length)
+  }
+}
+
 pub fn lay_rows(job: Job, pace: Pace, trips: [Trip]) -> List<Row> {
-  // The rows cover the whole road.
-  claim result.size > 0 and result[0].from_m == 0 and result[result.size - 1].to_m == job.length
-  claim every index in 1..result.size { result[index].from_m == result[index - 1].to_m }
+  claim cover_the_road(result, job)
 
   var rows = List<Row>()
   for index in 0..job.length.ceil_div(row_meters) {

@@ -7,21 +7,25 @@ import ./patches { Patch }
 import ./rolling { Pass, Shift }
 import ./units { Micros, Pace }
 
-pub data Night {
-  job: Job,
-  pace: Pace,
-  trips: List<Trip>,
-  stops: List<Stop>,
-  rows: List<Row>,
-  lanes: List<Lane>,
-  shifts: List<Shift>,
-  cold: List<Patch>,
+// The claims here hold of every night, steady or hurried, since only this module can make one.
+pub type Night {
+  pub readonly job: Job,
+  pub readonly pace: Pace,
+  pub readonly trips: List<Trip>,
+  pub readonly stops: List<Stop>,
+  pub readonly rows: List<Row>,
+  pub readonly lanes: List<Lane>,
+  pub readonly shifts: List<Shift>,
+  pub readonly cold: List<Patch>,
 }
+  claim haulage.is_schedule_of(@trips, @job, @pace)
+  claim mat.cover_the_road(@rows, @job)
+  claim lanes.cover_the_mat(@lanes, @job)
+  claim is_marked_truly(self)
 
 pub fn Night.new(job: Job, pace: Pace) -> Night {
   claim result.job == job and result.pace == pace
   claim if haulage.can_keep_up(job, pace) { never_stops(result) }
-  claim is_marked_truly(result)
 
   trips = haulage.schedule(job, pace)
   rows = mat.lay_rows(job, pace, trips)
@@ -40,7 +44,7 @@ pub spec fn never_stops(night: Night) -> Bool {
 }
 
 // A patch is marked exactly when it cools before the working rollers have given it its passes.
-pub spec fn is_marked_truly(night: Night) -> Bool {
+spec fn is_marked_truly(night: Night) -> Bool {
   patches.marks_just_the_cold(
     night.cold,
     night.rows,

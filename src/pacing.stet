@@ -2,7 +2,7 @@
 import ./haulage { changeover, paving_starts_at, tipping_pace }
 import ./job { Job, PaverSpeed }
 import ./lanes { usual_stretch_m }
-import ./night { Night, is_marked_truly, never_stops }
+import ./night { Night, never_stops }
 import ./units { Micros, Pace }
 
 // What can hold the paver back.
@@ -99,7 +99,6 @@ fn night_with_whole_list(job: Job) -> Night {
   claim result.job == job and result.pace >= sustained_pace(job)
   claim is_within_supply(job, result.pace)
   claim never_stops(result)
-  claim is_marked_truly(result)
 
   sustained = sustained_pace(job)
   var best = Night(job, sustained)
@@ -125,7 +124,6 @@ pub fn steady_night(job: Job) -> Night {
   // The chosen speed never outruns the average supply, and the paver never stops.
   claim is_within_supply(job, result.pace)
   claim never_stops(result)
-  claim is_marked_truly(result)
 
   // It's the night of one of the choices, and no other choice beats it.
   claim is_choice(job, result.job.rollers.speeds.size) returns _

@@ -107,7 +107,9 @@ test "the choice of rollers matches a slow model" (call: CloseCall) {
 
   // Their jobs may differ in rollers that have no passes, which nothing shows.
   steady = steady_night(job)
-  expect Night { ..steady, job } == Night { ..longest, job }
+  expect (steady.pace, steady.trips, steady.stops) == (longest.pace, longest.trips, longest.stops)
+  expect (steady.rows, steady.lanes) == (longest.rows, longest.lanes)
+  expect (steady.shifts, steady.cold) == (longest.shifts, longest.cold)
   expect reason_for_speed(steady) == reason_for_speed(longest)
   expect hurried_night(steady, none)?.shifts == hurried_night(longest, none)?.shifts
 }
