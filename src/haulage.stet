@@ -170,12 +170,13 @@ pub spec fn is_in_order(trips: [Trip]) -> Bool {
   }
 }
 
-// The plant, the hopper and the screed each take one load at a time.
+// The plant, the hopper and the screed each take one load at a time. The paver only waits if the
+// next truck hasn't started to tip.
 pub spec fn follows(earlier: Trip, later: Trip) -> Bool {
   later.load.before_kg == earlier.load.before_kg + earlier.load.kg
     and earlier.leaves_at <= later.loading_at
     and earlier.emptied_at + changeover <= later.tipping_at
-    and earlier.laid_at <= later.laying_at
+    and later.laying_at == max(earlier.laid_at, later.tipping_at)
 }
 
 // The plant, the hopper and the fleet can each handle asphalt as fast as the paver lays it.
@@ -209,7 +210,31 @@ spec fn is_free_in_time(free_at: FreeAt, before_kg: Int, job: Job, pace: Pace) -
     and free_at.screed == needed_at
 }
 
+// There's one stop for each time that the paver waits between two loads.
+pub spec fn are_the_stops(stops: [Stop], trips: [Trip]) -> Bool {
+  stops.size == range_list(1, trips.size).count(index => waits_for(trips, index))
+    and every stop in stops {
+      any index in 1..trips.size { is_wait_between(stop, trips[index - 1], trips[index]) }
+    }
+    and every index in 1..trips.size {
+      not waits_for(trips, index)
+        or any stop in stops { is_wait_between(stop, trips[index - 1], trips[index]) }
+    }
+}
+
+pub spec fn waits_for(trips: [Trip], index: Int) -> Bool {
+  1 <= index < trips.size and trips[index - 1].laid_at < trips[index].laying_at
+}
+
+pub spec fn is_wait_between(stop: Stop, earlier: Trip, later: Trip) -> Bool {
+  stop.from == earlier.laid_at
+    and stop.until == later.laying_at
+    and stop.from < stop.until
+    and stop.laid_kg == later.load.before_kg
+}
+
 pub fn find_stops(trips: [Trip]) -> List<Stop> {
+  claim are_the_stops(result, trips)
   claim result.is_empty()
     == every index in 1..trips.size { trips[index].laying_at <= trips[index - 1].laid_at }
 

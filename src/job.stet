@@ -78,12 +78,19 @@ pub fn Job.total_kg(self) -> Int {
   (@length * @width.units * @thickness * @density).ceil_div(100 * 1000)
 }
 
+// At this pace the road is laid no later than it would be at this many meters a minute.
+pub spec fn Job.can_reach(self, pace: Int, speed: Speed) -> Bool {
+  @total_kg() * pace * speed.units <= @length * 60_000_000 * 1000
+}
+
 // The paver's speed in meters a minute, rounded down.
 pub fn Job.speed_at(self, pace: Pace) -> Speed {
   Speed.units(@length * minute * 1000 / (@total_kg() * pace))
 }
 
 pub fn Job.pace_at(self, speed: PaverSpeed) -> Pace {
+  claim every pace: Int { @can_reach(pace, speed) == (pace <= result) }
+
   @length * minute * 1000 / (@total_kg() * speed.units)
 }
 

@@ -19,6 +19,7 @@ pub type Night {
   pub readonly cold: List<Patch>,
 }
   claim haulage.is_schedule_of(@trips, @job, @pace)
+  claim haulage.are_the_stops(@stops, @trips)
   claim mat.cover_the_road(@rows, @job)
   claim lanes.cover_the_mat(@lanes, @job)
   claim is_marked_truly(self)

@@ -205,6 +205,19 @@ pub fn reason_for_speed(steady: Night) -> Str {
 // The same job at a speed that nobody should choose, which is twice the steady one unless it's
 // given. Returns none if that speed is no faster.
 pub fn hurried_night(steady: Night, speed: PaverSpeed?) -> Night? {
+  claim if result is some(hurried) { hurried.job == steady.job and hurried.pace < steady.pace }
+
+  // It's at the speed that was asked for, to within a microsecond a kilogram.
+  claim if speed is some(given) {
+    (result is none) == steady.job.can_reach(steady.pace, given)
+      and if result is some(hurried) {
+        steady.job.can_reach(hurried.pace, given)
+          and not steady.job.can_reach(hurried.pace + 1, given)
+      }
+  } else {
+    result is some(hurried) and hurried.pace * 2 <= steady.pace <= hurried.pace * 2 + 1
+  }
+
   pace = if speed is some(given) { steady.job.pace_at(given) } else { steady.pace / 2 }
   if pace >= steady.pace { return none }
   Night(steady.job, pace)
