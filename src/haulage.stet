@@ -62,6 +62,7 @@ pub fn schedule(job: Job, pace: Pace) -> List<Trip> {
     invariant trips.size == index and every done, trip in trips { trip.load == loads[done] }
     invariant every trip in trips { trip.back_at <= trucks_back_at[trip.load.truck] }
     invariant if trips.last() is some(last) { free_at == free_after(last) }
+    invariant free_at.screed - free_at.hopper - changeover <= job.hopper_kg() * pace
     invariant if can_keep_up(job, pace) and index < loads.size {
       is_free_in_time(free_at, loads[index].before_kg, job, pace)
         and every later in loads[index..] { trucks_back_at[later.truck] <= later.before_kg * pace }
@@ -85,6 +86,9 @@ fn free_after(trip: Trip) -> FreeAt {
 
 fn plan_trip(job: Job, pace: Pace, load: Load, truck_back_at: Micros, free_at: FreeAt) -> Trip {
   claim takes_its_time(result, job, pace)
+  claim if free_at.screed - free_at.hopper - changeover <= job.hopper_kg() * pace {
+    waits_for_room(result, job, pace)
+  }
 
   // One load that goes on time leaves everything free in time for the next.
   spec goes_on_time = can_keep_up(job, pace)
@@ -129,7 +133,9 @@ pub spec fn is_schedule_of(trips: [Trip], job: Job, pace: Pace) -> Bool {
   trips.size > 0
     and trips.sum(trip => trip.load.kg) == job.total_kg()
     and every trip in trips {
-      fits_its_truck(trip.load, job) and takes_its_time(trip, job, pace)
+      fits_its_truck(trip.load, job)
+        and takes_its_time(trip, job, pace)
+        and waits_for_room(trip, job, pace)
     }
     and is_in_order(trips)
     and every index in 1..trips.size { follows(trips[index - 1], trips[index]) }
@@ -157,6 +163,12 @@ pub spec fn takes_its_time(trip: Trip, job: Job, pace: Pace) -> Bool {
     and trip.arrives_at - trip.leaves_at == job.haul * 60_000_000
     and trip.back_at - trip.emptied_at == job.haul * 60_000_000
     and trip.laid_at - trip.laying_at == trip.load.kg * pace
+}
+
+// As a truck starts to tip, and as it finishes, the paver has at most a hopperful left to lay.
+pub spec fn waits_for_room(trip: Trip, job: Job, pace: Pace) -> Bool {
+  trip.laying_at - trip.tipping_at <= job.hopper_kg() * pace
+    and trip.laid_at - trip.emptied_at <= job.hopper_kg() * pace
 }
 
 // Loads leave and are laid in turn, and each knows the weight of those before it.

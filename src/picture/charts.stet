@@ -13,7 +13,7 @@ const stock_width = 340.0
 
 // One bar for all of the job's asphalt. What's still at the plant is left dark.
 pub fn stock_bar(film: Film, night: Night) -> Html {
-  stocks = ledger.turning_points(night.trips).map(at => (at, ledger.stock_at(night.trips, at)))
+  stocks = ledger.turning_points(night.trips).map(at => (at, ledger.stock_at(night, at)))
   scale = stock_width / F64(night.job.total_kg())
   """
     <rect width='{stock_width}' height='22' fill='{unpaved}'/>

@@ -8,7 +8,7 @@ import ./layout { hot, machine_yellow, mat_height }
 // The hopper is drawn as full as the ledger says that it is.
 pub fn paver(film: Film, night: Night) -> Html {
   fullness = ledger.turning_points(night.trips).map(at => {
-    Key { at, x: F64(ledger.stock_at(night.trips, at).in_hopper_kg) / F64(night.job.hopper_kg()) }
+    Key { at, x: F64(ledger.stock_at(night, at).in_hopper_kg) / F64(night.job.hopper_kg()) }
   })
 
   asphalt = film.animate(:stretch, fullness, "<rect y='-23' width='26' height='46' fill='{hot}'/>")
