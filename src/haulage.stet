@@ -35,7 +35,20 @@ pub fn round_trip(job: Job) -> Micros {
 
 // The average supply: what the trucks can bring, or what the plant can load if that's less.
 pub fn supply_pace(job: Job) -> Pace {
+  claim every pace: Pace { is_within_supply(job, pace) == (pace >= result) }
+
   max(round_trip(job).ceil_div(job.trucks.total_kg()), job.plant_pace())
+}
+
+// In the time that the paver takes to lay a load from every truck, any truck can load, drive, tip
+// and return. And the paver lays no more in an hour than the plant makes.
+pub spec fn is_within_supply(job: Job, pace: Pace) -> Bool {
+  pace * job.plant * 1000 >= 3_600_000_000 and every size in job.trucks.sizes {
+    job.trucks.total_kg() * pace
+      >= size.units * 100 * (job.plant_pace() + tipping_pace)
+        + 2 * job.haul * 60_000_000
+        + changeover
+  }
 }
 
 // When the paver sets off. Even the largest truck has had time to get there early.

@@ -85,6 +85,9 @@ pub spec fn Job.can_reach(self, pace: Int, speed: Speed) -> Bool {
 
 // The paver's speed in meters a minute, rounded down.
 pub fn Job.speed_at(self, pace: Pace) -> Speed {
+  claim result >= 0
+  claim every speed: Speed { @can_reach(pace, speed) == (speed <= result) }
+
   Speed.units(@length * minute * 1000 / (@total_kg() * pace))
 }
 
@@ -97,7 +100,13 @@ pub fn Job.pace_at(self, speed: PaverSpeed) -> Pace {
 pub fn Job.hopper_kg(self) -> Int { @hopper.units * 100 }
 pub fn Job.haul_time(self) -> Micros { @haul * minute }
 pub fn Job.early_time(self) -> Micros { @early * minute }
-pub fn Job.plant_pace(self) -> Pace { hour.ceil_div(@plant * 1000) }
+
+// The fastest pace at which the plant loads no more than its tonnes an hour.
+pub fn Job.plant_pace(self) -> Pace {
+  claim every pace: Int { (pace * @plant * 1000 >= 3_600_000_000) == (pace >= result) }
+
+  hour.ceil_div(@plant * 1000)
+}
 
 // How long asphalt that came straight from the plant would stay warm enough to roll.
 pub fn Job.warm_time(self) -> Micros { (@mix_temp - @min_temp) * 100 * minute / @cooling.units }

@@ -1,5 +1,5 @@
 // Picks the speed that the crew can keep up all night, and the rollers that work at it.
-import ./haulage { changeover, paving_starts_at, tipping_pace }
+import ./haulage { changeover, is_within_supply, paving_starts_at, tipping_pace }
 import ./job { Job, PaverSpeed }
 import ./lanes { usual_stretch_m }
 import ./night { Night, never_stops }
@@ -80,17 +80,6 @@ pub fn sustained_pace(job: Job) -> Pace {
 proof fn keeping_up_is_within_supply(job: Job, pace: Pace) {
   require haulage.can_keep_up(job, pace)
   claim is_within_supply(job, pace)
-}
-
-// In the time that the paver takes to lay a load from every truck, any truck can load, drive, tip
-// and return. And the paver lays no more in an hour than the plant makes.
-pub spec fn is_within_supply(job: Job, pace: Pace) -> Bool {
-  pace * job.plant * 1000 >= 3_600_000_000 and every size in job.trucks.sizes {
-    job.trucks.total_kg() * pace
-      >= size.units * 100 * (job.plant_pace() + tipping_pace)
-        + 2 * job.haul * 60_000_000
-        + changeover
-  }
 }
 
 // Rollers that keep up can still trail too far behind a mat that cools quickly. So if patches go

@@ -3,6 +3,7 @@ import ./haulage
 import ./night { Night }
 import ./pacing
 import ./words
+import ./job { Job }
 
 pub fn summary(steady: Night, hurried: Night) -> Text {
   job = steady.job
@@ -15,6 +16,25 @@ pub fn summary(steady: Night, hurried: Night) -> Text {
     Hurried: {words.speed(job, hurried.pace)}, for comparison.
              {outcome(hurried)}
     """
+}
+
+// The steady speed that's shown is never above the supply that's shown, and a crew that keeps to it
+// doesn't outrun the trucks or the plant.
+pub proof fn shown_speed_is_within_supply(job: Job) {
+  claim if pacing.steady_night(job) returns steady {
+    words.shown_speed(steady.job, steady.pace)
+      <= words.shown_speed(steady.job, haulage.supply_pace(steady.job))
+  }
+
+  claim if pacing.steady_night(job) returns steady {
+    haulage.is_within_supply(job, steady.pace)
+      and job.can_reach(steady.pace, words.shown_speed(steady.job, steady.pace))
+  }
+
+  if pacing.steady_night(job) returns steady {
+    prove haulage.is_within_supply(steady.job, steady.pace)
+    words.slower_is_never_shown_faster(steady.job, haulage.supply_pace(steady.job), steady.pace)
+  }
 }
 
 fn rolling_plan(night: Night) -> Text {

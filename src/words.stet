@@ -1,6 +1,6 @@
 // Writes quantities as the crew would read them.
 import time { TimeOfDay }
-import ./job { Job }
+import ./job { Job, Speed }
 import ./units { Micros, Pace, hour, minute, second }
 
 type Tonnes = Decimal(3)
@@ -13,13 +13,35 @@ pub fn road(job: Job) -> Text {
   "{job.length.with_commas()} m by {width} m, {job.thickness} mm thick"
 }
 
-// Rounds down, so that a crew that keeps to this speed isn't faster than the plan.
 pub fn speed(job: Job, pace: Pace) -> Text {
+  shown = shown_speed(job, pace)
+  if shown == 0 { "under 0.001 m/min" } else { "{shown.text().without_trailing_zeros()} m/min" }
+}
+
+// Rounds down, so that a crew that keeps to this speed isn't faster than the plan.
+pub fn shown_speed(job: Job, pace: Pace) -> Speed {
+  claim result >= 0 and job.can_reach(pace, result)
+
+  // Less than one step of its last digit is dropped.
+  claim if result >= 1 { result.units % 10 == 0 }
+  claim every speed: Speed {
+    if job.can_reach(pace, speed) {
+      speed.units < result.units + if result < 1 { 1 } else { 10 }
+    }
+  }
+
   exact = job.speed_at(pace)
-  if exact == 0 { return "under 0.001 m/min" }
-  shown =
-    exact.round(if exact < 1 { 3 } else { 2 }, :down) else panic("rounding down can't overflow")
-  "{shown.text().without_trailing_zeros()} m/min"
+  exact.round(if exact < 1 { 3 } else { 2 }, :down) else panic("rounding down can't overflow")
+}
+
+pub proof fn slower_is_never_shown_faster(job: Job, pace: Pace, slower: Pace) {
+  claim if slower >= pace { shown_speed(job, slower) <= shown_speed(job, pace) }
+
+  shown = shown_speed(job, slower)
+  if slower >= pace {
+    prove job.total_kg() * pace <= job.total_kg() * slower
+    prove job.can_reach(pace, shown)
+  }
 }
 
 // Rounds up, so that no stop is too short to count.

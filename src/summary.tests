@@ -1,0 +1,37 @@
+import ./job { Speed }
+import ./samples { Sample }
+
+// The m/min on the line that has this heading.
+fn speed_on(text: Str, heading: Str) -> F64 {
+  line = text.lines().first_where(line => line.starts_with(heading)) else panic("no such line")
+  if line.contains("under 0.001") { return 0 }
+  number = line.cut_text(" m/min").0.words().last() else panic("no speed")
+  F64(Speed.read(number) else panic("that's no speed"))
+}
+
+// The model is in minutes and tonnes, and uses none of the plan's own arithmetic.
+fn supply_in_meters_a_minute(job: Job) -> F64 {
+  sizes = job.trucks.sizes.map(size => F64(size))
+  largest = sizes.max() else panic("a fleet has a truck")
+  plant = F64(job.plant) / 60
+  round_trip = largest / plant + largest / 10 + 2 * F64(job.haul) + 0.75
+  min(sizes.sum() / round_trip, plant) / (F64(job.total_kg()) / 1000 / F64(job.length))
+}
+
+// How fast the screed really moves, leaving out its stops.
+fn meters_a_minute(night: Night) -> F64 {
+  F64(night.job.length) * 6e7 / F64(night.trips.sum(trip => trip.laid_at - trip.laying_at))
+}
+
+// Paces are whole microseconds, which can make the supply a little slower than the model's.
+fn is_rounded_down(shown: F64, exact: F64) -> Bool { exact * 0.999 - 0.01 < shown <= exact + 1e-9 }
+
+test "each speed in the summary is the one that its line names" (sample: Sample) {
+  hurried = sample.night()
+  steady = Night(hurried.job, pacing.sustained_pace(hurried.job))
+  text = summary(steady, hurried)
+  expect is_rounded_down(speed_on(text, "Supply:"), supply_in_meters_a_minute(steady.job))
+  expect is_rounded_down(speed_on(text, "Steady:"), meters_a_minute(steady))
+  expect is_rounded_down(speed_on(text, "Hurried:"), meters_a_minute(hurried))
+  expect speed_on(text, "Steady:") <= speed_on(text, "Supply:")
+}
