@@ -21,6 +21,7 @@ pub type Night {
   claim haulage.is_schedule_of(@trips, @job, @pace)
   claim haulage.are_the_stops(@stops, @trips)
   claim mat.cover_the_road(@rows, @job)
+  claim every row in @rows { mat.is_timed_truly(row, @job, @pace, @trips) }
   claim lanes.cover_the_mat(@lanes, @job)
   claim is_marked_truly(self)
 
