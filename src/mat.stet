@@ -27,6 +27,14 @@ pub spec fn cover_the_road(rows: [Row], job: Job) -> Bool {
   }
 }
 
+// Each row starts where the last one ends, and none is finished before an earlier one.
+pub spec fn are_laid_in_turn(rows: [Row]) -> Bool {
+  every index in 1..rows.size { rows[index].from_m == rows[index - 1].to_m }
+    and every later in 0..rows.size {
+      every earlier in 0..later { rows[earlier].laid_at <= rows[later].laid_at }
+    }
+}
+
 // A row's times are those of its asphalt, taken a kilogram at a time. It's never said to be warm
 // when some of that is cold, and never said to go cold more than 2 microseconds too soon.
 pub spec fn is_timed_truly(row: Row, job: Job, pace: Pace, trips: [Trip]) -> Bool {
@@ -81,6 +89,7 @@ pub fn lay_rows(job: Job, pace: Pace, trips: [Trip]) -> List<Row> {
   proved require is_schedule_of(trips, job, pace)
   claim cover_the_road(result, job)
   claim every row in result { is_timed_truly(row, job, pace, trips) }
+  claim are_laid_in_turn(result) by { true_times_are_in_turn(result, job, pace, trips) }
 
   var rows = List<Row>()
   for index in 0..job.length.ceil_div(row_meters) {

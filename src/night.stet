@@ -23,6 +23,9 @@ pub type Night {
   claim mat.cover_the_road(@rows, @job)
   claim every row in @rows { mat.is_timed_truly(row, @job, @pace, @trips) }
   claim lanes.cover_the_mat(@lanes, @job)
+  claim lanes.share_the_work(@shifts.map(shift => shift.roller), @job, @lanes.size)
+  claim every shift in @shifts { rolling.is_driven_truly(shift, @rows) }
+  claim rolling.never_collide(@shifts, @rows)
   claim is_marked_truly(self)
 
 pub fn Night.new(job: Job, pace: Pace) -> Night {
@@ -54,6 +57,23 @@ spec fn is_marked_truly(night: Night) -> Bool {
     night.shifts.flat_map(shift => shift.passes),
     night.job.passes,
   )
+}
+
+// A patch is never marked because its passes weren't planned, but only because they came too late.
+pub proof fn every_patch_is_rolled(night: Night, row: Int, lane: Int) {
+  require 0 <= row < night.rows.size, 0 <= lane < night.lanes.size
+  claim rolling.passes_over(night.shifts.flat_map(shift => shift.passes), row, lane)
+    >= night.job.passes
+
+  shifts_add_up(night.shifts, night.rows, row, lane)
+}
+
+proof fn shifts_add_up(shifts: [Shift], rows: [Row], row: Int, lane: Int) {
+  require 0 <= row < rows.size, every shift in shifts { rolling.is_driven_truly(shift, rows) }
+  claim rolling.passes_over(shifts.flat_map(shift => shift.passes), row, lane)
+    == lanes.passes_in(shifts.map(shift => shift.roller), lane)
+
+  if shifts.size > 0 { shifts_add_up(shifts[..shifts.size - 1], rows, row, lane) }
 }
 
 fn all_passes(shifts: [Shift]) -> List<Pass> { shifts.flat_map(shift => shift.passes) }

@@ -1,8 +1,10 @@
 // Drives the rollers behind the paver. Each works to and fro over a stretch of rows, and then moves
 // up to the next, always a row short of the machine ahead.
+part proofs/rolling
+
 import ./job { Job }
 import ./lanes { Roller, reversal }
-import ./mat { Row }
+import ./mat { Row, are_laid_in_turn }
 import ./units { Micros }
 
 const longest_stretch_rows = 10
@@ -33,9 +35,78 @@ pub fn Pass.ends_at(self) -> Micros { @reaches_at(@to_m) }
 // One roller's night. `cleared_at` has the time at which it's done with each row.
 pub data Shift { roller: Roller, passes: List<Pass>, cleared_at: List<Micros> }
 
+// The roller could really make these passes, and they give each row its whole pattern.
+pub spec fn is_driven_truly(shift: Shift, rows: [Row]) -> Bool {
+  is_one_drive(shift.passes, shift.roller, rows) and every row in 0..rows.size {
+    every lane: Int {
+      passes_over(shift.passes, row, lane) == shift.roller.pattern.count_of(lane)
+    }
+  }
+}
+
+// Each pass is at the roller's own speed, and starts where the last one ended, once it has
+// reversed.
+pub spec fn is_one_drive(passes: [Pass], roller: Roller, rows: [Row]) -> Bool {
+  every pass in passes {
+    crosses_its_rows(pass, rows) and pass.micros_per_meter == roller.micros_per_meter
+  }
+    and every index in 1..passes.size {
+      passes[index].from_m == passes[index - 1].to_m
+        and passes[index].starts_at >= finishes_at(passes[index - 1]) + 6_000_000
+    }
+}
+
+// The drum drives from one end of the rows that the pass lists to the other.
+pub spec fn crosses_its_rows(pass: Pass, rows: [Row]) -> Bool {
+  if not (0 <= pass.first_row < pass.end_row <= rows.size) { return false }
+  (near_m, far_m) = (rows[pass.first_row].from_m, rows[pass.end_row - 1].to_m)
+  (pass.from_m == near_m and pass.to_m == far_m) or (pass.from_m == far_m and pass.to_m == near_m)
+}
+
+pub spec fn finishes_at(pass: Pass) -> Micros {
+  pass.starts_at + (pass.to_m - pass.from_m).abs() * pass.micros_per_meter
+}
+
+pub spec fn passes_over(passes: [Pass], row: Int, lane: Int) -> Int {
+  passes.count(pass => pass.lane == lane and pass.first_row <= row < pass.end_row)
+}
+
+// No pass starts until the screed has left its rows, and the row after them.
+pub spec fn stays_behind_the_paver(shift: Shift, rows: [Row]) -> Bool {
+  every pass in shift.passes {
+    every index, row in rows { index > pass.end_row or row.laid_at < pass.starts_at }
+  }
+}
+
+// No pass starts until the roller ahead has left its rows for good, and the row after them.
+pub spec fn stays_behind(shift: Shift, ahead: Shift) -> Bool {
+  every pass in shift.passes {
+    every other in ahead.passes {
+      other.first_row > pass.end_row or finishes_at(other) < pass.starts_at
+    }
+  }
+}
+
+// No roller drives through the paver, or through the roller ahead.
+pub spec fn never_collide(shifts: [Shift], rows: [Row]) -> Bool {
+  every shift in shifts { stays_behind_the_paver(shift, rows) }
+    and every place in 1..shifts.size { stays_behind(shifts[place], shifts[place - 1]) }
+}
+
 pub fn plan_shifts(job: Job, rows: [Row], rollers: [Roller]) -> List<Shift> {
+  proved require are_laid_in_turn(rows), every roller in rollers { can_work(roller) }
+  claim result.map(shift => shift.roller) == rollers
+  claim every shift in result { is_driven_truly(shift, rows) }
+  claim never_collide(result, rows)
+
   var shifts = List<Shift>()
   for roller in rollers {
+    invariant if shifts.last() is some(last) {
+      clears_in_turn(last)
+        and last.cleared_at.size == rows.size
+        and every index, row in rows { row.laid_at <= last.cleared_at[index] }
+    }
+
     shift = if shifts.last() is some(ahead) {
       follow(roller, rows, ahead.cleared_at, patience: 0)
     } else {
@@ -51,38 +122,84 @@ pub fn plan_shifts(job: Job, rows: [Row], rollers: [Roller]) -> List<Shift> {
 // `ahead_cleared_at` has the time at which the machine ahead is done with each row.
 fn follow(roller: Roller, rows: [Row], ahead_cleared_at: [Micros], patience: Micros) -> Shift {
   require ahead_cleared_at.size == rows.size
+  proved require are_laid_in_turn(rows),
+    can_work(roller),
+    never_falls(ahead_cleared_at),
+    patience >= 0
+  claim result.roller == roller and result.cleared_at.size == rows.size
+  claim is_driven_truly(result, rows)
+  claim clears_in_turn(result) and waits_its_turn(result.passes, ahead_cleared_at)
+  claim every row, at in result.cleared_at { ahead_cleared_at[row] <= at }
 
   var shift = Shift { roller, passes: [], cleared_at: [] }, now = 0
   while shift.cleared_at.size < rows.size {
+    invariant every row, at in shift.cleared_at { ahead_cleared_at[row] <= at <= now }
+    invariant adds_the_pattern([], shift.passes, 0, shift.cleared_at.size, roller.pattern)
+
     first_row = shift.cleared_at.size
     wanted_at = free_at(ahead_cleared_at, first_row + wanted_stretch_rows - 1)
     now = max(now, min(wanted_at, free_at(ahead_cleared_at, first_row) + patience))
 
     var end_row = first_row + 1
     furthest_row = min(first_row + longest_stretch_rows, rows.size)
-    while end_row < furthest_row and free_at(ahead_cleared_at, end_row) <= now { end_row += 1 }
+    while end_row < furthest_row and free_at(ahead_cleared_at, end_row) <= now {
+      invariant first_row < end_row <= rows.size
+        and ahead_cleared_at[min(end_row, rows.size - 1)] <= now
 
-    var from_m = rows[first_row].from_m, to_m = rows[end_row - 1].to_m
-    for lane in roller.pattern {
-      pass = Pass {
-        lane,
-        first_row,
-        end_row,
-        from_m,
-        to_m,
-        starts_at: now + reversal,
-        micros_per_meter: roller.micros_per_meter,
-      }
-
-      shift.passes.push(pass)
-      now = pass.ends_at()
-      swap(edit from_m, edit to_m)
+      end_row += 1
     }
 
+    now = roll_stretch(edit shift.passes, roller, rows, first_row, end_row, now)
     shift.cleared_at.grow_to(end_row, now)
   }
 
   shift
+}
+
+// Adds the roller's pattern over these rows, and returns when it's done.
+fn roll_stretch(
+  edit passes: List<Pass>,
+  roller: Roller,
+  rows: [Row],
+  first_row: Int,
+  end_row: Int,
+  ready_at: Micros,
+) -> Micros {
+  proved require 0 <= first_row < end_row <= rows.size, can_work(roller)
+  proved require is_one_drive(passes, roller, rows),
+    can_set_off(passes, rows[first_row].from_m, ready_at)
+  claim is_one_drive(passes, roller, rows) and can_set_off(passes, rows[end_row - 1].to_m, result)
+  claim adds_a_stretch(old passes, passes, first_row, end_row, ready_at, result)
+    and result >= ready_at
+  claim adds_the_pattern(old passes, passes, first_row, end_row, roller.pattern)
+
+  var from_m = rows[first_row].from_m, to_m = rows[end_row - 1].to_m, now = ready_at
+  for made, lane in roller.pattern {
+    invariant if made % 2 == 0 {
+      from_m == rows[first_row].from_m and to_m == rows[end_row - 1].to_m
+    } else {
+      to_m == rows[first_row].from_m and from_m == rows[end_row - 1].to_m
+    }
+
+    invariant can_set_off(passes, from_m, now)
+    invariant adds_the_pattern(old passes, passes, first_row, end_row, roller.pattern[..made])
+
+    pass = Pass {
+      lane,
+      first_row,
+      end_row,
+      from_m,
+      to_m,
+      starts_at: now + reversal,
+      micros_per_meter: roller.micros_per_meter,
+    }
+
+    passes.push(pass)
+    now = pass.ends_at()
+    swap(edit from_m, edit to_m)
+  }
+
+  now
 }
 
 // A row is free once the machine ahead is done with the next one too, or has left the road.

@@ -86,3 +86,37 @@ proof fn fresher_is_warm_too(
   require older.leaves_at <= fresher.leaves_at, older_at <= fresher_at
   claim if is_warm(job, older, older_at, at) { is_warm(job, fresher, fresher_at, at) }
 }
+
+proof fn true_times_are_in_turn(rows: [Row], job: Job, pace: Pace, trips: [Trip]) {
+  require is_schedule_of(trips, job, pace), cover_the_road(rows, job)
+  require every row in rows { is_timed_truly(row, job, pace, trips) }
+  claim are_laid_in_turn(rows)
+
+  prove every later in 0..rows.size {
+    every earlier in 0..later { rows[earlier].laid_at <= rows[later].laid_at }
+  } by {
+    later_row_is_laid_later(rows[earlier], rows[later], job, pace, trips)
+  }
+}
+
+proof fn later_row_is_laid_later(earlier: Row, later: Row, job: Job, pace: Pace, trips: [Trip]) {
+  require is_schedule_of(trips, job, pace), earlier.to_m <= later.from_m
+  require is_timed_truly(earlier, job, pace, trips), is_timed_truly(later, job, pace, trips)
+  claim earlier.laid_at <= later.laid_at
+
+  prove every first in 0..trips.size {
+    every first_kg in trips[first].load.before_kg
+        ..trips[first].load.before_kg + trips[first].load.kg {
+      every last in 0..trips.size {
+        every last_kg in trips[last].load.before_kg
+            ..trips[last].load.before_kg + trips[last].load.kg {
+          if lands_in(earlier, job, first_kg) and lands_in(later, job, last_kg) {
+            lands_at(trips[first], pace, first_kg) <= lands_at(trips[last], pace, last_kg)
+          }
+        }
+      }
+    }
+  } by {
+    later_asphalt_is_fresher(job, pace, trips, first, first_kg, last, last_kg)
+  }
+}
