@@ -73,6 +73,18 @@ pub fn schedule(job: Job, pace: Pace) -> List<Trip> {
   var free_at = FreeAt { plant: 0, hopper: starts_at - changeover, screed: starts_at }
   for index, load in loads {
     invariant trips.size == index and every done, trip in trips { trip.load == loads[done] }
+
+    // These spare the prover a long search.
+    invariant every trip in trips {
+      fits_its_truck(trip.load, job)
+        and takes_its_time(trip, job, pace)
+        and waits_for_room(trip, job, pace)
+    }
+
+    invariant every done in 1..trips.size { follows(trips[done - 1], trips[done]) }
+    invariant is_in_order(trips) and is_never_double_booked(trips)
+    invariant trips.sum(trip => trip.load.kg) == loads[..index].sum(sent => sent.kg)
+
     invariant every trip in trips { trip.back_at <= trucks_back_at[trip.load.truck] }
     invariant if trips.last() is some(last) { free_at == free_after(last) }
     invariant free_at.screed - free_at.hopper - changeover <= job.hopper_kg() * pace

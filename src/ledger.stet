@@ -104,6 +104,16 @@ pub fn stock_of_load(trip: Trip, at: Micros) -> Stock {
   dispatched_kg = if at >= trip.leaves_at { trip.load.kg } else { 0 }
   tipped_kg = moved_kg(trip.load.kg, trip.tipping_at, trip.emptied_at, at)
   laid_kg = moved_kg(trip.load.kg, trip.laying_at, trip.laid_at, at)
+  proof if trip.laying_at < at < trip.emptied_at {
+    earlier_flow_is_ahead(
+      trip.load.kg,
+      at - trip.tipping_at,
+      trip.emptied_at - at,
+      at - trip.laying_at,
+      trip.laid_at - at,
+    )
+  }
+
   Stock {
     dispatched_kg,
     on_trucks_kg: dispatched_kg - tipped_kg,

@@ -89,3 +89,13 @@ proof fn even_flow_is_at_pace(kg: Int, pace: Int, elapsed: Int) {
   require kg > 0, pace > 0, elapsed >= 0
   claim kg * elapsed / (kg * pace) == elapsed / pace
 }
+
+// A flow that started sooner, and has less time left, has moved at least as much.
+proof fn earlier_flow_is_ahead(kg: Int, gone: Int, left: Int, later_gone: Int, later_left: Int) {
+  require kg > 0, gone >= later_gone > 0, later_left >= left > 0
+  claim kg * later_gone / (later_gone + later_left) <= kg * gone / (gone + left)
+
+  moved = kg * later_gone / (later_gone + later_left)
+  prove 0 <= moved <= kg and moved * later_left <= (kg - moved) * later_gone
+  prove moved * left <= (kg - moved) * gone
+}
