@@ -57,7 +57,9 @@ pub fn draw(steady: Night, hurried: Night, playback: Playback) -> Text {
 fn film_of(nights: [Night], playback: Playback) -> Film {
   from = max(nights[0].trips[0].arrives_at - 4 * minute, 0)
   ends_at = nights.map(night => quiet_at(night)).max() else panic("there's a night")
-  until = ends_at + 8 * second * playback.speedup
+
+  // However slowly it plays, the rollers have time to get off the last patches.
+  until = ends_at + max(8 * second * playback.speedup, pull_off_time)
   Film { from, until, speedup: playback.speedup, repeats: not playback.once }
 }
 
