@@ -127,7 +127,7 @@ pub fn Road.hair(self) -> F64 { hair * max(@area.width() / F64(@job.length) / 5,
 pub fn Road.is_at(self, x: F64, expected: F64) -> Bool { (x - expected).abs() <= @hair() }
 
 // A few of a list's items, from its start, its middle and its end.
-pub fn spread(times: [Micros]) -> List<Micros> {
-  if times.size <= 3 { return copy times }
-  [times[0], times[times.size / 2], times[times.size - 1]]
+pub fn spread(numbers: [Int]) -> List<Int> {
+  if numbers.size <= 3 { return copy numbers }
+  [numbers[0], numbers[numbers.size / 2], numbers[numbers.size - 1]]
 }

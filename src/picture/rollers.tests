@@ -1,0 +1,95 @@
+import /src/ledger
+import /src/rolling { Pass }
+import /src/units { Micros }
+import ./scenes { Panel, Road, Scene, blink, eventful, hair, spread }
+import ./viewer { Shape }
+
+// A roller at 20 km/h drives this far in a blink.
+const blink_m = 0.12
+
+// A roller's dot is at its middle, and comes just after its drums and its cab.
+data Drawn { drums: Shape, dot: Shape, number: Text }
+
+fn drawn_rollers(road: Road, frame: [Shape]) -> List<Drawn> {
+  var drawn = List<Drawn>()
+  for index, shape in frame {
+    if shape.class == "dot" and shape.is_copy == road.is_strip {
+      drawn.push(Drawn { drums: frame[index - 2], dot: shape, number: frame[index + 1].text })
+    }
+  }
+
+  drawn
+}
+
+fn is_at_meters(road: Road, roller: Drawn, meters: F64) -> Bool {
+  (roller.dot.area.left - road.x(meters)).abs() < road.x(blink_m) - road.x(0) + road.hair()
+}
+
+// A third of the way through a pass, the drums span its lane. If the roller then has to wait, it
+// does so where the pass ended.
+fn check_pass(panel: Panel, place: Size, pass: Pass, next: Pass?) {
+  lane = panel.night.lanes[pass.lane]
+  frame = panel.frame((2 * pass.starts_at + pass.ends_at()) / 3)
+  for road in panel.roads(frame) {
+    roller = drawn_rollers(road, frame)[place]
+    expect is_at_meters(road, roller, F64(2 * pass.from_m + pass.to_m) / 3)
+    expect (roller.drums.area.top - road.y(lane.left_cm)).abs() < hair
+    expect (roller.drums.area.bottom - road.y(lane.right_cm)).abs() < hair
+  }
+
+  following = next else return
+  waiting = panel.frame((pass.ends_at() + following.starts_at) / 2)
+  for road in panel.roads(waiting) {
+    expect is_at_meters(road, drawn_rollers(road, waiting)[place], F64(pass.to_m))
+  }
+}
+
+// The rollers are drawn in their order, with their numbers, and none is ahead of the screed.
+fn check_order(panel: Panel, at: Micros) {
+  (night, frame) = (panel.night, panel.frame(at))
+  road = panel.roads(frame)[0]
+  drawn = drawn_rollers(road, frame)
+  expect drawn.map(roller => roller.number)
+    == night.shifts.map(shift => Text("{shift.roller.number}"))
+
+  screed = frame.first_where(shape => shape.fill == "#c9ccd3") else panic("no screed")
+  var ahead_x = screed.area.left
+  for roller in drawn {
+    expect roller.dot.area.left < ahead_x
+    ahead_x = roller.dot.area.left
+  }
+
+  // The screed is where the mat ends, until it drives off the road.
+  (least_kg, most_kg) = (
+    ledger.stock_at(night, at - blink).on_road_kg,
+    ledger.stock_at(night, at + blink).on_road_kg + 1,
+  )
+  expect screed.area.left > road.x_after(least_kg) - hair
+  if at + blink < night.laid_at() { expect screed.area.left < road.x_after(most_kg) + hair }
+}
+
+fn check_rollers(scene: Scene) {
+  for panel in scene.panels() {
+    check_order(panel, panel.from)
+    check_order(panel, panel.ended_at())
+    for place, shift in panel.night.shifts {
+      for index in spread(List.filled_by(shift.passes.size, index => index)) {
+        pass = shift.passes[index]
+        check_pass(panel, place, pass, shift.passes.get(index + 1))
+        check_order(panel, pass.ends_at())
+      }
+    }
+  }
+}
+
+test "each roller is drawn where its passes take it, behind the machine ahead" (scene: Scene) {
+  check_rollers(scene)
+}
+
+test "an eventful night's rollers are drawn on every pass" {
+  check_rollers(eventful)
+  panel = eventful.panels()[1]
+  for place, shift in panel.night.shifts {
+    for index, pass in shift.passes { check_pass(panel, place, pass, shift.passes.get(index + 1)) }
+  }
+}
