@@ -120,3 +120,14 @@ test "--hurry is judged against the speed that was chosen" with scenarios {
       == refusal("--hurry must be above the steady speed of 3.23 m/min")
   })
 }
+
+test "the picture gives each night's speed and outcome, and the supply" with scenarios {
+  with_tool(() => {
+    picture = run_command(small_job).stdout
+    (steady, some(hurried)) = picture.cut_text(">Hurried: 3.41 m/min<") else panic("no heading")
+    expect steady.contains(">Steady: 1.7 m/min<")
+    expect steady.contains(">No stops. No cold patches. Laid by 22:20.<")
+    expect hurried.contains(">1 stop, for 7 min. No cold patches. Laid by 21:57.<")
+    expect hurried.contains("the average supply of 2.95 m/min")
+  })
+}

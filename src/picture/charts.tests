@@ -16,3 +16,11 @@ test "the time axis has round times" {
   expect ticks.size == 7
   expect ticks[0].text().contains(">21:30<") and ticks[6].text().contains(">00:30<")
 }
+
+test "the dashed supply is on the same scale as the speeds" {
+  steady = pacing.steady_night(Job {})
+  chart = speed_chart(evening, steady, Night(Job {}, steady.pace / 2)).xml()
+
+  // 5.58 m/min, where the chart's 56 pixels stand for the hurried 9.05.
+  expect chart.contains("<path d='M0 21.4")
+}

@@ -45,3 +45,12 @@ test "every animation has a time for each value, in order from 0 to 1" (
 
   expect not svg.contains("NaN") and not svg.contains("inf ")
 }
+
+// The tests' viewer doesn't read the style sheet.
+test "the style sheet paints cold patches blue and stops red, however far they're shrunk" {
+  rules = style.text().lines().filter(line => line.contains(".cold") or line.contains(".stop"))
+  expect rules == [
+    ".cold \{ fill: #2f9bff; stroke: #c4e4ff; vector-effect: non-scaling-stroke }",
+    ".stop \{ stroke: #ff3355; stroke-width: 3; vector-effect: non-scaling-stroke }",
+  ]
+}
