@@ -83,7 +83,6 @@ pub fn schedule(job: Job, pace: Pace) -> List<Trip> {
 
     invariant every done in 1..trips.size { follows(trips[done - 1], trips[done]) }
     invariant is_in_order(trips) and is_never_double_booked(trips)
-    invariant trips.sum(trip => trip.load.kg) == loads[..index].sum(sent => sent.kg)
 
     invariant every trip in trips { trip.back_at <= trucks_back_at[trip.load.truck] }
     invariant if trips.last() is some(last) { free_at == free_after(last) }

@@ -92,9 +92,6 @@ pub fn share_passes(job: Job, lane_count: Int) -> List<Roller> {
   var rollers = List<Roller>()
   for index, speed in job.rollers.speeds {
     invariant rollers.size == index
-    invariant every at, roller in rollers {
-      roller.number == at + 1 and is_listed(roller, job) and roller.pattern.is_empty()
-    }
 
     rollers.push(Roller { number: index + 1, micros_per_meter: hour.ceil_div(speed.units * 100) })
   }
@@ -102,7 +99,6 @@ pub fn share_passes(job: Job, lane_count: Int) -> List<Roller> {
   // Passes go to whichever roller would then finish soonest, and to each lane in turn.
   var dealt = 0
   while dealt < lane_count * job.passes {
-    invariant dealt >= 0
     invariant every at, roller in rollers {
       roller.number == at + 1
         and is_listed(roller, job)

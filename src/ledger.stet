@@ -39,7 +39,6 @@ pub fn stock_at(night: Night, at: Micros) -> Stock {
 
   proof earlier_loads_are_laid(night, laid_count, at)
   for index in laid_count..trips.size {
-    invariant stock.dispatched_kg == dispatched_by(trips[..index], at)
     invariant stock.on_road_kg + stock.in_hopper_kg == tipped_by(trips[..index], at)
     invariant stock.on_road_kg == laid_by(trips[..index], night.pace, at)
 

@@ -38,7 +38,6 @@ pub fn split_into_loads(total_kg: Size, sizes_kg: [TruckKg]) -> List<Load> {
   var loads = List<Load>(), before_kg = 0, truck = 0
   spec var round_kg = 0  // What was sent before this round of the fleet.
   while before_kg < total_kg {
-    invariant 0 <= truck < sizes_kg.size
     invariant if before_kg < total_kg { before_kg == round_kg + sizes_kg[..truck].sum() }
     invariant every load in loads {
       load.truck < sizes_kg.size

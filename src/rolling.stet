@@ -181,9 +181,6 @@ fn roll_stretch(
       to_m == rows[first_row].from_m and from_m == rows[end_row - 1].to_m
     }
 
-    invariant can_set_off(passes, from_m, now)
-    invariant adds_the_pattern(old passes, passes, first_row, end_row, roller.pattern[..made])
-
     pass = Pass {
       lane,
       first_row,

@@ -32,7 +32,6 @@ pub proof fn shown_speed_is_within_supply(job: Job) {
   }
 
   if pacing.steady_night(job) returns steady {
-    prove haulage.is_within_supply(steady.job, steady.pace)
     words.slower_is_never_shown_faster(steady.job, haulage.supply_pace(steady.job), steady.pace)
   }
 }

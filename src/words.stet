@@ -38,10 +38,7 @@ pub proof fn slower_is_never_shown_faster(job: Job, pace: Pace, slower: Pace) {
   claim if slower >= pace { shown_speed(job, slower) <= shown_speed(job, pace) }
 
   shown = shown_speed(job, slower)
-  if slower >= pace {
-    prove job.total_kg() * pace <= job.total_kg() * slower
-    prove job.can_reach(pace, shown)
-  }
+  if slower >= pace { prove job.can_reach(pace, shown) }
 }
 
 // Rounds up, so that no stop is too short to count.

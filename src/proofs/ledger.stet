@@ -41,6 +41,7 @@ proof fn one_more_load_fits(trip: Trip, pace: Pace, hopper_kg: Int, held_kg: Int
     )
   }
 
+  // Whatever has been tipped beyond a hopperful, the paver has had the time to lay.
   prove if at >= trip.tipping_at {
     (tipped_of(trip, at) - hopper_kg) * pace <= at - trip.laying_at
   }
@@ -51,13 +52,6 @@ proof fn one_more_load_fits(trip: Trip, pace: Pace, hopper_kg: Int, held_kg: Int
 proof fn tipping_keeps_behind(kg: Int, pace: Int, span: Int, elapsed: Int, room: Int) {
   require kg > 0, pace > 0, 0 <= elapsed < span, room >= 0, kg * pace <= room + span
   claim kg * elapsed / span * pace <= room + elapsed
-
-  tipped_kg = kg * elapsed / span
-  prove tipped_kg * span <= kg * elapsed
-  prove tipped_kg * span * pace <= kg * elapsed * pace
-  prove kg * pace * elapsed <= (room + span) * elapsed
-  prove room * elapsed <= room * span
-  prove tipped_kg * pace * span <= (room + elapsed) * span
 }
 
 // Once a load is laid, it and all those before it are on the road.
@@ -97,5 +91,4 @@ proof fn earlier_flow_is_ahead(kg: Int, gone: Int, left: Int, later_gone: Int, l
 
   moved = kg * later_gone / (later_gone + later_left)
   prove 0 <= moved <= kg and moved * later_left <= (kg - moved) * later_gone
-  prove moved * left <= (kg - moved) * gone
 }
