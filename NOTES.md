@@ -24,6 +24,7 @@ None.
 - The steady speed is the fastest that the trucks, the plant, the changing of trucks and the rollers could keep up on an endless road, even if the job is short. It allows for the `--early` minutes, and for trucks that a full hopper holds.
 - If patches go cold at that speed, slower ones are tried, down to half of it. The fastest that leaves the fewest cold is chosen, and those that remain are marked.
 - The hurried night is the same job, with the same trucks and working rollers. It may end sooner, since it spends the minutes in hand. A `--hurry` that's no faster than the chosen steady speed is refused.
+- A pace is a whole number of microseconds a kilogram, so the hurried night can be a little faster than `--hurry`, by about 2% on the heaviest mat. Its true speed is shown.
 - Speeds are shown rounded down, clock times cut to the minute, and stops rounded up to one.
 
 **Cooling**
@@ -38,5 +39,5 @@ None.
 
 **Picture and options**
 - The view follows the paver. Distance along the mat is to scale, but its width, the machines and the haul road aren't. Only four trucks of a queue are shown.
-- A mark stays until the night replays. A viewer that can't animate shows the end of the night.
+- The film lingers for 8 seconds at the end, and at least until the rollers have parked. A mark stays until the night replays. A viewer that can't animate shows the end of the night.
 - Each number has a generous range, which `--help` gives. A job may outlast the night, and its times then count whole days, as in `03:10+1d`.

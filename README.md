@@ -27,15 +27,33 @@ Here's a job of your own, in which one roller can't keep up with a hurried paver
 Lengths are in meters, thickness in millimeters, trucks in tonnes, the haul in minutes each way, cooling in °C a minute, rollers in km/h and the paver in m/min. `--help` lists the rest. The picture repeats at 90 times life, which `--once` and `--speedup` change. The exit code is 2 for a wrong option, and 1 if the output can't be written.
 
 ## What's proved
-These hold for every job that the program finishes planning.
-- At any moment, the loads that have left the plant weigh just what's on trucks, in the hopper and on the road, and none of the three is negative. The share in each place is only tested.
-- The loads add up to the job's tonnage, no truck is overloaded, and no truck loads again before it's back. Working out the tonnage from the road's size is only tested.
-- The chosen pace never outruns the fleet's average supply or the plant, and at that pace the paver never waits for a load. Turning the pace into m/min is only tested.
+These hold for every job that the program finishes planning. That it finishes, and doesn't panic, is only tested.
+
+**Of both nights, steady and hurried**
+- The loads add up to what a road of that size weighs, rounded up to a kilogram. No truck is overloaded, drives the haul faster than you said, or loads again before it's back.
+- At any moment, the loads that have left the plant weigh just what's on trucks, in the hopper and on the road. Each share is right to the kilogram, for trucks that tip evenly and a paver that keeps its pace, and the hopper never overflows.
+- A stop is listed for each time that the paver waits, and for no other. It only waits if the next truck hasn't started to tip.
+- The patches cover the whole road. The roller lanes reach both edges of the mat, and each overlaps the next by at least `--overlap`.
+- The working rollers are from your list, in its order and at its speeds. Each pass starts where that roller's last one ended, and only once the machine ahead is done with that stretch and the next 5 m. Every patch gets at least `--passes` passes, warm or not.
+- A patch is listed as cold exactly when too few of those passes cross it by the time that it goes cold. That's when its oldest asphalt cools to `--min-temp`, to within 2 microseconds, or as soon as that's laid if it's already colder.
+
+**Of the speeds and the choice of rollers**
+- The steady pace never outruns the fleet's average supply or the plant, and at that pace the paver never waits for a load.
+- The supply is the fastest pace that the fleet and the plant allow. A pace is turned into m/min by rounding down, by less than 0.01, and the steady m/min is never above the supply's.
+- The hurried night has the steady one's job and rollers, at a faster pace: twice the speed, or `--hurry`, to within a microsecond a kilogram. A `--hurry` gives no night exactly when it's no faster.
 - Adding rollers to the end of the list never leaves more patches cold on the steady night. Which list wins is only tested.
-- The roller lanes reach both edges of the mat, and each overlaps the next by at least `--overlap`.
-- A patch is listed as cold exactly when too few of the planned passes cross it by the time that it goes cold. Working out that time is only tested.
+
+The proofs stop at the plan's numbers. Reading the options, writing the summary and the sheet, and drawing the picture are only tested.
 
 ## What's only tested
-On generated jobs: the list of rollers is the one that a slow model picks by planning them all, the hopper never overflows, every lane is given its passes, no roller drives into the machine ahead, and the picture has a mark for each stop and each cold patch. On examples: the speed isn't needlessly slow, and a mark appears on time and stays. The picture's looks were checked by eye, in Chromium.
+On generated jobs:
+- The list of rollers is the one that a slow model picks by planning them all.
+- The summary gives each speed on the right line, and the sheet's tonnes add up.
+- In the picture, each cold patch and each stop is marked at its distance and lane, from its time to the end. Nothing hides a mark on the laid mat, apart from a passing roller or another mark.
+- The mat is drawn as far as it's laid, and glows until it's cold. The stock bar, the hopper and the trucks' beds show the right amounts, and each roller is drawn where its passes take it.
+
+Those tests play the picture in a small SVG viewer of their own, at chosen moments, on roads of up to 150 m. It leaves out the style sheet, and the size of lines and text.
+
+On examples: the speed isn't needlessly slow, the time that a truck takes to tip, the trucks' routes, the speed chart, and the largest road. The picture's looks, and the tracks that the rollers leave, were only checked by eye, in Chromium.
 
 NOTES.md has what the model assumes about trucks, cooling and rollers.
