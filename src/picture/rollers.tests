@@ -93,3 +93,25 @@ test "an eventful night's rollers are drawn on every pass" {
     for index, pass in shift.passes { check_pass(panel, place, pass, shift.passes.get(index + 1)) }
   }
 }
+
+// How many tracks darken a lane at a distance. They're the only shapes on the mat with no paint.
+fn tracks_at(night: Night, road: Road, frame: [Shape], lane: Int, meters: F64) -> Int {
+  road.shapes_of(frame, "").count(shape => {
+    shape.group != ""
+      and shape.fill == ""
+      and shape.area.left < road.x(meters) < shape.area.right
+      and (shape.area.top - road.y(night.lanes[lane].left_cm)).abs() < hair
+      and (shape.area.bottom - road.y(night.lanes[lane].right_cm)).abs() < hair
+  })
+}
+
+test "a roller that backs into a new lane leaves its track behind it" {
+  panel = eventful.panels()[0]
+  pass = panel.night.shifts[0].passes.first_where(pass => pass.lane == 1) else panic("no such pass")
+  expect pass.to_m < pass.from_m
+
+  frame = panel.frame((pass.starts_at + pass.ends_at()) / 2)
+  road = panel.roads(frame)[0]
+  expect tracks_at(panel.night, road, frame, 1, F64(pass.from_m - 1)) == 1
+  expect tracks_at(panel.night, road, frame, 1, F64(pass.to_m + 1)) == 0
+}
