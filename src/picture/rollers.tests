@@ -115,3 +115,33 @@ test "a roller that backs into a new lane leaves its track behind it" {
   expect tracks_at(panel.night, road, frame, 1, F64(pass.from_m - 1)) == 1
   expect tracks_at(panel.night, road, frame, 1, F64(pass.to_m + 1)) == 0
 }
+
+// How many rollers have been over the middle of the meter that starts at `meters`, in this lane.
+fn rollers_over(night: Night, lane: Int, meters: Int, by: Micros) -> Int {
+  night.shifts.count(shift => shift.passes.any(pass => {
+    pass.lane == lane
+      and min(pass.from_m, pass.to_m) <= meters < max(pass.from_m, pass.to_m)
+      and (pass.reaches_at(meters) + pass.reaches_at(meters + 1)) / 2 <= by
+  }))
+}
+
+fn check_tracks(panel: Panel, lane: Int, at: Micros) {
+  (night, frame) = (panel.night, panel.frame(at))
+  road = panel.roads(frame)[0]
+  for meters in night.rows.flat_map(row => [row.from_m, row.to_m - 1]) {
+    tracks = tracks_at(night, road, frame, lane, F64(meters) + 0.5)
+    expect tracks >= rollers_over(night, lane, meters, by: at - blink)
+    expect tracks <= rollers_over(night, lane, meters, by: at + blink)
+  }
+}
+
+test "there's a track just where each roller has been" (scene: Scene) {
+  for panel in scene.panels() {
+    passes = panel.night.shifts.flat_map(shift => shift.passes)
+    for lane in 0..panel.night.lanes.size {
+      own = passes.filter(pass => pass.lane == lane)
+      times = spread(own.map(pass => (2 * pass.starts_at + pass.ends_at()) / 3))
+      for at in times + [panel.ended_at()] { check_tracks(panel, lane, at) }
+    }
+  }
+}
