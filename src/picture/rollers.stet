@@ -2,7 +2,7 @@
 import markup
 import /src/lanes { reversal }
 import /src/night { Night }
-import /src/rolling { Shift }
+import /src/rolling { Pass, Shift }
 import ./film { Film, Key }
 import ./layout { across, along, pull_off_time }
 
@@ -59,23 +59,41 @@ pub fn tracks(film: Film, night: Night) -> Html {
     for index, lane in night.lanes {
       if not shift.roller.pattern.has(index) { continue }
       (top, bottom) = (across(night.job, lane.left_cm), across(night.job, lane.right_cm))
-      track: Html = "<rect y='{top}' width='1' height='{bottom - top}'/>"
-      drawn.push(film.animate(:stretch, rolled_length(shift, index), track))
+      sliver: Html = "<rect y='{top}' width='1' height='{bottom - top}'/>"
+      drawn.push(track(film, first_passes(shift, index), sliver))
     }
   }
 
   "<g fill-opacity='{0.2 / F64(night.shifts.size)}'>{drawn}</g>"
 }
 
-fn rolled_length(shift: Shift, lane: Int) -> List<Key> {
-  var keys = List<Key>(), rolled_m = 0
-  for pass in shift.passes {
-    far_m = max(pass.from_m, pass.to_m)
-    if pass.lane != lane or far_m <= rolled_m { continue }
-    keys.push(Key { at: pass.starts_at, x: along(rolled_m) })
-    keys.push(Key { at: pass.ends_at(), x: along(far_m) })
-    rolled_m = far_m
+// The roller's first pass in this lane, on each stretch.
+fn first_passes(shift: Shift, lane: Int) -> List<Pass> {
+  var passes = shift.passes.filter(pass => pass.lane == lane)
+  passes.dedup_by(pass => pass.first_row)
+  passes
+}
+
+// A track grows behind the drum. In reverse that makes a separate piece, until it meets the rest.
+fn track(film: Film, passes: [Pass], sliver: Html) -> Html {
+  var length = List<Key>(), piece_start = List<Key>(), piece_length = List<Key>()
+  for pass in passes {
+    start = Key { at: pass.starts_at, x: along(pass.from_m) }
+    end = Key { at: pass.ends_at(), x: along(pass.to_m) }
+    if pass.from_m < pass.to_m {
+      length.extend([start, end])
+    } else {
+      length.extend([end, Key { ..end, x: start.x }])
+      piece_start.extend([start, Key { ..end, x: start.x }])
+      piece_length.extend([
+        Key { ..start, x: 0 },
+        Key { ..end, x: end.x - start.x },
+        Key { ..end, x: 0 },
+      ])
+    }
   }
 
-  keys
+  joined = film.animate(:stretch, length, sliver)
+  if piece_start.is_empty() { return joined }
+  "{joined}{film.animate(:slide, piece_start, film.animate(:stretch, piece_length, sliver))}"
 }
