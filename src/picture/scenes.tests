@@ -50,8 +50,8 @@ pub const eventful = Scene {
 // One night's half of a picture.
 pub data Panel { name: Text, night: Night, svg: Svg, from: Micros, speedup: Int }
 
-pub fn Scene.panels(self) -> List<Panel> {
-  job = Job {
+pub fn Scene.job(self) -> Job {
+  Job {
     length: @length,
     width: Hundredths.units(@width_cm),
     trucks: Fleet { sizes: @trucks.map(tonnes => Tenths.units(tonnes * 10)) },
@@ -61,7 +61,12 @@ pub fn Scene.panels(self) -> List<Panel> {
     passes: @passes,
     rollers: @rollers,
   }
+}
 
+pub fn Scene.panels(self) -> List<Panel> { @panels_of(@job()) }
+
+// For a job that's beyond a scene's ranges.
+pub fn Scene.panels_of(self, job: Job) -> List<Panel> {
   steady = Night(job, pacing.sustained_pace(job))
   hurried = Night(job, steady.pace * 100 / @haste_percent)
   svg = Svg.read(page.draw(steady, hurried, Playback { speedup: @speedup }))
