@@ -126,3 +126,8 @@ pub fn warmth_left(job: Job, trip: Trip, at: Micros) -> Micros {
 
   job.warm_time() - (at - trip.leaves_at).ceil_div(heap_slowness)
 }
+
+// When a load that still hasn't been laid gets too cold to roll.
+pub fn heap_cold_at(job: Job, trip: Trip) -> Micros {
+  trip.leaves_at + job.warm_time() * heap_slowness
+}

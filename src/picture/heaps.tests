@@ -1,8 +1,4 @@
 // Asphalt on a truck or in the hopper glows only while it's warm enough to roll.
-import /src/job { Job }
-import /src/haulage { Trip }
-import /src/units { Micros }
-import ./layout { hot }
 import ./scenes { Panel, Scene, blink, eventful, spread }
 import ./viewer { Shape }
 

@@ -3,15 +3,19 @@ import markup
 import /src/ledger
 import /src/night { Night }
 import ./film { Film, Key }
-import ./layout { hot, machine_yellow, mat_height }
+import ./heaps
+import ./layout { machine_yellow, mat_height }
 
-// The hopper is drawn as full as the ledger says that it is.
+// The hopper is drawn as full as the ledger says that it is, and as hot as the load that's being
+// laid.
 pub fn paver(film: Film, night: Night) -> Html {
   fullness = ledger.turning_points(night.trips).map(at => {
     Key { at, x: F64(ledger.stock_at(night, at).in_hopper_kg) / F64(night.job.hopper_kg()) }
   })
 
-  asphalt = film.animate(:stretch, fullness, "<rect y='-23' width='26' height='46' fill='{hot}'/>")
+  heat =
+    night.trips.flat_map(trip => heaps.heat_keys(night.job, trip, trip.laying_at, trip.laid_at))
+  asphalt = heaps.heap(film, "<rect y='-23' width='26' height='46'/>", fullness, heat)
   """
     <g transform='translate(0 {mat_height / 2})'>
     <path d='M30 -14L150 -34V34L30 14Z' fill='url(#beam)'/>

@@ -62,16 +62,17 @@ fn is_as_full(night: Night, share: F64, kg: Int, size_kg: Int) -> Bool {
 }
 
 fn check_hopper(night: Night, frame: [Shape], at: Micros) {
-  heap =
-    frame.first_where(shape => shape.fill == hot and is_as_tall(shape, 46)) else panic("no hopper")
+  heap = frame.first_where(shape => shape.fill == cooled and is_as_tall(shape, 46))
+    else panic("no hopper")
   in_hopper_kg = ledger.stock_at(night, at).in_hopper_kg
   expect is_as_full(night, heap.length / 26, in_hopper_kg, night.job.hopper_kg())
 }
 
 // A truck's gray load is under its glow. One that's being filled is out of sight in the plant.
 fn check_beds(night: Night, frame: [Shape], at: Micros) {
-  beds =
+  heaps =
     frame.filter(shape => shape.fill == cooled and shape.group == "" and not is_as_tall(shape, 22))
+  beds = heaps[1..]  // The first is in the hopper.
   sizes_kg = night.job.trucks.sizes_kg()
   expect beds.size == min(sizes_kg.size, night.trips.size)
   for truck, bed in beds {

@@ -3,10 +3,10 @@
 import markup
 import /src/haulage { Trip, changeover }
 import /src/ledger
-import /src/mat
 import /src/night { Night }
 import /src/units { Micros, minute }
 import ./film { Film, Key }
+import ./heaps
 import ./layout { hot, mat_height, mat_y, screed_x, view_width }
 
 // Where the middle of a truck is.
@@ -108,18 +108,15 @@ fn Motion.carry(edit self, night: Night, trip: Trip, size_kg: Int) {
     @fullness.push(Key { at, x: F64(on_truck_kg) / F64(size_kg) })
   }
 
-  for at in [trip.leaves_at, trip.emptied_at] {
-    @heat.push(Key { at, x: layout.glow(night.job, mat.warmth_left(night.job, trip, at)) })
-  }
+  @heat.append(heaps.heat_keys(night.job, trip, trip.leaves_at, trip.emptied_at))
 }
 
 fn truck(film: Film, motion: Motion, number: Int) -> Html {
-  glow = film.animate(:fade, motion.heat, "<rect y='-12' width='42' height='24' fill='{hot}'/>")
-  load: Html = "<rect y='-12' width='42' height='24' fill='{layout.cooled}'/>{glow}"
+  load = heaps.heap(film, "<rect y='-12' width='42' height='24'/>", motion.fullness, motion.heat)
   body: Html = """
     <path d='M32 -10L74 -17V17L32 10Z' fill='url(#beam)'/>
     <rect x='-32' y='-14' width='46' height='28' rx='2' fill='#191b21' stroke='#aab3c5' stroke-width='2'/>
-    <g transform='translate(-30)'>{film.animate(:stretch, motion.fullness, load)}</g>
+    <g transform='translate(-30)'>{load}</g>
     <rect x='16' y='-13' width='17' height='26' rx='5' fill='#e9ecf2'/>
     <path d='M27 -10v20' stroke='#27405f' stroke-width='4'/>
     """
