@@ -1,0 +1,48 @@
+// Once the view has moved on, only the strip of the whole road shows a cold patch. There it can be
+// thinner than a line, so these tests allow for the widths that the style sheet gives to lines.
+import /src/job { Job }
+import /src/mat { Row }
+import ./scenes { Road, eventful }
+import ./viewer { Area, Shape }
+
+table line_width(class: Str) -> F64 {
+  "cold" => 1
+  "stop" => 3
+  "dot"  => 8
+  else   => 0
+}
+
+fn is_blue(shape: Shape) -> Bool { shape.class == "cold" or shape.fill == "#2f9bff" }
+
+// How far inside an area a point is. It's negative outside.
+fn depth(area: Area, x: F64, y: F64) -> F64 {
+  min(min(x - area.left, area.right - x), min(y - area.top, area.bottom - y))
+}
+
+fn paints_on(shape: Shape, x: F64, y: F64) -> Bool {
+  if shape.clip is some(clip) and depth(clip, x, y) <= -0.5 { return false }
+  depth(shape.area, x, y) > -0.5 - line_width(shape.class) / 2
+}
+
+// A whole pixel is plain blue at the row's distance, on the strip or just beside it.
+fn shows_blue(strip: Road, frame: [Shape], row: Row) -> Bool {
+  (left, right) = (strip.x(F64(row.from_m)), strip.x(F64(row.to_m)))
+  for index, shape in frame {
+    y = (shape.area.top + shape.area.bottom) / 2
+    if not is_blue(shape) or depth(strip.area, left, y) < -10 { continue }
+    for x in [left + 1, (left + right) / 2, right - 1] {
+      is_filled = depth(shape.area, x, y) > 0.49 + line_width(shape.class) / 2
+      if is_filled and frame[index..].all(over => is_blue(over) or not paints_on(over, x, y)) {
+        return true
+      }
+    }
+  }
+
+  false
+}
+
+test "the cold patches at a stop can still be seen at the end of a long night" {
+  panel = eventful.panels_of(Job { length: each(400, 4000) })[1]
+  frame = panel.frame(none)
+  expect shows_blue(panel.roads(frame)[1], frame, panel.night.rows[panel.night.cold[0].row])
+}
