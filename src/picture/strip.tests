@@ -2,7 +2,7 @@
 // thinner than a line, so these tests allow for the widths that the style sheet gives to lines.
 import /src/job { Job }
 import /src/mat { Row }
-import ./scenes { Road, eventful }
+import ./scenes { Road, Scene, eventful, spread }
 import ./viewer { Area, Shape }
 
 table line_width(class: Str) -> F64 {
@@ -45,4 +45,17 @@ test "the cold patches at a stop can still be seen at the end of a long night" {
   panel = eventful.panels_of(Job { length: each(400, 4000) })[1]
   frame = panel.frame(none)
   expect shows_blue(panel.roads(frame)[1], frame, panel.night.rows[panel.night.cold[0].row])
+}
+
+type AnyLength = Int where 1 <= it <= 20_000
+
+// The thin mat keeps the loads few.
+test "a cold patch shows blue at the end, however long the road" (scene: Scene, length: AnyLength) {
+  set_time_limit(120s)
+  for panel in scene.panels_of(Job { ..scene.job(), length, thickness: 10 }) {
+    frame = panel.frame(none)
+    for row in spread(panel.night.cold.map(patch => patch.row)) {
+      expect shows_blue(panel.roads(frame)[1], frame, panel.night.rows[row])
+    }
+  }
 }
