@@ -19,6 +19,7 @@ pub const pull_off_time = 30 * second
 pub const background: Literal = "#0d1220"
 pub const hot: Literal = "#ff7a12"
 pub const cooled: Literal = "#787b83"
+pub const cold_blue: Literal = "#2f9bff"
 pub const unpaved: Literal = "#2b2926"
 pub const machine_yellow: Literal = "#ffd23f"
 

@@ -3,7 +3,7 @@ import markup
 import /src/night { Night }
 import /src/words
 import ./film { Film, Key }
-import ./layout { across, along, along_after, mat_height }
+import ./layout { across, along, along_after, cold_blue, mat_height }
 
 // A stop that's closer than this to the last label has a mark but no label.
 const label_width = 110.0
@@ -34,6 +34,22 @@ fn seam(night: Night, lane: Int) -> F64 {
   if lane == 0 { return 0 }
   if lane == night.lanes.size { return mat_height }
   across(night.job, night.lanes[lane - 1].right_cm + night.lanes[lane].left_cm) / 2
+}
+
+const least_flag_width = 3.0
+
+// On a strip of the whole road, a cold patch can be too thin to see. So each row that has one also
+// gets a flag above the strip, clear of the stops' lines.
+pub fn cold_flags(film: Film, night: Night, strip_width: F64) -> Html {
+  scale = strip_width / F64(night.job.length)
+  flags = Set.of(night.cold.map(patch => patch.row)).map(index => {
+    row = night.rows[index]
+    width = max(F64(row.to_m - row.from_m) * scale, least_flag_width)
+    x = (F64(row.from_m + row.to_m) * scale - width) / 2
+    film.appear(row.cold_at, "<rect x='{x}' y='-9' width='{width}' height='4'/>")
+  })
+
+  "<g fill='{cold_blue}'>{flags}</g>"
 }
 
 pub fn stop_lines(film: Film, night: Night) -> List<Html> {

@@ -41,6 +41,21 @@ fn check_cold_marks(night: Night, road: Road, frame: [Shape], at: Micros) {
   expect found == drawn.size
 }
 
+// A row has a flag over its middle once it has a cold patch, and no other row has one.
+fn check_flags(night: Night, strip: Road, frame: [Shape], at: Micros) {
+  drawn = frame.filter(shape => shape.fill == cold_blue)
+  var found = 0
+  for index, row in night.rows {
+    if not night.cold.any(patch => patch.row == index) { continue }
+    middle = strip.x(F64(row.from_m + row.to_m) / 2)
+    is_shown = drawn.any(flag => strip.is_at((flag.area.left + flag.area.right) / 2, middle))
+    expect is_shown_on_time(is_shown, row.cold_at, at)
+    if is_shown { found += 1 }
+  }
+
+  expect found == drawn.size
+}
+
 // Each line goes right across the mat, where the screed stood.
 fn check_stop_lines(night: Night, road: Road, frame: [Shape], at: Micros) {
   drawn = road.shapes_of(frame, "stop")
@@ -115,6 +130,7 @@ fn check_marks(scene: Scene) {
       }
 
       check_strip_shows_all(frame)
+      check_flags(panel.night, panel.roads(frame)[1], frame, at)
       check_sign(panel.night, frame, at)
     }
 

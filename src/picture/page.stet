@@ -21,6 +21,8 @@ import ./trucks
 
 const style: Html = embed "style.html"
 
+const strip_width = 790.0
+
 type Speedup = Int where 1 <= it <= 10_000
 
 pub data Playback {
@@ -38,7 +40,7 @@ pub fn draw(steady: Night, hurried: Night, playback: Playback) -> Text {
     <title>Keeping the Paver Fed</title>
     {style}
     <clipPath id='view'><rect width='{view_width}' height='{view_height}' rx='8'/></clipPath>
-    <clipPath id='strip'><rect y='-4' width='790' height='30'/></clipPath>
+    <clipPath id='strip'><rect y='-4' width='{strip_width}' height='30'/></clipPath>
     <rect width='1200' height='850' fill='{background}'/>
     <text class='title' x='20' y='38'>Keeping the Paver Fed</text>
     <text class='dim' x='20' y='60'>{words.road(job)}. The same trucks and rollers, at two speeds.
@@ -73,19 +75,20 @@ fn panel(film: Film, night: Night, name: Literal) -> Html {
     <text class='heading' y='20'>{name}: {words.speed(night.job, night.pace)}</text>
     <text class='end' x='{view_width}' y='20'>{summary.outcome(night)}</text>
     <g transform='translate(0 30)' clip-path='url(#view)'>{overhead_view(film, night, name)}</g>
-    <g transform='translate(0 238)'>{whole_road(night, name)}</g>
+    <g transform='translate(0 238)'>{whole_road(film, night, name)}</g>
     <g transform='translate(820 238)'>{charts.stock_bar(film, night)}</g>
     """
 }
 
 // The overhead view's mat again, shrunk so that no mark or roller is out of sight.
-fn whole_road(night: Night, name: Literal) -> Html {
+fn whole_road(film: Film, night: Night, name: Literal) -> Html {
   """
     <g clip-path='url(#strip)'>
-    <use href='#mat-{name}' transform='scale({790 / along(night.job.length)} {22 / mat_height})'/>
+    <use href='#mat-{name}' transform='scale({strip_width / along(night.job.length)} {22 / mat_height})'/>
     </g>
+    {marks.cold_flags(film, night, strip_width)}
     <text class='small' y='37'>The whole road</text>
-    <text class='small end' x='790' y='37'>{night.job.length.with_commas()} m</text>
+    <text class='small end' x='{strip_width}' y='37'>{night.job.length.with_commas()} m</text>
     """
 }
 

@@ -2,6 +2,7 @@
 // thinner than a line, so these tests allow for the widths that the style sheet gives to lines.
 import /src/job { Job }
 import /src/mat { Row }
+import ./layout { cold_blue }
 import ./scenes { Road, Scene, eventful, spread }
 import ./viewer { Area, Shape }
 
@@ -12,7 +13,7 @@ table line_width(class: Str) -> F64 {
   else   => 0
 }
 
-fn is_blue(shape: Shape) -> Bool { shape.class == "cold" or shape.fill == "#2f9bff" }
+fn is_blue(shape: Shape) -> Bool { shape.class == "cold" or shape.fill == cold_blue }
 
 // How far inside an area a point is. It's negative outside.
 fn depth(area: Area, x: F64, y: F64) -> F64 {
