@@ -75,7 +75,8 @@ fn value(effect: Effect, key: Key) -> Text {
   match effect {
     :slide => "{number(key.x)} {number(key.y)}"
     :stretch => "{number(key.x)} 1"
-    :turn | :fade => number(key.x)
+    :turn => number(key.x)
+    :fade => decimals(key.x, 4)
   }
 }
 

@@ -49,11 +49,30 @@ fn check_load(panel: Panel, trip: Trip) {
 
 type MinTemp = Int where 80 <= it <= 149
 
-test "a load glows until it's cold, wherever it's heaped" (scene: Scene, min_temp: MinTemp) {
+fn check_loads(scene: Scene, min_temp: MinTemp) {
   for panel in scene.panels_of(Job { ..scene.job(), min_temp }) {
     trips = panel.night.trips
     for index in spread(List.filled_by(trips.size, index => index)) {
       check_load(panel, trips[index])
     }
   }
+}
+
+test "a load glows until it's cold, wherever it's heaped" (scene: Scene, min_temp: MinTemp) {
+  check_loads(scene, min_temp)
+}
+
+test "a load that's seconds from cold as the film starts still glows" {
+  scene = Scene {
+    ..eventful,
+    length: 22,
+    width_cm: 379,
+    trucks: [10, 13, 13],
+    haul: 39,
+    hopper: 7,
+    cooling: 11,
+    haste_percent: 274,
+  }
+
+  check_loads(scene, min_temp: 121)
 }
