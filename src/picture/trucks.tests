@@ -1,7 +1,7 @@
 import /src/haulage
-import /src/job { Job }
+import /src/job { Fleet, Job }
 import /src/units { second }
-import ./scenes { eventful }
+import ./scenes { Panel, Scene, blink, eventful, spread }
 import ./viewer { Area, Shape }
 
 test "a truck joins the back of the queue, moves up, tips and goes home" {
@@ -35,4 +35,26 @@ test "a truck that arrives as another backs in doesn't drive into it" {
 
   drawn = outlines(panel.frame(next.arrives_at))
   expect drawn[0].right < drawn[1].left
+}
+
+// The trucks at the paver stand in their order without touching, as far as the queue is shown.
+fn check_queue(panel: Panel, at: Micros) {
+  there = panel.night.trips.filter(trip => trip.arrives_at <= at <= trip.emptied_at)
+  shown = there.first_items(queue_places + there.count(trip => trip.tipping_at <= at))
+  drawn = outlines(panel.frame(at))
+  for place in 1..shown.size {
+    expect drawn[shown[place - 1].load.truck].right < drawn[shown[place].load.truck].left
+  }
+}
+
+type Early = Int where 0 <= it <= 60
+
+test "queued trucks keep their order and their distance" (scene: Scene, early: Early) {
+  job = scene.job()
+  twice_the_fleet = Fleet { sizes: job.trucks.sizes + job.trucks.sizes }
+  for panel in scene.panels_of(Job { ..job, early, trucks: twice_the_fleet }) {
+    trips = panel.night.trips
+    moving_up = spread(trips.map(trip => trip.tipping_at - changeover / 2))
+    for at in trips.map(trip => trip.arrives_at + blink) + moving_up { check_queue(panel, at) }
+  }
 }
