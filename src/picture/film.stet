@@ -39,7 +39,8 @@ pub fn Film.appear(self, at: Micros, content: Html) -> Html {
   @animate(:fade, [Key { at, x: 0 }, Key { at, x: 1 }], content)
 }
 
-fn key_at(keys: [Key], at: Micros) -> Key {
+// The value that `keys` give at a time.
+pub fn key_at(keys: [Key], at: Micros) -> Key {
   passed = keys.partition_point(key => key.at <= at)
   if passed == 0 { return Key { ..keys[0], at } }
   before = keys[passed - 1]

@@ -5,7 +5,7 @@ import /src/haulage { Trip, changeover }
 import /src/ledger
 import /src/night { Night }
 import /src/units { Micros, minute }
-import ./film { Film, Key }
+import ./film { Film, Key, key_at }
 import ./heaps
 import ./layout { hot, mat_height, mat_y, screed_x, view_width }
 
@@ -66,22 +66,31 @@ pub fn trucks(film: Film, night: Night) -> List<Html> {
 // The last or first part of a haul, in which the truck turns off the haul road or onto it.
 fn turning_time(trip: Trip) -> Micros { min((trip.arrives_at - trip.leaves_at) / 3, minute) }
 
-// The truck drives past the queue, backs into the end of it, and moves up as each truck ahead tips.
+// The truck drives past the queue, and backs into the end of it, even while that's moving up.
 fn Motion.drive_out(edit self, earlier: [Trip], trip: Trip) {
-  ahead = earlier.last_items(queue_places - 1).filter(other => backs_in_at(other) > trip.arrives_at)
+  queueing = place_in_queue(earlier, trip)
+  joins = key_at(queueing, trip.arrives_at)
   @place.extend([
     Key { at: trip.leaves_at, x: plant_x, y: outward_y },
-    Key { at: trip.arrives_at - turning_time(trip), x: queue_x(ahead.size) + 60, y: outward_y },
-    Key { at: trip.arrives_at, x: queue_x(ahead.size), y: queue_y },
+    Key { at: trip.arrives_at - turning_time(trip), x: joins.x + 60, y: outward_y },
+    joins,
   ])
+  @place.append(queueing.filter(key => key.at > trip.arrives_at))
+  @heading.push(Key { at: trip.leaves_at, x: 0 })
+}
+
+// Where a truck belongs, whether or not it's there yet. It moves up as each truck ahead backs in.
+fn place_in_queue(earlier: [Trip], trip: Trip) -> List<Key> {
+  ahead = earlier.last_items(queue_places - 1)
+  var keys = List<Key>()
   for index, other in ahead {
-    @place.push(Key { at: backs_in_at(other), x: queue_x(ahead.size - index), y: queue_y })
-    @place.push(Key { at: other.tipping_at, x: queue_x(ahead.size - index - 1), y: queue_y })
+    keys.push(Key { at: backs_in_at(other), x: queue_x(ahead.size - index), y: queue_y })
+    keys.push(Key { at: other.tipping_at, x: queue_x(ahead.size - index - 1), y: queue_y })
   }
 
-  @place.push(Key { at: backs_in_at(trip), x: queue_x(0), y: queue_y })
-  @place.push(Key { at: trip.tipping_at, x: tipping_x, y: queue_y })
-  @heading.push(Key { at: trip.leaves_at, x: 0 })
+  keys.push(Key { at: backs_in_at(trip), x: queue_x(0), y: queue_y })
+  keys.push(Key { at: trip.tipping_at, x: tipping_x, y: queue_y })
+  keys
 }
 
 fn backs_in_at(trip: Trip) -> Micros { trip.tipping_at - changeover }
