@@ -131,3 +131,12 @@ test "the picture gives each night's speed and outcome, and the supply" with sce
     expect hurried.contains("the average supply of 2.95 m/min")
   })
 }
+
+// It starts at 21:00. The hurried night takes 25 hours, and the steady one almost 39.
+test "a job that runs past a second midnight is laid two days later" with scenarios {
+  with_tool(() => {
+    summary = summary_of("--trucks 20")
+    expect summary.contains("477 of 480 patches left cold. Laid by 22:00+1d.")
+    expect summary.contains("480 of 480 patches left cold. Laid by 11:49+2d.")
+  })
+}
