@@ -40,4 +40,4 @@ None.
 **Picture and options**
 - The view follows the paver. Distance along the mat is to scale, but its width, the machines and the haul road aren't. Only four trucks of a queue are shown.
 - The film lingers for 8 seconds at the end, and at least until the rollers have parked. A mark stays until the night replays. A viewer that can't animate shows the end of the night.
-- Each number has a generous range, which `--help` gives. A job may outlast the night, and its times then count whole days, as in `03:10+1d`.
+- Each number has a generous range, which `--help` gives. A job may outlast the night. After its first 24 hours, a time also counts the midnights since the start, so `03:10+2d` is on the day after tomorrow.

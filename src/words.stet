@@ -48,12 +48,15 @@ pub fn since_midnight(start: TimeOfDay) -> Micros {
   Int(start.hour) * hour + Int(start.minute) * minute + Int(start.second) * second
 }
 
-// What a watch shows at a time in the plan. Each whole day since the start is counted after it.
+const minutes_a_day = 24 * 60
+
+// What a watch shows at a time in the plan. Once it has gone right round, the midnights since the
+// start are counted after it.
 pub fn clock(start: TimeOfDay, at: Micros) -> Text {
-  time = since_midnight(start) + at
-  watch = "{(time / hour % 24).zero_pad(2)}:{(time / minute % 60).zero_pad(2)}"
-  days = at / (24 * hour)
-  if days == 0 { watch } else { "{watch}+{days}d" }
+  started = since_midnight(start) / minute
+  now = (since_midnight(start) + at) / minute
+  watch = "{(now / 60 % 24).zero_pad(2)}:{(now % 60).zero_pad(2)}"
+  if now - started < minutes_a_day { watch } else { "{watch}+{now / minutes_a_day}d" }
 }
 
 expect tonnes(1_234_050) == "1,234.050"
@@ -71,5 +74,5 @@ test "the clock runs past midnight" {
   start = TimeOfDay { hour: 23, minute: 30, second: 0, ms: 0 }
   expect clock(start, 59 * second) == "23:30"
   expect clock(start, 35 * minute) == "00:05"
-  expect clock(start, 49 * hour) == "00:30+2d"
+  expect clock(start, 49 * hour) == "00:30+3d"
 }
