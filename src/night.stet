@@ -27,6 +27,7 @@ pub type Night {
   claim every shift in @shifts { rolling.is_driven_truly(shift, @rows) }
   claim rolling.never_collide(@shifts, @rows)
   claim is_marked_truly(self)
+  claim patches.lists_each_once(@cold)
 
 pub fn Night.new(job: Job, pace: Pace) -> Night {
   claim result.job == job and result.pace == pace

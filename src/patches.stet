@@ -32,6 +32,13 @@ pub spec fn marks_just_the_cold(
   }
 }
 
+// The summary and the choice of rollers count the list, so no patch may be on it twice.
+pub spec fn lists_each_once(marked: [Patch]) -> Bool {
+  every later in 0..marked.size {
+    every earlier in 0..later { marked[earlier] != marked[later] }
+  }
+}
+
 pub fn find_cold_patches(
   rows: [Row],
   lane_count: Size,
@@ -39,6 +46,7 @@ pub fn find_cold_patches(
   required: Int,
 ) -> List<Patch> {
   claim marks_just_the_cold(result, rows, lane_count, passes, required)
+  claim lists_each_once(result)
 
   var cold = List<Patch>()
   for lane in 0..lane_count {
