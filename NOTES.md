@@ -1,7 +1,10 @@
 # Notes
 
 ## Open questions
-None.
+1. Should the first roller stop waiting for 25 m of mat? It waits even while asphalt that it could reach goes cold. `--trucks 20,20,20,20 --haul 45 --width 5` leaves 308 of 640 patches cold on the steady night, and would leave 1 with no wait. The wait is kept because three of the owner's examples depend on it.
+2. Should a roller work closer to a very slow paver? A patch isn't rolled until it and the next 5 m are laid, which can take as long as the mix stays warm. Hurrying then looks better: `--trucks 20,20 --haul 30 --width 5` leaves 636 patches cold on the steady night, and 76 on the hurried one. Smaller patches would help. Or the summary could say that the job needs more trucks.
+3. Should the hurried night finish first? The sample job's does, by 34 minutes, in spite of its stops. The steady speed could be nearer to the supply if it gave up its minutes in hand.
+4. Should asphalt that arrives too cold have a mark of its own? With `--haul 90 --cooling 8` every patch is blue, which the legend explains as "Rollers fell behind".
 
 ## Rules that must always hold
 1. Every kilogram dispatched is on a truck, in the hopper or on the road.
@@ -21,9 +24,10 @@ None.
 
 **Speed**
 - The average supply is the whole fleet's load for each round trip of its largest truck, or the plant's output if that's less.
-- The steady speed is the fastest that the trucks, the plant, the changing of trucks and the rollers could keep up on an endless road, even if the job is short. It allows for the `--early` minutes, and for trucks that a full hopper holds.
+- The steady speed is one that the trucks, the plant, the changing of trucks and the rollers could keep up on an endless road, even if the job is short. It allows for the `--early` minutes, and for trucks that a full hopper holds.
+- Two of those limits are cautious, so a faster night may do no harm. The rollers have to keep up on stretches of 30 m, and even the smallest load has to last while it's tipped and the trucks change.
 - If patches go cold at that speed, slower ones are tried, down to half of it. The fastest that leaves the fewest cold is chosen, and those that remain are marked.
-- The hurried night is the same job, with the same trucks and working rollers. It may end sooner, since it spends the minutes in hand. A `--hurry` that's no faster than the chosen steady speed is refused.
+- The hurried night is the same job, with the same trucks and working rollers. It may end sooner, since it spends the minutes in hand, and the hopper holds its trucks for less time. A `--hurry` that's no faster than the chosen steady speed is refused.
 - A pace is a whole number of microseconds a kilogram, so the hurried night can be a little faster than `--hurry`, by about 2% on the heaviest mat. Its true speed is shown.
 - Speeds are shown rounded down, clock times cut to the minute, and stops rounded up to one.
 
@@ -38,6 +42,6 @@ None.
 - A roller works stretches of up to 50 m, with an odd number of passes, and takes 6 seconds to reverse. The first waits for 25 m of mat, but no longer than an eighth of the time that the mix stays warm. Cold patches are still rolled.
 
 **Picture and options**
-- The view follows the paver. Distance along the mat is to scale, but its width, the machines and the haul road aren't. Only four trucks of a queue are shown.
+- The view follows the paver. Distance along the mat is to scale, but its width, the machines and the haul road aren't. Only four trucks of a queue are shown, and any more share the last place. Trucks don't give way, so one that's turning may cross over another.
 - The film lingers for 8 seconds at the end, and at least until the rollers have parked. A mark stays until the night replays. A viewer that can't animate shows the end of the night.
 - Each number has a generous range, which `--help` gives. A job may outlast the night. After its first 24 hours, a time also counts the midnights since the start, so `03:10+2d` is on the day after tomorrow.

@@ -16,7 +16,7 @@ const outward_y = 58.0
 const tipping_x = screed_x + 96
 const queue_y = mat_y + mat_height / 2
 
-// Any more trucks than this wait out of sight, under the last one.
+// Any more trucks than this share the last place.
 const queue_places = 4
 
 fn queue_x(place: Int) -> F64 { tipping_x + 92 + 72 * F64(place) }
