@@ -2,7 +2,7 @@
 
 `paver` shows a crew why the machine should creep along steadily. Give it a road, trucks, a haul time, a cooling rate and rollers. It schedules the loads, picks a speed that can be kept up all night, and plans overlapping roller passes behind it. Rollers at the end of your list stay parked if the night goes better without them.
 
-It writes an overhead animated SVG, to open in a browser. The steady night plays above the same job done in a hurry. Fresh asphalt fades from orange to gray, and trucks queue, tip and return. A red line marks each stop, and a blue patch marks asphalt that went cold before it had its passes.
+It writes an overhead animated SVG, to open in a browser. The steady night plays above the same job done in a hurry. Fresh asphalt fades from orange to gray, and trucks queue, tip and return. A red line marks each stop, and a blue patch marks asphalt that went cold before it had its passes. A blue flag above the strip of the whole road shows where, however long the road is.
 
 ## Running it
     stet release -o out/paver
@@ -35,7 +35,7 @@ These hold for every job that the program finishes planning. That it finishes, a
 - A stop is listed for each time that the paver waits, and for no other. It only waits if the next truck hasn't started to tip.
 - The patches cover the whole road. The roller lanes reach both edges of the mat, and each overlaps the next by at least `--overlap`.
 - The working rollers are from your list, in its order and at its speeds. Each pass starts where that roller's last one ended, and only once the machine ahead is done with that stretch and the next 5 m. Every patch gets at least `--passes` passes, warm or not.
-- A patch is listed as cold exactly when too few of those passes cross it by the time that it goes cold. That's when its oldest asphalt cools to `--min-temp`, to within 2 microseconds, or as soon as that's laid if it's already colder.
+- A patch is listed as cold, once, exactly when too few of those passes cross it by the time that it goes cold. That's when its oldest asphalt cools to `--min-temp`, to within 2 microseconds, or as soon as that's laid if it's already colder.
 
 **Of the speeds and the choice of rollers**
 - The steady pace never outruns the fleet's average supply or the plant, and at that pace the paver never waits for a load.
@@ -43,17 +43,22 @@ These hold for every job that the program finishes planning. That it finishes, a
 - The hurried night has the steady one's job and rollers, at a faster pace: twice the speed, or `--hurry`, to within a microsecond a kilogram. A `--hurry` gives no night exactly when it's no faster.
 - Adding rollers to the end of the list never leaves more patches cold on the steady night. Which list wins is only tested.
 
-The proofs stop at the plan's numbers. Reading the options, writing the summary and the sheet, and drawing the picture are only tested.
+The proofs say that the plan could be carried out, but not that it's the best one. They would allow a needlessly slow speed, a truck that's sent late on the hurried night, or a roller that waits while the mat cools. The steady night can even leave more patches cold than the hurried one, as NOTES.md's open questions show.
+
+They also stop at the plan's numbers. Reading the options, writing the summary and the sheet, and drawing the picture are only tested.
 
 ## What's only tested
 On generated jobs:
 - The list of rollers is the one that a slow model picks by planning them all.
-- The summary gives each speed on the right line, and the sheet's tonnes add up.
+- The summary gives each speed on the right line, the sheet's tonnes add up, and a clock time reads as the right day and minute.
 - In the picture, each cold patch and each stop is marked at its distance and lane, from its time to the end. Nothing hides a mark on the laid mat, apart from a passing roller or another mark.
-- The mat is drawn as far as it's laid, and glows until it's cold. The stock bar, the hopper and the trucks' beds show the right amounts, and each roller is drawn where its passes take it.
+- A cold patch still shows blue at the end, on a road of any length.
+- The mat is drawn as far as it's laid. Asphalt glows until it's cold, on the road, on a truck or in the hopper.
+- The stock bar, the hopper and the trucks' beds show the right amounts, and queued trucks keep their order and their distance.
+- Each roller is drawn where its passes take it, and leaves a track just where it has been.
 
-Those tests play the picture in a small SVG viewer of their own, at chosen moments, on roads of up to 150 m. It leaves out the style sheet, and the size of lines and text.
+Those tests play the picture in a small SVG viewer of their own, at chosen moments, and mostly on roads of up to 150 m. It leaves out the style sheet, and the size of lines and text.
 
-On examples: the speed isn't needlessly slow, the time that a truck takes to tip, the trucks' routes, the speed chart, and the largest road. The picture's looks, and the tracks that the rollers leave, were only checked by eye, in Chromium.
+On examples: how fast a speed each limit allows, when trucks and rollers set off, the time that a truck takes to tip, the trucks' routes, the speed chart, and the largest road. The picture's looks were only checked by eye, in Chromium.
 
 NOTES.md has what the model assumes about trucks, cooling and rollers.
