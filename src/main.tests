@@ -140,3 +140,10 @@ test "a job that runs past a second midnight is laid two days later" with scenar
     expect summary.contains("480 of 480 patches left cold. Laid by 11:49+2d.")
   })
 }
+
+test "the first roller doesn't wait for more mat while a slow paver's goes cold" with scenarios {
+  with_tool(() => {
+    expect summary_of("--trucks 20,20,20,20 --haul 45 --width 5")
+      .contains("No stops. 1 of 640 patches left cold. Laid by 09:54.")
+  })
+}
