@@ -26,6 +26,7 @@ pub type Night {
   claim lanes.share_the_work(@shifts.map(shift => shift.roller), @job, @lanes.size)
   claim every shift in @shifts { rolling.is_driven_truly(shift, @rows) }
   claim rolling.never_collide(@shifts, @rows)
+  claim rolling.never_idle(@shifts, @rows)
   claim is_marked_truly(self)
   claim patches.lists_each_once(@cold)
 

@@ -93,11 +93,69 @@ pub spec fn never_collide(shifts: [Shift], rows: [Row]) -> Bool {
     and every place in 1..shifts.size { stays_behind(shifts[place], shifts[place - 1]) }
 }
 
+// No roller stands idle, except to reverse, while its next row is free to roll.
+pub spec fn never_idle(shifts: [Shift], rows: [Row]) -> Bool {
+  every place, shift in shifts {
+    clears_on_time(shift) and starts_on_time(shift.passes, cleared_ahead(shifts, rows, place))
+  }
+}
+
+// When the machine ahead of this place is done with each row.
+pub spec fn cleared_ahead(shifts: [Shift], rows: [Row], place: Int) -> [Micros] {
+  if shifts.get(place - 1) is some(ahead) { ahead.cleared_at } else { rows.map(row => row.laid_at) }
+}
+
+// A roller holds up the next one only until the end of a pass over the row in question.
+pub spec fn clears_on_time(shift: Shift) -> Bool {
+  every row, at in shift.cleared_at {
+    any pass in shift.passes {
+      pass.first_row <= row < pass.end_row and finishes_at(pass) == at
+    }
+  }
+}
+
+pub spec fn starts_on_time(passes: [Pass], ahead_cleared_at: [Micros]) -> Bool {
+  every index, pass in passes {
+    if passes.get(index - 1) is some(last) {
+      repeats_at_once(pass, last)
+        or moves_up_at_once(pass, last.end_row, finishes_at(last), ahead_cleared_at)
+    } else {
+      moves_up_at_once(pass, 0, 0, ahead_cleared_at)
+    }
+  }
+}
+
+pub spec fn repeats_at_once(pass: Pass, last: Pass) -> Bool {
+  pass.first_row == last.first_row
+    and pass.end_row == last.end_row
+    and pass.starts_at == finishes_at(last) + 6_000_000
+}
+
+// The pass begins at the next row, and its reversal begins as soon as that's free and the roller is
+// ready.
+pub spec fn moves_up_at_once(
+  pass: Pass,
+  next_row: Int,
+  ready_at: Micros,
+  ahead_cleared_at: [Micros],
+) -> Bool {
+  sets_off_at = pass.starts_at - 6_000_000
+  pass.first_row == next_row
+    and (sets_off_at == ready_at or is_in_the_way(ahead_cleared_at, next_row, sets_off_at - 1))
+}
+
+// The machine ahead has yet to finish this row, or the one after it.
+pub spec fn is_in_the_way(ahead_cleared_at: [Micros], row: Int, at: Micros) -> Bool {
+  (ahead_cleared_at.get(row) is some(done_at) and at < done_at)
+    or (ahead_cleared_at.get(row + 1) is some(next_done_at) and at < next_done_at)
+}
+
 pub fn plan_shifts(job: Job, rows: [Row], rollers: [Roller]) -> List<Shift> {
   proved require are_laid_in_turn(rows), every roller in rollers { can_work(roller) }
   claim result.map(shift => shift.roller) == rollers
   claim every shift in result { is_driven_truly(shift, rows) }
   claim never_collide(result, rows)
+  claim never_idle(result, rows)
 
   var shifts = List<Shift>()
   for roller in rollers {
@@ -129,6 +187,7 @@ fn follow(roller: Roller, rows: [Row], ahead_cleared_at: [Micros], patience: Mic
   claim result.roller == roller and result.cleared_at.size == rows.size
   claim is_driven_truly(result, rows)
   claim clears_in_turn(result) and waits_its_turn(result.passes, ahead_cleared_at)
+  claim clears_on_time(result) and starts_on_time(result.passes, ahead_cleared_at)
   claim every row, at in result.cleared_at { ahead_cleared_at[row] <= at }
 
   var shift = Shift { roller, passes: [], cleared_at: [] }, now = 0
