@@ -1,10 +1,9 @@
 # Notes
 
 ## Open questions
-1. Should the first roller stop waiting for 25 m of mat? It waits even while asphalt that it could reach goes cold. `--trucks 20,20,20,20 --haul 45 --width 5` leaves 308 of 640 patches cold on the steady night, and would leave 1 with no wait. The wait is kept because three of the owner's examples depend on it.
-2. Should a roller work closer to a very slow paver? A patch isn't rolled until it and the next 5 m are laid, which can take as long as the mix stays warm. Hurrying then looks better: `--trucks 20,20 --haul 30 --width 5` leaves 636 patches cold on the steady night, and 76 on the hurried one. Smaller patches would help. Or the summary could say that the job needs more trucks.
-3. Should the hurried night finish first? The sample job's does, by 34 minutes, in spite of its stops. The steady speed could be nearer to the supply if it gave up its minutes in hand.
-4. Should asphalt that arrives too cold have a mark of its own? With `--haul 90 --cooling 8` every patch is blue, which the legend explains as "Rollers fell behind".
+1. Should a roller work closer to a very slow paver? A patch isn't rolled until it and the next 5 m are laid, which can take as long as the mix stays warm. Hurrying then looks better: `--trucks 20,20 --haul 30 --width 5` leaves 628 patches cold on the steady night, and 76 on the hurried one. Smaller patches would help. Or the summary could say that the job needs more trucks.
+2. Should the hurried night finish first? The sample job's does, by 34 minutes, in spite of its stops. The steady speed could be nearer to the supply if it gave up its minutes in hand.
+3. Should asphalt that arrives too cold have a mark of its own? With `--haul 90 --cooling 8` every patch is blue, which the legend explains as "Rollers fell behind".
 
 ## Rules that must always hold
 1. Every kilogram dispatched is on a truck, in the hopper or on the road.
@@ -15,6 +14,7 @@
 6. Roller lanes overlap and leave no gap, and a roller never drives through the machine ahead.
 7. Any patch that cools before the working rollers have given it its required passes is marked, and stays marked. No other patch is.
 8. Adding a roller to the end of the list never leaves more patches cold on the steady night.
+9. A working roller never stands idle, except to reverse, while its next patch is free to roll.
 
 ## Other rules
 **Trucks**
@@ -39,7 +39,8 @@
 - The summary, the sheet and the picture are just what the chosen list gives. No roller changes its place or its number.
 - A patch is 5 m of one roller lane. It goes cold when its oldest asphalt does. Only passes in its own lane count, so an overlap is a margin and not an extra pass.
 - The rollers share the passes by speed, follow in the order given, and stay a patch's length behind the machine ahead. One that isn't needed stays parked, and isn't drawn.
-- A roller works stretches of up to 50 m, with an odd number of passes, and takes 6 seconds to reverse. The first waits for 25 m of mat, but no longer than an eighth of the time that the mix stays warm. Cold patches are still rolled.
+- A roller starts a stretch as soon as it has finished its last one, and the machine ahead is done with the next patch and the 5 m beyond. It takes all that's free at that moment, up to 50 m. A roller is done with a patch when it ends that stretch.
+- A roller makes an odd number of passes on each stretch, and takes 6 seconds to reverse before each pass. Cold patches are still rolled.
 
 **Picture and options**
 - The view follows the paver. Distance along the mat is to scale, but its width, the machines and the haul road aren't. Only four trucks of a queue are shown, and any more share the last place. Trucks don't give way, so one that's turning may cross over another.

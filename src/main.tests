@@ -77,7 +77,7 @@ test "a roller that does harm stays parked, on both nights" with scenarios {
   with_tool(() => {
     run = run_command("--cooling 6 --rollers 4.5,4,4")
     expect run.stderr.contains("No stops. No cold patches. Laid by 00:28.")
-    expect run.stderr.contains("3 stops, for 55 min. 136 of 480 patches left cold. Laid by 23:54.")
+    expect run.stderr.contains("3 stops, for 55 min. 124 of 480 patches left cold. Laid by 23:54.")
     expect run == run_command("--cooling 6 --rollers 4.5,4")
   })
 }
@@ -95,10 +95,14 @@ test "a small job can be better off with the first roller alone" with scenarios 
   })
 }
 
-test "if every list of rollers leaves patches cold, the fewest wins" with scenarios {
+test "the list of rollers that leaves the fewest patches cold wins" with scenarios {
   with_tool(() => {
     expect summary_of("--cooling 7 --rollers 4.5,4,4,4")
-      .contains("No stops. 149 of 480 patches left cold. Laid by 00:28.")
+      .contains("No stops. No cold patches. Laid by 00:46.")
+
+    // Here every list leaves some.
+    expect summary_of("--cooling 8 --rollers 4.5,4,4,4")
+      .contains("No stops. 204 of 480 patches left cold. Laid by 00:46.")
   })
 }
 
@@ -111,13 +115,15 @@ test "a tie goes to the faster speed, and then to the longer list" with scenario
   })
 }
 
-// With both rollers, the steady speed would be 4.52 m/min.
+// The trucks and both rollers could keep up 4.52 m/min.
 test "--hurry is judged against the speed that was chosen" with scenarios {
   with_tool(() => {
-    expect summary_of("--cooling 8 --hurry 4")
-      .contains("Steady:  3.23 m/min, limited by the cooling of the mat.")
-    expect run_command("--cooling 8 --hurry 3.2")
-      == refusal("--hurry must be above the steady speed of 3.23 m/min")
+    expect summary_of("--cooling 9 --hurry 4")
+      .contains("Steady:  3.77 m/min, limited by the cooling of the mat.")
+    expect run_command("--cooling 9 --hurry 3.7")
+      == refusal("--hurry must be above the steady speed of 3.77 m/min")
+    expect run_command("--cooling 8 --hurry 4")
+      == refusal("--hurry must be above the steady speed of 4.11 m/min")
   })
 }
 

@@ -37,7 +37,7 @@ pub fn Night.new(job: Job, pace: Pace) -> Night {
   trips = haulage.schedule(job, pace)
   rows = mat.lay_rows(job, pace, trips)
   roller_lanes = lanes.plan_lanes(job)
-  shifts = rolling.plan_shifts(job, rows, lanes.share_passes(job, roller_lanes.size))
+  shifts = rolling.plan_shifts(rows, lanes.share_passes(job, roller_lanes.size))
   stops = haulage.find_stops(trips)
   cold = patches.find_cold_patches(rows, roller_lanes.size, all_passes(shifts), job.passes)
   Night { job, pace, trips, stops, rows, lanes: roller_lanes, shifts, cold }

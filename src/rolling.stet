@@ -2,17 +2,11 @@
 // up to the next, always a row short of the machine ahead.
 part proofs/rolling
 
-import ./job { Job }
 import ./lanes { Roller, reversal }
 import ./mat { Row, are_laid_in_turn }
 import ./units { Micros }
 
 const longest_stretch_rows = 10
-
-// The first roller waits for a stretch this long, but only for a share of the time that the mat
-// stays warm. The others take whatever it has left for them.
-const wanted_stretch_rows = 5
-const patience_share = 8
 
 // One drive along one lane.
 pub data Pass {
@@ -150,7 +144,7 @@ pub spec fn is_in_the_way(ahead_cleared_at: [Micros], row: Int, at: Micros) -> B
     or (ahead_cleared_at.get(row + 1) is some(next_done_at) and at < next_done_at)
 }
 
-pub fn plan_shifts(job: Job, rows: [Row], rollers: [Roller]) -> List<Shift> {
+pub fn plan_shifts(rows: [Row], rollers: [Roller]) -> List<Shift> {
   proved require are_laid_in_turn(rows), every roller in rollers { can_work(roller) }
   claim result.map(shift => shift.roller) == rollers
   claim every shift in result { is_driven_truly(shift, rows) }
@@ -166,9 +160,9 @@ pub fn plan_shifts(job: Job, rows: [Row], rollers: [Roller]) -> List<Shift> {
     }
 
     shift = if shifts.last() is some(ahead) {
-      follow(roller, rows, ahead.cleared_at, patience: 0)
+      follow(roller, rows, ahead.cleared_at)
     } else {
-      follow(roller, rows, rows.map(row => row.laid_at), patience: job.warm_time() / patience_share)
+      follow(roller, rows, rows.map(row => row.laid_at))
     }
 
     shifts.push(shift)
@@ -178,12 +172,9 @@ pub fn plan_shifts(job: Job, rows: [Row], rollers: [Roller]) -> List<Shift> {
 }
 
 // `ahead_cleared_at` has the time at which the machine ahead is done with each row.
-fn follow(roller: Roller, rows: [Row], ahead_cleared_at: [Micros], patience: Micros) -> Shift {
+fn follow(roller: Roller, rows: [Row], ahead_cleared_at: [Micros]) -> Shift {
   require ahead_cleared_at.size == rows.size
-  proved require are_laid_in_turn(rows),
-    can_work(roller),
-    never_falls(ahead_cleared_at),
-    patience >= 0
+  proved require are_laid_in_turn(rows), can_work(roller), never_falls(ahead_cleared_at)
   claim result.roller == roller and result.cleared_at.size == rows.size
   claim is_driven_truly(result, rows)
   claim clears_in_turn(result) and waits_its_turn(result.passes, ahead_cleared_at)
@@ -194,10 +185,11 @@ fn follow(roller: Roller, rows: [Row], ahead_cleared_at: [Micros], patience: Mic
   while shift.cleared_at.size < rows.size {
     invariant every row, at in shift.cleared_at { ahead_cleared_at[row] <= at <= now }
     invariant adds_the_pattern([], shift.passes, 0, shift.cleared_at.size, roller.pattern)
+    invariant clears_on_time(shift) and starts_on_time(shift.passes, ahead_cleared_at)
+    invariant has_reached(shift.passes, shift.cleared_at.size, now)
 
     first_row = shift.cleared_at.size
-    wanted_at = free_at(ahead_cleared_at, first_row + wanted_stretch_rows - 1)
-    now = max(now, min(wanted_at, free_at(ahead_cleared_at, first_row) + patience))
+    now = max(now, free_at(ahead_cleared_at, first_row))
 
     var end_row = first_row + 1
     furthest_row = min(first_row + longest_stretch_rows, rows.size)
@@ -231,6 +223,7 @@ fn roll_stretch(
   claim adds_a_stretch(old passes, passes, first_row, end_row, ready_at, result)
     and result >= ready_at
   claim adds_the_pattern(old passes, passes, first_row, end_row, roller.pattern)
+  claim runs_on(passes, (old passes).size, ready_at) and has_reached(passes, end_row, result)
 
   var from_m = rows[first_row].from_m, to_m = rows[end_row - 1].to_m, now = ready_at
   for made, lane in roller.pattern {
@@ -238,6 +231,13 @@ fn roll_stretch(
       from_m == rows[first_row].from_m and to_m == rows[end_row - 1].to_m
     } else {
       to_m == rows[first_row].from_m and from_m == rows[end_row - 1].to_m
+    }
+
+    invariant passes.size == (old passes).size + made
+    invariant if made == 0 {
+      now == ready_at
+    } else {
+      runs_on(passes, (old passes).size, ready_at) and has_reached(passes, end_row, now)
     }
 
     pass = Pass {

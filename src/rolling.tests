@@ -1,4 +1,4 @@
-import ./job { Speeds }
+import ./job { Job, Speeds }
 import ./night { Night }
 import ./samples { Sample }
 import ./units { minute, second }
@@ -18,20 +18,24 @@ fn rows_with_a_stop() -> List<Row> {
 }
 
 test "passes that were worked out by hand" {
-  job = Job { cooling: 1.75, rollers: Speeds { speeds: [3.6] } }  // A meter a second.
-  [shift] = plan_shifts(job, rows_with_a_stop(), lanes.share_passes(Job { ..job, passes: 3 }, 1))
-    else panic("there's one roller")
-  expect shift.passes.map(pass => (pass.from_m, pass.to_m, pass.starts_at / second)) == [
-    (0, 25, 366),
-    (25, 0, 397),
-    (0, 25, 428),
-    // After five minutes it stops waiting for the paver, and rolls what it can reach.
-    (25, 35, 726),
-    (35, 25, 742),
-    (25, 35, 758),
-    (35, 60, 4326),
-    (60, 35, 4357),
-    (35, 60, 4388),
+  job = Job { passes: 3, rollers: Speeds { speeds: [3.6] } }  // A meter a second.
+  [shift] =
+    plan_shifts(rows_with_a_stop(), lanes.share_passes(job, 1)) else panic("there's one roller")
+  passes = shift.passes.map(pass => (pass.from_m, pass.to_m, pass.starts_at / second))
+  expect passes.chunks(3).map(stretch => copy stretch) == [
+    [(0, 5, 126), (5, 0, 137), (0, 5, 148)],
+    [(5, 10, 186), (10, 5, 197), (5, 10, 208)],
+    [(10, 15, 246), (15, 10, 257), (10, 15, 268)],
+    [(15, 20, 306), (20, 15, 317), (15, 20, 328)],
+    [(20, 25, 366), (25, 20, 377), (20, 25, 388)],
+    [(25, 30, 426), (30, 25, 437), (25, 30, 448)],
+    [(30, 35, 486), (35, 30, 497), (30, 35, 508)],
+    // The row just behind the stopped paver has to wait for the next one.
+    [(35, 40, 4146), (40, 35, 4157), (35, 40, 4168)],
+    [(40, 45, 4206), (45, 40, 4217), (40, 45, 4228)],
+    [(45, 50, 4266), (50, 45, 4277), (45, 50, 4288)],
+    // The last two rows are freed together, as the paver leaves the road.
+    [(50, 60, 4326), (60, 50, 4342), (50, 60, 4358)],
   ]
 }
 

@@ -40,7 +40,7 @@ pub const eventful = Scene {
   trucks: [14, 12],
   haul: 15,
   hopper: 8,
-  cooling: 3,
+  cooling: 5,
   passes: 4,
   rollers: Speeds { speeds: [4.5, 4] },
   haste_percent: 300,

@@ -65,3 +65,19 @@ spec fn adds_the_pattern(
 spec fn can_set_off(passes: [Pass], from_m: Int, at: Micros) -> Bool {
   if passes.last() is some(last) { last.to_m == from_m and finishes_at(last) <= at } else { true }
 }
+
+// The passes from this index on are made one straight after another, from this time.
+spec fn runs_on(passes: [Pass], first: Int, from: Micros) -> Bool {
+  0 <= first < passes.size
+    and passes[first].starts_at == from + 6_000_000
+    and every index in first + 1..passes.size { repeats_at_once(passes[index], passes[index - 1]) }
+}
+
+// These passes end with the rows before `next_row`, at just this time.
+spec fn has_reached(passes: [Pass], next_row: Int, at: Micros) -> Bool {
+  if passes.last() is some(last) {
+    last.end_row == next_row and finishes_at(last) == at
+  } else {
+    next_row == 0 and at == 0
+  }
+}
