@@ -153,3 +153,13 @@ test "the first roller doesn't wait for more mat while a slow paver's goes cold"
       .contains("No stops. 1 of 640 patches left cold. Laid by 09:54.")
   })
 }
+
+test "the rollers aren't blamed for asphalt that they couldn't save" with scenarios {
+  with_tool(() => {
+    run = run_command("--haul 90 --cooling 8 --length 100")
+    expect run.stdout.contains(">Went cold before 4 passes<")
+    expect run.stderr.count("\n         Why cold: 60 laid cold.\n") == 2
+    expect summary_of("--trucks 20,20 --haul 30 --width 5")
+      .contains("Why cold: 508 too near the paver to roll, 120 rolled too late.")
+  })
+}
