@@ -1,5 +1,7 @@
 import ./job { Speed }
+import ./picture/scenes { Scene }
 import ./samples { Sample }
+import ./units { Micros }
 
 // The m/min on the line that has this heading.
 fn speed_on(text: Str, heading: Str) -> F64 {
@@ -34,4 +36,52 @@ test "each speed in the summary is the one that its line names" (sample: Sample)
   expect is_rounded_down(speed_on(text, "Steady:"), meters_a_minute(steady))
   expect is_rounded_down(speed_on(text, "Hurried:"), meters_a_minute(hurried))
   expect speed_on(text, "Steady:") <= speed_on(text, "Supply:")
+}
+
+// When the screed gets this far. This goes by the loads, and not by the rows' own times.
+fn screed_reaches_at(night: Night, meters: Int) -> Micros {
+  kg = (night.job.total_kg() * meters).ceil_div(night.job.length)
+  trip = night.trips.last_where(trip => trip.load.before_kg < kg) else panic("no such load")
+  trip.laying_at + (kg - trip.load.before_kg) * night.pace
+}
+
+// A slow model of the lines that follow a night's outcome.
+fn why_cold_lines(night: Night) -> List<Text> {
+  if night.cold.is_empty() { return [] }
+  var counts =
+    Map.of_pairs([("laid cold", 0), ("too near the paver to roll", 0), ("rolled too late", 0)])
+
+  for patch in night.cold {
+    row = night.rows[patch.row]
+    counts.increment(
+      if row.cold_at <= row.laying_at {
+        "laid cold"
+      } else if row.cold_at <= screed_reaches_at(night, min(row.to_m + 5, night.job.length)) {
+        "too near the paver to roll"
+      } else {
+        "rolled too late"
+      }
+    )
+  }
+
+  counts.retain((_, count) => count > 0)
+  causes = counts.map((cause, count) => "{count.with_commas()} {cause}")
+  ["         Why cold: {causes.join(", ")}."]
+}
+
+fn check_causes(hurried: Night) {
+  steady = Night(hurried.job, pacing.sustained_pace(hurried.job))
+  text = summary(steady, hurried)
+  lines = text.lines().map(line => Text(line))
+  second = lines.find_where(line => line.starts_with("Hurried:")) else panic("no such line")
+  expect lines[5..second] == why_cold_lines(steady)
+  expect lines[second + 2..] == why_cold_lines(hurried)
+}
+
+test "each cold patch is counted under its own cause, on any job" (sample: Sample) {
+  check_causes(sample.night())
+}
+
+test "each cold patch is counted under its own cause, on an everyday job" (scene: Scene) {
+  check_causes(Night(scene.job(), pacing.sustained_pace(scene.job()) * 100 / scene.haste_percent))
 }
