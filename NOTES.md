@@ -1,10 +1,5 @@
 # Notes
 
-## Open questions
-1. Should a roller work closer to a very slow paver? A patch isn't rolled until it and the next 5 m are laid, which can take as long as the mix stays warm. Hurrying then looks better: `--trucks 20,20 --haul 30 --width 5` leaves 628 patches cold on the steady night, and 76 on the hurried one. Smaller patches would help. Or the summary could say that the job needs more trucks.
-2. Should the hurried night finish first? The sample job's does, by 34 minutes, in spite of its stops. The steady speed could be nearer to the supply if it gave up its minutes in hand.
-3. Should asphalt that arrives too cold have a mark of its own? With `--haul 90 --cooling 8` every patch is blue, which the legend explains as "Rollers fell behind".
-
 ## Rules that must always hold
 1. Every kilogram dispatched is on a truck, in the hopper or on the road.
 2. The loads add up to just what the road needs, and no truck carries more than its size.
@@ -15,6 +10,7 @@
 7. Any patch that cools before the working rollers have given it its required passes is marked, and stays marked. No other patch is.
 8. Adding a roller to the end of the list never leaves more patches cold on the steady night.
 9. A working roller never stands idle, except to reverse, while its next patch is free to roll.
+10. Every cold patch is counted under exactly one cause, the right one, so the causes add up to the night's cold patches.
 
 ## Other rules
 **Trucks**
@@ -41,6 +37,7 @@
 - The rollers share the passes by speed, follow in the order given, and stay a patch's length behind the machine ahead. One that isn't needed stays parked, and isn't drawn.
 - A roller starts a stretch as soon as it has finished its last one, and the machine ahead is done with the next patch and the 5 m beyond. It takes all that's free at that moment, up to 50 m. A roller is done with a patch when it ends that stretch.
 - A roller makes an odd number of passes on each stretch, and takes 6 seconds to reverse before each pass. Cold patches are still rolled.
+- All cold patches get the same blue mark, whose legend gives no cause. Only the summary does, and it leaves out a cause that has no patches.
 
 **Picture and options**
 - The view follows the paver. Distance along the mat is to scale, but its width, the machines and the haul road aren't. Only four trucks of a queue are shown, and any more share the last place. Trucks don't give way, so one that's turning may cross over another.

@@ -17,6 +17,14 @@ With no options it plans a sample job, and prints this on standard error:
              No stops. No cold patches. Laid by 00:28.
     Hurried: 9.05 m/min, for comparison.
              3 stops, for 55 min. 27 of 480 patches left cold. Laid by 23:54.
+             Why cold: 12 too near the paver to roll, 15 rolled too late.
+
+Each cold patch counts under the first of these that fits:
+- `laid cold`: it's cold at the moment that its oldest asphalt is laid.
+- `too near the paver to roll`: it goes cold at or before the moment that the paver finishes it and the next 5 m, or reaches the road's end.
+- `rolled too late`: any other.
+
+Patches are 5 m long, and a roller keeps 5 m behind the machine ahead. So a very slow paver leaves patches cold whatever the rollers do, and the hurried night can then look better, as it does with `--trucks 20,20 --haul 30 --width 5`. The hurried night may also finish first.
 
 Here's a job of your own, in which one roller can't keep up with a hurried paver, and then the dispatcher's sheet of loads and times for the sample job:
 
@@ -43,7 +51,7 @@ These hold for every job that the program finishes planning. That it finishes, a
 - The hurried night has the steady one's job and rollers, at a faster pace: twice the speed, or `--hurry`, to within a microsecond a kilogram. A `--hurry` gives no night exactly when it's no faster.
 - Adding rollers to the end of the list never leaves more patches cold on the steady night. Which list wins is only tested.
 
-The proofs say that the plan could be carried out, but not that it's the best one. They would allow a needlessly slow speed, a truck that's sent late on the hurried night, or a roller that waits while the mat cools. The steady night can even leave more patches cold than the hurried one, as NOTES.md's open questions show.
+The proofs say that the plan could be carried out, but not that it's the best one. They would allow a needlessly slow speed, a truck that's sent late on the hurried night, or a roller that waits while the mat cools.
 
 They also stop at the plan's numbers. Reading the options, writing the summary and the sheet, and drawing the picture are only tested.
 

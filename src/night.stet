@@ -3,7 +3,7 @@ import ./haulage { Stop, Trip }
 import ./job { Job }
 import ./lanes { Lane }
 import ./mat { Row }
-import ./patches { Patch }
+import ./patches { Cause, Patch }
 import ./rolling { Pass, Shift }
 import ./units { Micros, Pace }
 
@@ -21,6 +21,7 @@ pub type Night {
   claim haulage.is_schedule_of(@trips, @job, @pace)
   claim haulage.are_the_stops(@stops, @trips)
   claim mat.cover_the_road(@rows, @job)
+  claim mat.are_laid_in_turn(@rows)
   claim every row in @rows { mat.is_timed_truly(row, @job, @pace, @trips) }
   claim lanes.cover_the_mat(@lanes, @job)
   claim lanes.share_the_work(@shifts.map(shift => shift.roller), @job, @lanes.size)
@@ -84,3 +85,39 @@ pub fn Night.patch_count(self) -> Int { @rows.size * @lanes.size }
 
 pub fn Night.laid_at(self) -> Micros { @trips[@trips.size - 1].laid_at }
 pub fn Night.rolled_at(self) -> Micros { @shifts[@shifts.size - 1].cleared_at[@rows.size - 1] }
+
+pub fn Night.count_cold(self, cause: Cause) -> Int {
+  claim result == @cold.count(patch => has_cause(@rows[patch.row], @rows, cause))
+
+  prove every patch in @cold {
+    has_cause(@rows[patch.row], @rows, cause) == (patches.cause_of(patch, @rows) == cause)
+  }
+
+  @cold.count(patch => patches.cause_of(patch, @rows) == cause)
+}
+
+// A patch is left warm if it's still warm once the paver has finished all of the road up to 5 m
+// beyond it.
+spec fn has_cause(row: Row, rows: [Row], cause: Cause) -> Bool {
+  is_laid_warm = row.laying_at < row.cold_at
+  is_left_warm = every other in rows { other.from_m >= row.to_m + 5 or other.laid_at < row.cold_at }
+  match cause {
+    :laid_cold => not is_laid_warm
+    :too_near => is_laid_warm and not is_left_warm
+    :rolled_late => is_laid_warm and is_left_warm
+  }
+}
+
+pub proof fn causes_add_up(night: Night) {
+  claim Cause.all.sum(cause => night.count_cold(cause)) == night.cold.size
+}
+
+// The rollers are only excused if no roller that kept behind the paver could have given the patch
+// even one warm pass.
+pub proof fn no_roller_could_have_helped(night: Night, patch: Patch, any_shift: Shift) {
+  require night.cold.has(patch), patches.cause_of(patch, night.rows) != :rolled_late
+  require rolling.stays_behind_the_paver(any_shift, night.rows)
+  claim every pass in any_shift.passes {
+    pass.micros_per_meter < 0 or not patches.is_warm_pass(pass, night.rows, patch.row, patch.lane)
+  }
+}

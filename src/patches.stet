@@ -1,4 +1,4 @@
-// Finds the patches that go cold before they've been rolled enough.
+// Finds the patches that go cold before they've been rolled enough, and says why they did.
 import ./mat { Row }
 import ./rolling { Pass }
 
@@ -95,4 +95,19 @@ fn add_warm_pass(edit counts: List<Int>, rows: [Row], pass: Pass) {
       counts[index] += 1
     }
   }
+}
+
+// Why a patch went cold, in the order that the summary gives them.
+pub table Cause | description: Str {
+  laid_cold     | "laid cold"
+  too_near      | "too near the paver to roll"
+  rolled_late   | "rolled too late"
+}
+
+// The first cause that fits a cold patch.
+pub fn cause_of(patch: Patch, rows: [Row]) -> Cause {
+  row = rows[patch.row]
+  if row.cold_at <= row.laying_at { return :laid_cold }
+  free_at = rows[min(patch.row + 1, rows.size - 1)].laid_at
+  if row.cold_at <= free_at { :too_near } else { :rolled_late }
 }

@@ -36,6 +36,24 @@ test "a late pass doesn't clear a mark, and nor does one in another lane" {
     == [Patch { row: 0, lane: 1 }, Patch { row: 1, lane: 1 }]
 }
 
+// The screed takes ten microseconds over each of three rows.
+fn cause_at(row: Int, cold_at: Int) -> Cause {
+  rows = List.filled_by(3, at => {
+    Row { from_m: at * 5, to_m: at * 5 + 5, laying_at: at * 10, laid_at: at * 10 + 10, cold_at }
+  })
+
+  cause_of(Patch { row, lane: 0 }, rows)
+}
+
+test "a patch that goes cold just as it's laid, or just as it's freed, isn't the rollers' fault" {
+  expect [0, 1, 20, 21].map(at => cause_at(0, at))
+    == [Cause.laid_cold, :too_near, :too_near, :rolled_late]
+
+  // The last row is free once the paver has reached the end.
+  expect [20, 21, 30, 31].map(at => cause_at(2, at))
+    == [Cause.laid_cold, :too_near, :too_near, :rolled_late]
+}
+
 test "a long stop leaves the mat just behind the screed cold" {
   night = Night(Job { length: 400, haul: 40, passes: 2 }, 15_000)
   [stop] = night.stops else panic("the fleet runs out once")

@@ -2,6 +2,7 @@
 import ./haulage
 import ./night { Night }
 import ./pacing
+import ./patches { Cause }
 import ./words
 import ./job { Job }
 
@@ -12,9 +13,9 @@ pub fn summary(steady: Night, hurried: Night) -> Text {
     Supply:  on average, enough for {words.speed(job, haulage.supply_pace(job))}.
     Rolling: {rolling_plan(steady)}.
     Steady:  {words.speed(job, steady.pace)}, limited by {pacing.reason_for_speed(steady)}.
-             {outcome(steady)}
+             {outcome(steady)}{why_cold(steady)}
     Hurried: {words.speed(job, hurried.pace)}, for comparison.
-             {outcome(hurried)}
+             {outcome(hurried)}{why_cold(hurried)}
     """
 }
 
@@ -60,4 +61,16 @@ pub fn outcome(night: Night) -> Text {
   }
 
   "{stops}. {cold}. Laid by {words.clock(night.job.start, night.laid_at())}."
+}
+
+// A line to go under the outcome, if any patches went cold.
+fn why_cold(night: Night) -> Text {
+  if night.cold.is_empty() { return "" }
+  var causes = List<Text>()
+  for cause in Cause.all {
+    count = night.count_cold(cause)
+    if count > 0 { causes.push("{count.with_commas()} {cause.description}") }
+  }
+
+  "\n         Why cold: {causes.join(", ")}."
 }

@@ -132,7 +132,7 @@ fn legend(job: Job) -> Html {
     <rect x='250' width='22' height='14' fill='{cooled}'/>
     <text x='280' y='12'>Too cool to roll, under {job.min_temp} °C</text>
     <rect x='510' width='22' height='14' class='cold'/>
-    <text x='540' y='12'>Rollers fell behind: cold before {job.passes.with_noun("pass", "passes")}</text>
+    <text x='540' y='12'>Went cold before {job.passes.with_noun("pass", "passes")}</text>
     <path d='M850 -2v18' class='stop'/>
     <text x='862' y='12'>Paver stopped</text>
     <rect x='1010' width='14' height='14' rx='3' fill='#3ddc84'/>
