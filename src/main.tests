@@ -228,3 +228,10 @@ test "asphalt that's laid cold comes first, and thousands have commas" with scen
       """
   })
 }
+
+test "a refused --hurry isn't told to beat a speed that it's already above" with scenarios {
+  with_tool(() => {
+    expect run_command("--hurry 4.525")
+      == refusal("--hurry must be above the steady speed of 4.526 m/min")
+  })
+}
