@@ -1,5 +1,6 @@
 // These tests run the real main on a simulated machine.
 import server/scenarios { CommandResult, read_file, run_command }
+import ./job { Speed }
 
 fn with_tool(scene: fn()) { scenarios.run(main, autostart: false, scene) }
 
@@ -233,5 +234,27 @@ test "a refused --hurry isn't told to beat a speed that it's already above" with
   with_tool(() => {
     expect run_command("--hurry 4.525")
       == refusal("--hurry must be above the steady speed of 4.526 m/min")
+  })
+}
+
+type ShortLength = Int where 1 <= it <= 60
+type Thickness = Int where 10 <= it <= 300
+type Haul = Int where 1 <= it <= 120
+type Trucks = Int where 1 <= it <= 8
+
+test "a refusal names the fastest --hurry that's refused" (
+  length: ShortLength,
+  thickness: Thickness,
+  haul: Haul,
+  trucks: Trucks,
+) with scenarios {
+  with_tool(() => {
+    fleet = List.filled(trucks, "20").join(",")
+    args = "--length {length} --thickness {thickness} --haul {haul} --trucks {fleet} --sheet"
+    slowest = run_command("{args} --hurry 0.001")
+    named = slowest.stderr.cut_text("speed of ").1 else panic("it wasn't refused")
+    speed = Speed.read(named.cut(' ').0) else panic("that's no speed")
+    expect run_command("{args} --hurry {speed}") == slowest
+    expect run_command("{args} --hurry {speed + 0.001}").exit_code == 0
   })
 }
