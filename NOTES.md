@@ -11,6 +11,7 @@
 8. Adding a roller to the end of the list never leaves more patches cold on the steady night.
 9. A working roller never stands idle, except to reverse, while its next patch is free to roll.
 10. Every cold patch is counted under exactly one cause, the right one, so the causes add up to the night's cold patches.
+11. A refused `--hurry` is never above the speed that the refusal names.
 
 ## Other rules
 **Trucks**
@@ -23,7 +24,7 @@
 - The steady speed is one that the trucks, the plant, the changing of trucks and the rollers could keep up on an endless road, even if the job is short. It allows for the `--early` minutes, and for trucks that a full hopper holds.
 - Two of those limits are cautious, so a faster night may do no harm. The rollers have to keep up on stretches of 30 m, and even the smallest load has to last while it's tipped and the trucks change.
 - If patches go cold at that speed, slower ones are tried, down to half of it. The fastest that leaves the fewest cold is chosen, and those that remain are marked.
-- The hurried night is the same job, with the same trucks and working rollers. It may end sooner, since it spends the minutes in hand, and the hopper holds its trucks for less time. A `--hurry` that's no faster than the chosen steady speed is refused.
+- The hurried night is the same job, with the same trucks and working rollers. It may end sooner, since it spends the minutes in hand, and the hopper holds its trucks for less time. A `--hurry` that's no faster than the chosen steady speed is refused. That message alone gives the speed to three decimals, rounded down and without trailing zeros.
 - A pace is a whole number of microseconds a kilogram, so the hurried night can be a little faster than `--hurry`, by about 2% on the heaviest mat. Its true speed is shown.
 - Speeds are shown rounded down, clock times cut to the minute, and stops rounded up to one.
 

@@ -24,7 +24,7 @@ fn main() -> u8 {
   options = cli.read<Options>("paver") catch e { return cli.report(e) }
   steady = pacing.steady_night(options.job)
   hurried = pacing.hurried_night(steady, options.hurry) else {
-    speed = words.speed(steady.job, steady.pace)
+    speed = words.speed_in_full(steady.job.speed_at(steady.pace))
     return cli.report(
       cli.invalid(
         "paver",

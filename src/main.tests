@@ -59,7 +59,7 @@ test "the hurried speed can be given, but has to be a hurry" with scenarios {
   with_tool(() => {
     expect run_command("{small_job} --hurry 7.5").stderr.contains("Hurried: 7.5 m/min")
     expect run_command("{small_job} --hurry 1.7")
-      == refusal("--hurry must be above the steady speed of 1.7 m/min")
+      == refusal("--hurry must be above the steady speed of 1.706 m/min")
   })
 }
 
@@ -122,9 +122,9 @@ test "--hurry is judged against the speed that was chosen" with scenarios {
     expect summary_of("--cooling 9 --hurry 4")
       .contains("Steady:  3.77 m/min, limited by the cooling of the mat.")
     expect run_command("--cooling 9 --hurry 3.7")
-      == refusal("--hurry must be above the steady speed of 3.77 m/min")
+      == refusal("--hurry must be above the steady speed of 3.771 m/min")
     expect run_command("--cooling 8 --hurry 4")
-      == refusal("--hurry must be above the steady speed of 4.11 m/min")
+      == refusal("--hurry must be above the steady speed of 4.114 m/min")
   })
 }
 

@@ -207,6 +207,11 @@ pub fn hurried_night(steady: Night, speed: PaverSpeed?) -> Night? {
     result is some(hurried) and hurried.pace * 2 <= steady.pace <= hurried.pace * 2 + 1
   }
 
+  // Just the speeds up to the one that a refusal names are refused.
+  claim if speed is some(given) {
+    (result is none) == (given <= steady.job.speed_at(steady.pace))
+  }
+
   pace = if speed is some(given) { steady.job.pace_at(given) } else { steady.pace / 2 }
   if pace >= steady.pace { return none }
   Night(steady.job, pace)

@@ -13,8 +13,10 @@ pub fn road(job: Job) -> Text {
   "{job.length.with_commas()} m by {width} m, {job.thickness} mm thick"
 }
 
-pub fn speed(job: Job, pace: Pace) -> Text {
-  shown = shown_speed(job, pace)
+pub fn speed(job: Job, pace: Pace) -> Text { speed_in_full(shown_speed(job, pace)) }
+
+// Keeps all three decimals, unless they're trailing zeros.
+pub fn speed_in_full(shown: Speed) -> Text {
   if shown == 0 { "under 0.001 m/min" } else { "{shown.text().without_trailing_zeros()} m/min" }
 }
 
@@ -61,6 +63,7 @@ pub fn clock(start: TimeOfDay, at: Micros) -> Text {
 
 expect tonnes(1_234_050) == "1,234.050"
 expect minutes(1) == "1 min" and minutes(hour) == "60 min"
+expect speed_in_full(4.526) == "4.526 m/min" and speed_in_full(4.5) == "4.5 m/min"
 
 test "a speed is rounded down" {
   job = Job { width: 4 }  // It takes 480 kg a meter.
