@@ -230,6 +230,18 @@ test "asphalt that's laid cold comes first, and thousands have commas" with scen
   })
 }
 
+test "slower speeds are tried all the way down to half" with scenarios {
+  with_tool(() => {
+    expect nights_of("--cooling 6 --rollers 4.5") == """
+      Steady:  2.26 m/min, limited by the cooling of the mat.
+               No stops. No cold patches. Laid by 03:25.
+      Hurried: 4.52 m/min, for comparison.
+               No stops. 276 of 480 patches left cold. Laid by 00:28.
+               Why cold: 276 rolled too late.
+      """
+  })
+}
+
 test "a refused --hurry isn't told to beat a speed that it's already above" with scenarios {
   with_tool(() => {
     expect run_command("--hurry 4.525")

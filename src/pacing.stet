@@ -85,13 +85,19 @@ proof fn keeping_up_is_within_supply(job: Job, pace: Pace) {
 // Rollers that keep up can still trail too far behind a mat that cools quickly. So if patches go
 // cold, this tries slower paces, down to half the speed, and keeps the first that leaves fewest.
 fn night_with_whole_list(job: Job) -> Night {
-  claim result.job == job and result.pace >= sustained_pace(job)
+  claim result.job == job and sustained_pace(job) <= result.pace <= 2 * sustained_pace(job)
   claim is_within_supply(job, result.pace)
   claim never_stops(result)
+
+  // No step from the sustained speed down to half of it does better.
+  claim every tenths in 0..11 { is_no_worse_than_step(result, job, tenths) }
 
   sustained = sustained_pace(job)
   var best = Night(job, sustained)
   for tenths in 1..=10 {
+    invariant best.pace <= sustained + sustained * (tenths - 1) / 10
+    invariant every tried in 0..tenths { is_no_worse_than_step(best, job, tried) }
+
     if best.cold.is_empty() { break }
     slower_pace = sustained + sustained * tenths / 10
     proof slower_keeps_up_too(job, sustained, slower_pace)
@@ -100,6 +106,15 @@ fn night_with_whole_list(job: Job) -> Night {
   }
 
   best
+}
+
+// Taking this many tenths longer over each kilogram leaves more patches cold, or as many and is no
+// faster.
+spec fn is_no_worse_than_step(night: Night, job: Job, tenths: Int) -> Bool {
+  pace = sustained_pace(job) * (10 + tenths) / 10
+  if 1 <= pace <= Int.max_value() and Night(job, pace) returns other {
+    (night.cold.size, night.pace) <= (other.cold.size, other.pace)
+  }
 }
 
 proof fn slower_keeps_up_too(job: Job, pace: Pace, slower: Pace) {
