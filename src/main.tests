@@ -242,6 +242,18 @@ test "slower speeds are tried all the way down to half" with scenarios {
   })
 }
 
+test "a roller that's left behind takes 50 m at a time" with scenarios {
+  with_tool(() => {
+    expect nights_of("--hurry 12") == """
+      Steady:  4.52 m/min, limited by the trucks' round trip.
+               No stops. No cold patches. Laid by 00:28.
+      Hurried: 12 m/min, for comparison.
+               11 stops, for 74 min. 27 of 480 patches left cold. Laid by 23:51.
+               Why cold: 18 too near the paver to roll, 9 rolled too late.
+      """
+  })
+}
+
 test "a refused --hurry isn't told to beat a speed that it's already above" with scenarios {
   with_tool(() => {
     expect run_command("--hurry 4.525")

@@ -28,6 +28,7 @@ pub type Night {
   claim every shift in @shifts { rolling.is_driven_truly(shift, @rows) }
   claim rolling.never_collide(@shifts, @rows)
   claim rolling.never_idle(@shifts, @rows)
+  claim rolling.take_all_thats_free(@shifts, @rows)
   claim is_marked_truly(self)
   claim patches.lists_each_once(@cold)
 

@@ -138,6 +138,23 @@ pub spec fn moves_up_at_once(
     and (sets_off_at == ready_at or is_in_the_way(ahead_cleared_at, next_row, sets_off_at - 1))
 }
 
+// Each stretch is all that's free as its roller sets off, up to 50 m.
+pub spec fn take_all_thats_free(shifts: [Shift], rows: [Row]) -> Bool {
+  every place, shift in shifts {
+    has_full_stretches(shift.passes, rows.size, cleared_ahead(shifts, rows, place))
+  }
+}
+
+pub spec fn has_full_stretches(passes: [Pass], row_count: Int, ahead_cleared_at: [Micros]) -> Bool {
+  every index, pass in passes {
+    most_m = (pass.end_row - pass.first_row) * 5
+    (index > 0 and repeats_at_once(pass, passes[index - 1]))
+      or most_m == 50
+      or (most_m < 50 and pass.end_row == row_count)
+      or (most_m < 50 and is_in_the_way(ahead_cleared_at, pass.end_row, pass.starts_at - 6_000_000))
+  }
+}
+
 // The machine ahead has yet to finish this row, or the one after it.
 pub spec fn is_in_the_way(ahead_cleared_at: [Micros], row: Int, at: Micros) -> Bool {
   (ahead_cleared_at.get(row) is some(done_at) and at < done_at)
@@ -149,7 +166,7 @@ pub fn plan_shifts(rows: [Row], rollers: [Roller]) -> List<Shift> {
   claim result.map(shift => shift.roller) == rollers
   claim every shift in result { is_driven_truly(shift, rows) }
   claim never_collide(result, rows)
-  claim never_idle(result, rows)
+  claim never_idle(result, rows) and take_all_thats_free(result, rows)
 
   var shifts = List<Shift>()
   for roller in rollers {
@@ -179,6 +196,7 @@ fn follow(roller: Roller, rows: [Row], ahead_cleared_at: [Micros]) -> Shift {
   claim is_driven_truly(result, rows)
   claim clears_in_turn(result) and waits_its_turn(result.passes, ahead_cleared_at)
   claim clears_on_time(result) and starts_on_time(result.passes, ahead_cleared_at)
+  claim has_full_stretches(result.passes, rows.size, ahead_cleared_at)
   claim every row, at in result.cleared_at { ahead_cleared_at[row] <= at }
 
   var shift = Shift { roller, passes: [], cleared_at: [] }, now = 0
@@ -186,6 +204,7 @@ fn follow(roller: Roller, rows: [Row], ahead_cleared_at: [Micros]) -> Shift {
     invariant every row, at in shift.cleared_at { ahead_cleared_at[row] <= at <= now }
     invariant adds_the_pattern([], shift.passes, 0, shift.cleared_at.size, roller.pattern)
     invariant clears_on_time(shift) and starts_on_time(shift.passes, ahead_cleared_at)
+    invariant has_full_stretches(shift.passes, rows.size, ahead_cleared_at)
     invariant has_reached(shift.passes, shift.cleared_at.size, now)
 
     first_row = shift.cleared_at.size
@@ -194,7 +213,7 @@ fn follow(roller: Roller, rows: [Row], ahead_cleared_at: [Micros]) -> Shift {
     var end_row = first_row + 1
     furthest_row = min(first_row + longest_stretch_rows, rows.size)
     while end_row < furthest_row and free_at(ahead_cleared_at, end_row) <= now {
-      invariant first_row < end_row <= rows.size
+      invariant first_row < end_row <= furthest_row
         and ahead_cleared_at[min(end_row, rows.size - 1)] <= now
 
       end_row += 1

@@ -39,6 +39,22 @@ test "passes that were worked out by hand" {
   ]
 }
 
+// The paver lays a row a second, so it has left the road before the roller has finished one.
+test "a roller that's far behind takes 50 m, and then what's left" {
+  rows = List.filled_by(23, index => Row {
+    from_m: index * 5,
+    to_m: index * 5 + 5,
+    laying_at: index * second,
+    laid_at: (index + 1) * second,
+    cold_at: 0,
+  })
+
+  job = Job { passes: 1, rollers: Speeds { speeds: [0.9] } }  // Four seconds a meter.
+  expect plan_shifts(rows, lanes.share_passes(job, 1))[0].passes
+      .map(pass => (pass.from_m, pass.to_m, pass.starts_at / second))
+    == [(0, 5, 8), (5, 55, 34), (55, 105, 240), (105, 115, 446)]
+}
+
 // Where a roller's drum is, or none before its first pass.
 fn position_at(shift: Shift, at: Micros) -> F64? {
   pass = try shift.passes.last_where(pass => pass.starts_at <= at)
