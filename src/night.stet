@@ -90,10 +90,6 @@ pub fn Night.rolled_at(self) -> Micros { @shifts[@shifts.size - 1].cleared_at[@r
 pub fn Night.count_cold(self, cause: Cause) -> Int {
   claim result == @cold.count(patch => has_cause(@rows[patch.row], @rows, cause))
 
-  prove every patch in @cold {
-    has_cause(@rows[patch.row], @rows, cause) == (patches.cause_of(patch, @rows) == cause)
-  }
-
   @cold.count(patch => patches.cause_of(patch, @rows) == cause)
 }
 

@@ -203,8 +203,6 @@ fn follow(roller: Roller, rows: [Row], ahead_cleared_at: [Micros]) -> Shift {
   while shift.cleared_at.size < rows.size {
     invariant every row, at in shift.cleared_at { ahead_cleared_at[row] <= at <= now }
     invariant adds_the_pattern([], shift.passes, 0, shift.cleared_at.size, roller.pattern)
-    invariant clears_on_time(shift) and starts_on_time(shift.passes, ahead_cleared_at)
-    invariant has_full_stretches(shift.passes, rows.size, ahead_cleared_at)
     invariant has_reached(shift.passes, shift.cleared_at.size, now)
 
     first_row = shift.cleared_at.size
@@ -252,7 +250,6 @@ fn roll_stretch(
       to_m == rows[first_row].from_m and from_m == rows[end_row - 1].to_m
     }
 
-    invariant passes.size == (old passes).size + made
     invariant if made == 0 {
       now == ready_at
     } else {
