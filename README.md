@@ -43,22 +43,26 @@ These hold for every job that the program finishes planning. That it finishes, a
 - A stop is listed for each time that the paver waits, and for no other. It only waits if the next truck hasn't started to tip.
 - The patches cover the whole road. The roller lanes reach both edges of the mat, and each overlaps the next by at least `--overlap`.
 - The working rollers are from your list, in its order and at its speeds. Each pass starts where that roller's last one ended, and only once the machine ahead is done with that stretch and the next 5 m. Every patch gets at least `--passes` passes, warm or not.
+- A working roller never stands idle, except for 6 seconds to reverse, while its next patch is free to roll. Each stretch is all that's free as it sets off, up to 50 m. The roller ahead counts as done with a stretch when it ends its last pass there.
 - A patch is listed as cold, once, exactly when too few of those passes cross it by the time that it goes cold. That's when its oldest asphalt cools to `--min-temp`, to within 2 microseconds, or as soon as that's laid if it's already colder.
+- Each cold patch is counted under just the cause that's given above, and the counts add up to the night's cold patches. If it was laid cold or too near the paver, no roller that kept its distance could have given it a warm pass.
 
 **Of the speeds and the choice of rollers**
 - The steady pace never outruns the fleet's average supply or the plant, and at that pace the paver never waits for a load.
+- With the chosen rollers, the steady speed is between the one that the limits allow and half of that. Neither that speed nor those that take 10%, 20% and so on to 100% longer would leave fewer patches cold, and none of them that's faster would leave as few.
 - The supply is the fastest pace that the fleet and the plant allow. A pace is turned into m/min by rounding down, by less than 0.01, and the steady m/min is never above the supply's.
-- The hurried night has the steady one's job and rollers, at a faster pace: twice the speed, or `--hurry`, to within a microsecond a kilogram. A `--hurry` gives no night exactly when it's no faster.
+- The hurried night has the steady one's job and rollers, at a faster pace: twice the speed, or `--hurry`, to within a microsecond a kilogram. A `--hurry` gives no night exactly when it's no faster, which is when it's at most the steady speed rounded down to three decimals.
 - Adding rollers to the end of the list never leaves more patches cold on the steady night. Which list wins is only tested.
 
-The proofs say that the plan could be carried out, but not that it's the best one. They would allow a needlessly slow speed, a truck that's sent late on the hurried night, or a roller that waits while the mat cools.
+The proofs say that the plan could be carried out, but not that it's the best one. They would allow limits that are needlessly slow, or a truck that's sent late on the hurried night. A patch that's `rolled too late` was warm when the paver freed it, but may have had too little time left for any roller.
 
-They also stop at the plan's numbers. Reading the options, writing the summary and the sheet, and drawing the picture are only tested.
+They also stop at the plan's numbers. Reading the options, writing the summary, the sheet and a refusal, and drawing the picture are only tested.
 
 ## What's only tested
 On generated jobs:
 - The list of rollers is the one that a slow model picks by planning them all.
 - The summary gives each speed on the right line, the sheet's tonnes add up, and a clock time reads as the right day and minute.
+- Each night's `Why cold` line is the one that a slow model writes, and a refusal names the fastest `--hurry` that's refused.
 - In the picture, each cold patch and each stop is marked at its distance and lane, from its time to the end. Nothing hides a mark on the laid mat, apart from a passing roller or another mark.
 - A cold patch still shows blue at the end, on a road of any length.
 - The mat is drawn as far as it's laid. Asphalt glows until it's cold, on the road, on a truck or in the hopper.
@@ -67,6 +71,6 @@ On generated jobs:
 
 Those tests play the picture in a small SVG viewer of their own, at chosen moments, and mostly on roads of up to 150 m. It leaves out the style sheet, and the size of lines and text.
 
-On examples: how fast a speed each limit allows, when trucks and rollers set off, the time that a truck takes to tip, the trucks' routes, the speed chart, and the largest road. The picture's looks were only checked by eye, in Chromium.
+On examples: how fast a speed each limit allows, when trucks set off, the time that a truck takes to tip, the trucks' routes, the speed chart, the legend's words for a cold patch, and the largest road. The picture's looks were only checked by eye, in Chromium.
 
 NOTES.md has what the model assumes about trucks, cooling and rollers.
