@@ -1,6 +1,8 @@
 # Notes
 
 ## Rules that must always hold
+With `--open` or `--hire`, the road and the trucks in these rules are tonight's part and fleet.
+
 1. Every kilogram dispatched is on a truck, in the hopper or on the road.
 2. The loads add up to just what the road needs, and no truck carries more than its size.
 3. The chosen speed never outruns the average supply.
@@ -8,10 +10,13 @@
 5. No truck is in two places at once, and the hopper never overflows.
 6. Roller lanes overlap and leave no gap, and a roller never drives through the machine ahead.
 7. Any patch that cools before the working rollers have given it its required passes is marked, and stays marked. No other patch is.
-8. Adding a roller to the end of the list never leaves more patches cold on the steady night.
+8. For given trucks on the whole road, adding a roller to the end of the list never leaves more patches cold on the steady night.
 9. A working roller never stands idle, except to reverse, while its next patch is free to roll.
 10. Every cold patch is counted under exactly one cause, the right one, so the causes add up to the night's cold patches.
 11. A refused `--hurry` is never above the speed that the refusal names.
+12. With `--open`, the steady night is ready for traffic by then, and no longer part would be at that pace.
+13. The opening never hurries the paver, and no asphalt is sent for road that isn't laid tonight.
+14. Every hired truck carries a load, and no listed choice beats the one that's taken.
 
 ## Other rules
 **Trucks**
@@ -26,7 +31,7 @@
 - If patches go cold at that speed, slower ones are tried, down to half of it. The fastest that leaves the fewest cold is chosen, and those that remain are marked.
 - The hurried night is the same job, with the same trucks and working rollers. It may end sooner, since it spends the minutes in hand, and the hopper holds its trucks for less time. A `--hurry` that's no faster than the chosen steady speed is refused. That message alone gives the speed to three decimals, rounded down and without trailing zeros.
 - A pace is a whole number of microseconds a kilogram, so the hurried night can be a little faster than `--hurry`, by about 2% on the heaviest mat. Its true speed is shown.
-- Speeds are shown rounded down, clock times cut to the minute, and stops rounded up to one.
+- Speeds are shown rounded down, clock times cut to the minute, and stops rounded up to one. The time at which a night is ready for traffic is rounded up.
 
 **Cooling**
 - Cooling is a straight line: the mat loses the same degrees each minute, and a load loses a tenth of that until it's laid. A real mat cools fastest at first, so enter the average rate down to the lowest rolling temperature.
@@ -39,6 +44,17 @@
 - A roller starts a stretch as soon as it has finished its last one, and the machine ahead is done with the next patch and the 5 m beyond. It takes all that's free at that moment, up to 50 m. A roller is done with a patch when it ends that stretch.
 - A roller makes an odd number of passes on each stretch, and takes 6 seconds to reverse before each pass. Cold patches are still rolled.
 - All cold patches get the same blue mark, whose legend gives no cause. Only the summary does, and it leaves out a cause that has no patches.
+
+**Opening**
+- `--open` takes no seconds. An opening that's 24 hours on is written like any such time, as `21:00+1d`.
+- The last kilogram starts to cool on the road when the paver finishes. If it's already too cold to roll, it counts as cool from then. The trucks don't have to be home for the road to open.
+- The speed, its reason and the rollers are the whole road's, even if the part alone would get others. So cutting the road may leave a few patches cold at its new end.
+- The part keeps the whole road's microseconds a kilogram. Its weight is rounded up on its own, so the m/min that's shown, and that `--hurry` has to beat, can differ a little from the whole road's.
+- The picture draws the part as a road of its own, so its strip of "The whole road" is all of tonight's.
+
+**Hiring**
+- Hired trucks join the end of the fleet, and are numbered on from it. Only they have to carry a load, so hiring none is never left out for an idle truck.
+- `--hurry` plays no part in the choice. It's judged against the night that's taken, and not at all if no road can be ready.
 
 **Picture and options**
 - The view follows the paver. Distance along the mat is to scale, but its width, the machines and the haul road aren't. Only four trucks of a queue are shown, and any more share the last place. Trucks don't give way, so one that's turning may cross over another.
