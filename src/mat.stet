@@ -131,3 +131,9 @@ pub fn warmth_left(job: Job, trip: Trip, at: Micros) -> Micros {
 pub fn heap_cold_at(job: Job, trip: Trip) -> Micros {
   trip.leaves_at + job.warm_time() * heap_slowness
 }
+
+// When the last kilogram is on the road, and down to the lowest rolling temperature.
+pub fn cooled_at(job: Job, trips: [Trip]) -> Micros {
+  last = trips[trips.size - 1]
+  last.laid_at + max(warmth_left(job, last, last.laid_at), 0)
+}
