@@ -120,6 +120,13 @@ pub fn Job.with_first_rollers(self, count: Int) -> Job {
   Job { ..self, rollers: Speeds { speeds: @rollers.speeds[..count] } }
 }
 
+// The same job, on just the start of its road.
+pub fn Job.with_first_meters(self, meters: Int) -> Job {
+  require 1 <= meters <= @length
+
+  Job { ..self, length: meters }
+}
+
 // The trucks, in the order that they take turns.
 pub data Fleet { sizes: List<Tonnes> } where sizes.size > 0
 

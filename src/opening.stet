@@ -1,8 +1,10 @@
 // When the road has to reopen, and how much of it can be ready for traffic by then.
 import time { TimeOfDay }
-import ./mat
+import ./haulage
+import ./job { Job }
+import ./mat { row_meters }
 import ./night { Night }
-import ./units { Micros, hour, minute }
+import ./units { Micros, Pace, hour, minute }
 import ./words
 
 pub type ClearMinutes = Int where 0 <= it <= 240
@@ -20,4 +22,27 @@ pub fn Opening.new(start: TimeOfDay, open: TimeOfDay, clear: ClearMinutes) -> Op
 
 pub fn Opening.ready_at(self, night: Night) -> Micros {
   max(night.rolled_at(), mat.cooled_at(night.job, night.trips)) + @clear * minute
+}
+
+// The whole night if it's ready in time, or else its longest multiple of 5 m that would be.
+pub fn Opening.longest_part(self, take whole: Night) -> Night? {
+  if @ready_at(whole) <= @at { return whole }
+
+  // The rollers can finish a longer part sooner, as their stretches fall differently. So this can't
+  // be a binary search.
+  for rows in reverse 1..whole.job.length.ceil_div(row_meters) {
+    job = whole.job.with_first_meters(rows * row_meters)
+    if not @can_cool_in_time(job, whole.pace) { continue }
+    night = Night(job, whole.pace)
+    if @ready_at(night) <= @at { return night }
+  }
+
+  none
+}
+
+// Rules out most parts without planning their rollers, and those that take too long to lay without
+// even scheduling their loads.
+fn Opening.can_cool_in_time(self, job: Job, pace: Pace) -> Bool {
+  due_at = @at - @clear * minute
+  job.total_kg() * pace <= due_at and mat.cooled_at(job, haulage.schedule(job, pace)) <= due_at
 }

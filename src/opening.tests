@@ -1,4 +1,7 @@
-import ./job { Job }
+import ./job { Fleet, Speeds }
+import ./pacing
+import ./picture/scenes { Scene }
+import ./samples { Sample }
 import ./units { second }
 
 fn watch(text: Str) -> TimeOfDay { TimeOfDay.read(text) else panic("that's no time") }
@@ -28,4 +31,71 @@ test "a mat that cools quickly is ready once it's rolled" {
   night = one_load(Job { cooling: 50 })
   expect mat.cooled_at(night.job, night.trips) == night.laid_at()
   expect Opening { at: 0, clear: 5 }.ready_at(night) == night.rolled_at() + 5 * minute
+}
+
+fn length_by(whole: Night, at: Micros, clear: ClearMinutes = 0) -> Int? {
+  Opening { at, clear }.longest_part(whole)?.job.length
+}
+
+test "a road that's ready just as it opens isn't cut, and one that's any later is" {
+  whole = pacing.steady_night(Job { length: each(800, 803) })
+  ready_at = Opening { at: 0, clear: 0 }.ready_at(whole)
+  expect length_by(whole, ready_at) == whole.job.length
+  expect length_by(whole, ready_at - 1) == if whole.job.length == 800 { 795 } else { 800 }
+}
+
+test "no part is under 5 m, unless it's the whole road" {
+  whole = pacing.steady_night(Job { length: each(4, 5) })
+  ready_at = Opening { at: 0, clear: 0 }.ready_at(whole)
+  expect length_by(whole, ready_at) == whole.job.length
+  expect length_by(whole, ready_at - 1) is none
+}
+
+test "a part can be ready in time although a shorter one isn't" {
+  whole = pacing.steady_night(Job {
+    length: 300,
+    trucks: Fleet { sizes: List.filled(10, 20) },
+    cooling: 20,
+    rollers: Speeds { speeds: [3, 3, 3] },
+  })
+
+  opening = Opening { at: 55 * minute, clear: 0 }
+  expect opening.ready_at(Night(whole.job.with_first_meters(120), whole.pace)) > opening.at
+  expect length_by(whole, opening.at) == 125
+}
+
+// The model looks at every pass, and works out the last kilogram's temperature in degrees.
+fn is_ready_by(night: Night, at: Micros) -> Bool {
+  (job, last) = (night.job, night.trips[night.trips.size - 1])
+  minutes = F64(last.laid_at - last.leaves_at) / 6e8 + F64(at - last.laid_at) / 6e7
+  at >= last.laid_at
+    and F64(job.mix_temp) - F64(job.cooling) * minutes <= F64(job.min_temp)
+    and night.shifts.all(shift => shift.passes.all(pass => pass.ends_at() <= at))
+}
+
+// Opens the road just as each of its parts is ready, and just before. The model tries every part.
+fn check_parts(whole: Night, clear: ClearMinutes) {
+  var parts = List<Night>()
+  for length in 1..=whole.job.length {
+    if length % 5 == 0 or length == whole.job.length {
+      parts.push(Night(Job { ..whole.job, length }, whole.pace))
+    }
+  }
+
+  // Times are rounded to microseconds, so the model is asked a little to either side.
+  for part in parts {
+    ready_at = Opening { at: 0, clear }.ready_at(part)
+    for at in [ready_at - 3, ready_at + 3] {
+      longest = parts.last_where(other => is_ready_by(other, at - clear * minute))
+      expect Opening { at, clear }.longest_part(whole) == longest
+    }
+  }
+}
+
+test "the part matches a slow model, on any job" (sample: Sample, clear: ClearMinutes) {
+  check_parts(sample.night(), clear)
+}
+
+test "the part matches a slow model, on an everyday job" (scene: Scene, clear: ClearMinutes) {
+  check_parts(pacing.steady_night(scene.job()), clear)
 }
