@@ -3,46 +3,60 @@ import cli
 import io
 import system
 import ./job { Job, PaverSpeed }
+import ./opening { ClearMinutes, OpenTime, Opening }
 import ./pacing
 import ./picture/page
+import ./plan { Plan }
 import ./sheet
 import ./summary
 import ./words
 
+const usual_clear = 30
+
 // Plans a night of road paving, and writes it as an animated SVG.
 data Options {
   job: Job,
-  hurry: PaverSpeed?,  // a speed to compare, in meters a minute, if not twice the steady one
+  open: OpenTime?,       // pave only as much as can be ready for traffic by this time
+  clear: ClearMinutes?,  // minutes for hardening and lifting the cones, if not 30
+  hurry: PaverSpeed?,    // a speed to compare, in meters a minute, if not twice the steady one
   playback: page.Playback,
   sheet: Bool,     // write the dispatch sheet instead of the picture
   out: cli.File?,  // save to this file instead of printing
-}
+} where clear is none or open is not none, "--clear needs --open"
 
-Options is cli.Cli { hurry as "--hurry SPEED", out as "-o --out FILE" }
+Options is cli.Cli {
+  open as "--open HH:MM", clear as "--clear MIN", hurry as "--hurry SPEED", out as "-o --out FILE"
+}
 
 fn main() -> u8 {
   options = cli.read<Options>("paver") catch e { return cli.report(e) }
-  steady = pacing.steady_night(options.job)
+  start = options.job.start
+  opening = options.open.map(open => Opening(start, open.watch, options.clear else usual_clear))
+  plan = Plan.tonight(options.job, opening) else {
+    due = opening else panic("only an opening can leave no plan")
+    return refuse("no road can be ready by {words.clock(start, due.at)}")
+  }
+
+  steady = plan.steady
   hurried = pacing.hurried_night(steady, options.hurry) else {
     speed = words.speed_in_full(steady.job.speed_at(steady.pace))
-    return cli.report(
-      cli.invalid(
-        "paver",
-        "--hurry must be above the steady speed of {system.unquoted_line(speed)}",
-      )
-    )
+    return refuse("--hurry must be above the steady speed of {speed}")
   }
 
   output = if options.sheet {
     sheet.dispatch_sheet(steady)
   } else {
-    page.draw(steady, hurried, options.playback)
+    page.draw(plan, hurried, options.playback)
   }
 
   io.save_or_print(options.out?.path(), add => add(output)) catch e {
     return io.report(1, "paver: {e}")
   }
 
-  io.print_error(summary.summary(steady, hurried))
+  io.print_error(summary.summary(plan, hurried))
   0
+}
+
+fn refuse(message: Str) -> u8 {
+  cli.report(cli.invalid("paver", "{system.unquoted_line(message)}"))
 }

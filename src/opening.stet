@@ -9,6 +9,22 @@ import ./words
 
 pub type ClearMinutes = Int where 0 <= it <= 240
 
+// A time of day with no seconds.
+pub data OpenTime { watch: TimeOfDay }
+
+pub OpenTime is Shown {
+  fn text(self) -> Text { words.clock(@watch, 0) }
+}
+
+pub OpenTime is FromText {
+  misfit = "must be a time of day with no seconds, such as 05:00"
+
+  fn read(text: Str) -> OpenTime? {
+    if text.count(":") != 1 { return none }
+    OpenTime { watch: try TimeOfDay.read(text) }
+  }
+}
+
 pub data Opening {
   at: Micros,
   clear: ClearMinutes,  // For hardening and lifting the cones.

@@ -1,21 +1,25 @@
 // The few lines that tell the foreman what was planned.
 import ./haulage
 import ./night { Night }
+import ./opening { Opening }
 import ./pacing
 import ./patches { Cause }
+import ./plan { Plan }
 import ./words
 import ./job { Job }
 
-pub fn summary(steady: Night, hurried: Night) -> Text {
+pub fn summary(plan: Plan, hurried: Night) -> Text {
+  steady = plan.steady
   job = steady.job
+  tonight = if tonight_line(plan) is some(line) { "\n{line}" } else { "" }
   """
-    Road:    {words.road(job)}, takes {words.tonnes(job.total_kg())} t in {steady.trips.size.with_noun("load", "loads")}.
+    Road:    {words.road(job)}, takes {words.tonnes(job.total_kg())} t in {steady.trips.size.with_noun("load", "loads")}.{tonight}
     Supply:  on average, enough for {words.speed(job, haulage.supply_pace(job))}.
     Rolling: {rolling_plan(steady)}.
-    Steady:  {words.speed(job, steady.pace)}, limited by {pacing.reason_for_speed(steady)}.
-             {outcome(steady)}{why_cold(steady)}
+    Steady:  {words.speed(job, steady.pace)}, limited by {plan.reason_for_speed}.
+             {outcome(steady)}{why_cold(steady)}{readiness(steady, plan.opening)}
     Hurried: {words.speed(job, hurried.pace)}, for comparison.
-             {outcome(hurried)}{why_cold(hurried)}
+             {outcome(hurried)}{why_cold(hurried)}{readiness(hurried, plan.opening)}
     """
 }
 
@@ -35,6 +39,13 @@ pub proof fn shown_speed_is_within_supply(job: Job) {
   if pacing.steady_night(job) returns steady {
     words.slower_is_never_shown_faster(steady.job, haulage.supply_pace(steady.job), steady.pace)
   }
+}
+
+// How much of the road is paved, if it has to open.
+pub fn tonight_line(plan: Plan) -> Text? {
+  job = plan.steady.job
+  opens = words.clock(job.start, (try plan.opening).at)
+  "Tonight: {job.length.with_commas()} m of {plan.road_m.with_commas()} m, to open at {opens}."
 }
 
 fn rolling_plan(night: Night) -> Text {
@@ -73,4 +84,10 @@ fn why_cold(night: Night) -> Text {
   }
 
   "\n         Why cold: {causes.join(", ")}."
+}
+
+// A night's last line, if the road has to open.
+fn readiness(night: Night, opening: Opening?) -> Text {
+  due = opening else return ""
+  "\n         Ready for traffic by {words.clock_rounded_up(night.job.start, due.ready_at(night))}."
 }

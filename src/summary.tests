@@ -31,7 +31,7 @@ fn is_rounded_down(shown: F64, exact: F64) -> Bool { exact * 0.999 - 0.01 < show
 test "each speed in the summary is the one that its line names" (sample: Sample) {
   hurried = sample.night()
   steady = Night(hurried.job, pacing.sustained_pace(hurried.job))
-  text = summary(steady, hurried)
+  text = summary(Plan.whole(steady), hurried)
   expect is_rounded_down(speed_on(text, "Supply:"), supply_in_meters_a_minute(steady.job))
   expect is_rounded_down(speed_on(text, "Steady:"), meters_a_minute(steady))
   expect is_rounded_down(speed_on(text, "Hurried:"), meters_a_minute(hurried))
@@ -71,7 +71,7 @@ fn why_cold_lines(night: Night) -> List<Text> {
 
 fn check_causes(hurried: Night) {
   steady = Night(hurried.job, pacing.sustained_pace(hurried.job))
-  text = summary(steady, hurried)
+  text = summary(Plan.whole(steady), hurried)
   lines = text.lines().map(line => Text(line))
   second = lines.find_where(line => line.starts_with("Hurried:")) else panic("no such line")
   expect lines[5..second] == why_cold_lines(steady)

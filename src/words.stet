@@ -61,6 +61,9 @@ pub fn clock(start: TimeOfDay, at: Micros) -> Text {
   if now - started < minutes_a_day { watch } else { "{watch}+{now / minutes_a_day}d" }
 }
 
+// The first whole minute by the watch that's no earlier than this.
+pub fn clock_rounded_up(start: TimeOfDay, at: Micros) -> Text { clock(start, at + minute - 1) }
+
 expect tonnes(1_234_050) == "1,234.050"
 expect minutes(1) == "1 min" and minutes(hour) == "60 min"
 expect speed_in_full(4.526) == "4.526 m/min" and speed_in_full(4.5) == "4.5 m/min"

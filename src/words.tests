@@ -23,3 +23,14 @@ test "a time reads back as the minute that it stands for" (start: TimeOfDay, at:
     expect read_clock(start, clock(start, time)) == (since_midnight(start) + time) / minute
   }
 }
+
+test "a time that's rounded up is never early, nor a minute late" (
+  start: TimeOfDay,
+  at: UpToAWeek,
+) {
+  on_the_minute = (since_midnight(start) + at).round_up(minute) - since_midnight(start)
+  for time in [at, on_the_minute, on_the_minute + 1] {
+    shown = read_clock(start, clock_rounded_up(start, time)) * minute - since_midnight(start)
+    expect time <= shown < time + minute
+  }
+}

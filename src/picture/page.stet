@@ -3,7 +3,7 @@ import cli
 import markup
 import /src/job { Job }
 import /src/night { Night }
-import /src/pacing
+import /src/plan { Plan }
 import /src/summary
 import /src/units { Micros, minute, second }
 import /src/words
@@ -32,7 +32,8 @@ pub data Playback {
 
 pub Playback is cli.Cli
 
-pub fn draw(steady: Night, hurried: Night, playback: Playback) -> Text {
+pub fn draw(plan: Plan, hurried: Night, playback: Playback) -> Text {
+  steady = plan.steady
   film = film_of([steady, hurried], playback)
   job = steady.job
   page: Html = """
@@ -44,7 +45,7 @@ pub fn draw(steady: Night, hurried: Night, playback: Playback) -> Text {
     <rect width='1200' height='850' fill='{background}'/>
     <text class='title' x='20' y='38'>Keeping the Paver Fed</text>
     <text class='dim' x='20' y='60'>{words.road(job)}. The same trucks and rollers, at two speeds.
-    The steady one is limited by {pacing.reason_for_speed(steady)}.</text>
+    The steady one is limited by {plan.reason_for_speed}.</text>
     <g transform='translate(20 76)'>{panel(film, steady, "Steady")}</g>
     <g transform='translate(20 380)'>{panel(film, hurried, "Hurried")}</g>
     <g transform='translate(20 724)'>{charts.speed_chart(film, steady, hurried)}</g>

@@ -1,3 +1,4 @@
+import /src/pacing
 import /src/samples { Sample }
 
 // The values of an attribute, wherever it's given.

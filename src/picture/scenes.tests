@@ -2,6 +2,7 @@
 import /src/job { Fleet, Hundredths, Job, Speeds, Tenths }
 import /src/night { Night }
 import /src/pacing
+import /src/plan { Plan }
 import /src/units { Micros, second }
 import ./layout
 import ./page { Playback }
@@ -69,7 +70,7 @@ pub fn Scene.panels(self) -> List<Panel> { @panels_of(@job()) }
 pub fn Scene.panels_of(self, job: Job) -> List<Panel> {
   steady = Night(job, pacing.sustained_pace(job))
   hurried = Night(job, steady.pace * 100 / @haste_percent)
-  svg = Svg.read(page.draw(steady, hurried, Playback { speedup: @speedup }))
+  svg = Svg.read(page.draw(Plan.whole(steady), hurried, Playback { speedup: @speedup }))
 
   // The film starts four minutes before the first truck arrives.
   from = max(steady.trips[0].arrives_at - 240 * second, 0)
