@@ -1,6 +1,7 @@
 // These tests run the real main on a simulated machine.
 import server/scenarios { CommandResult, read_file, run_command }
 import ./job { Speed }
+import ./picture/viewer { Svg }
 
 fn with_tool(scene: fn()) { scenarios.run(main, autostart: false, scene) }
 
@@ -372,5 +373,17 @@ test "a hurried night that's ready late says so" with scenarios {
       summary_of("--trucks {fleet} --rollers 3,3,3 --cooling 20 --early 0 --hurry 9 --open 23:17")
     expect summary.contains("Ready for traffic by 23:17.\nHurried:")
     expect summary.ends_with("Ready for traffic by 23:18.\n")
+  })
+}
+
+test "the picture is of tonight's part, and says so across from its title" with scenarios {
+  with_tool(() => {
+    picture = run_command("--open 23:00").stdout
+    line = "Tonight: 185 m of 800 m, to open at 23:00."
+    top = Svg.read(picture).frame(none).filter(shape => shape.tag == "text" and shape.area.top < 58)
+    expect top.map(shape => (shape.text, shape.class, shape.area.left))
+      == [("Keeping the Paver Fed", "title", 20), (line, "end", 1180)]
+    expect picture.replace("<text class='end' x='1180' y='38'>{line}</text>", "")
+      == run_command("--length 185").stdout
   })
 }

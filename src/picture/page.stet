@@ -43,7 +43,7 @@ pub fn draw(plan: Plan, hurried: Night, playback: Playback) -> Text {
     <clipPath id='view'><rect width='{view_width}' height='{view_height}' rx='8'/></clipPath>
     <clipPath id='strip'><rect y='-4' width='{strip_width}' height='30'/></clipPath>
     <rect width='1200' height='850' fill='{background}'/>
-    <text class='title' x='20' y='38'>Keeping the Paver Fed</text>
+    <text class='title' x='20' y='38'>Keeping the Paver Fed</text>{tonight(plan)}
     <text class='dim' x='20' y='60'>{words.road(job)}. The same trucks and rollers, at two speeds.
     The steady one is limited by {plan.reason_for_speed}.</text>
     <g transform='translate(20 76)'>{panel(film, steady, "Steady")}</g>
@@ -54,6 +54,12 @@ pub fn draw(plan: Plan, hurried: Night, playback: Playback) -> Text {
 
     """
   page.xml()
+}
+
+// It's across the page from the title, since the line under that runs most of the way over.
+fn tonight(plan: Plan) -> Html {
+  line = summary.tonight_line(plan) else return ""
+  "<text class='end' x='1180' y='38'>{line}</text>"
 }
 
 // The film starts as the first truck nears the paver, and lingers on the finished road.
