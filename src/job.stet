@@ -14,7 +14,7 @@ type Length = Int where 1 <= it <= 20_000
 type Width = Hundredths where 0.5 <= it <= 16
 type Thickness = Int where 10 <= it <= 300
 type Density = Int where 1000 <= it <= 3000
-type Tonnes = Tenths where 1 <= it <= 100
+pub type Tonnes = Tenths where 1 <= it <= 100
 type Haul = Int where 1 <= it <= 360
 type Early = Int where 0 <= it <= 60
 type PlantRate = Int where 10 <= it <= 2000
@@ -125,6 +125,11 @@ pub fn Job.with_first_meters(self, meters: Int) -> Job {
   require 1 <= meters <= @length
 
   Job { ..self, length: meters }
+}
+
+// The same job, with these trucks at the end of its fleet.
+pub fn Job.with_more_trucks(self, sizes: [Tonnes]) -> Job {
+  Job { ..self, trucks: Fleet { sizes: @trucks.sizes + sizes } }
 }
 
 // The trucks, in the order that they take turns.
