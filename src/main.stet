@@ -2,11 +2,11 @@
 import cli
 import io
 import system
-import ./job { Job, PaverSpeed }
+import ./hiring
+import ./job { Fleet, Job, PaverSpeed }
 import ./opening { ClearMinutes, OpenTime, Opening }
 import ./pacing
 import ./picture/page
-import ./plan { Plan }
 import ./sheet
 import ./summary
 import ./words
@@ -18,6 +18,7 @@ data Options {
   job: Job,
   open: OpenTime?,       // pave only as much as can be ready for traffic by this time
   clear: ClearMinutes?,  // minutes for hardening and lifting the cones, if not 30
+  hire: Fleet?,          // trucks on offer, in tonnes, to be hired in this order if they help
   hurry: PaverSpeed?,    // a speed to compare, in meters a minute, if not twice the steady one
   playback: page.Playback,
   sheet: Bool,     // write the dispatch sheet instead of the picture
@@ -25,14 +26,18 @@ data Options {
 } where clear is none or open is not none, "--clear needs --open"
 
 Options is cli.Cli {
-  open as "--open HH:MM", clear as "--clear MIN", hurry as "--hurry SPEED", out as "-o --out FILE"
+  open as "--open HH:MM",
+  clear as "--clear MIN",
+  hire as "--hire T,T,...",
+  hurry as "--hurry SPEED",
+  out as "-o --out FILE"
 }
 
 fn main() -> u8 {
   options = cli.read<Options>("paver") catch e { return cli.report(e) }
   start = options.job.start
   opening = options.open.map(open => Opening(start, open.watch, options.clear else usual_clear))
-  plan = Plan.tonight(options.job, opening) else {
+  (plan, hire) = hiring.choose(options.job, options.hire?.sizes else [], opening) else {
     due = opening else panic("only an opening can leave no plan")
     return refuse("no road can be ready by {words.clock(start, due.at)}")
   }
@@ -53,7 +58,7 @@ fn main() -> u8 {
     return io.report(1, "paver: {e}")
   }
 
-  io.print_error(summary.summary(plan, hurried))
+  io.print_error(summary.summary(plan, hurried, hire))
   0
 }
 

@@ -1,5 +1,6 @@
 // The few lines that tell the foreman what was planned.
 import ./haulage
+import ./hiring { Hiring }
 import ./night { Night }
 import ./opening { Opening }
 import ./pacing
@@ -8,12 +9,12 @@ import ./plan { Plan }
 import ./words
 import ./job { Job }
 
-pub fn summary(plan: Plan, hurried: Night) -> Text {
+pub fn summary(plan: Plan, hurried: Night, hiring: Hiring = Hiring {}) -> Text {
   steady = plan.steady
   job = steady.job
   tonight = if tonight_line(plan) is some(line) { "\n{line}" } else { "" }
   """
-    Road:    {words.road(job)}, takes {words.tonnes(job.total_kg())} t in {steady.trips.size.with_noun("load", "loads")}.{tonight}
+    Road:    {words.road(job)}, takes {words.tonnes(job.total_kg())} t in {steady.trips.size.with_noun("load", "loads")}.{tonight}{hire_lines(hiring)}
     Supply:  on average, enough for {words.speed(job, haulage.supply_pace(job))}.
     Rolling: {rolling_plan(steady)}.
     Steady:  {words.speed(job, steady.pace)}, limited by {plan.reason_for_speed}.
@@ -46,6 +47,20 @@ pub fn tonight_line(plan: Plan) -> Text? {
   job = plan.steady.job
   opens = words.clock(job.start, (try plan.opening).at)
   "Tonight: {job.length.with_commas()} m of {plan.road_m.with_commas()} m, to open at {opens}."
+}
+
+// Lines to go under the road's, if any trucks are on offer.
+fn hire_lines(hiring: Hiring) -> Text {
+  if hiring.offered == 0 { return "" }
+  var lines =
+    "\nHire:    {hiring.hired.with_commas()} of the {hiring.offered.with_commas()} on offer."
+  for choice in hiring.choices {
+    part = "{choice.length.with_commas()} m at {words.speed_in_full(choice.speed)}"
+    cold = "{choice.cold.with_commas()} of {choice.patches.with_commas()} cold"
+    lines.add("\n         With {choice.hired.with_commas()}: {part}, {cold}.")
+  }
+
+  lines
 }
 
 fn rolling_plan(night: Night) -> Text {
