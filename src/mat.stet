@@ -134,6 +134,17 @@ pub fn heap_cold_at(job: Job, trip: Trip) -> Micros {
 
 // When the last kilogram is on the road, and down to the lowest rolling temperature.
 pub fn cooled_at(job: Job, trips: [Trip]) -> Micros {
+  require trips.size > 0
+  claim is_cooled_at(job, trips[trips.size - 1], result)
+
   last = trips[trips.size - 1]
   last.laid_at + max(warmth_left(job, last, last.laid_at), 0)
+}
+
+// The end of this load is on the road, and cools at this time, to within 2 microseconds, unless it
+// was laid colder.
+pub spec fn is_cooled_at(job: Job, trip: Trip, at: Micros) -> Bool {
+  trip.laid_at <= at
+    and (at == trip.laid_at or is_warm(job, trip, trip.laid_at, at))
+    and not is_warm(job, trip, trip.laid_at, at + 2)
 }

@@ -27,6 +27,7 @@ pub type Night {
   claim lanes.share_the_work(@shifts.map(shift => shift.roller), @job, @lanes.size)
   claim every shift in @shifts { rolling.is_driven_truly(shift, @rows) }
   claim rolling.never_collide(@shifts, @rows)
+  claim rolling.last_roller_ends_last(@shifts, @rows)
   claim rolling.never_idle(@shifts, @rows)
   claim rolling.take_all_thats_free(@shifts, @rows)
   claim is_marked_truly(self)
@@ -85,7 +86,21 @@ fn all_passes(shifts: [Shift]) -> List<Pass> { shifts.flat_map(shift => shift.pa
 pub fn Night.patch_count(self) -> Int { @rows.size * @lanes.size }
 
 pub fn Night.laid_at(self) -> Micros { @trips[@trips.size - 1].laid_at }
-pub fn Night.rolled_at(self) -> Micros { @shifts[@shifts.size - 1].cleared_at[@rows.size - 1] }
+
+pub fn Night.rolled_at(self) -> Micros {
+  claim last_pass_ends_at(self, result)
+
+  @shifts[@shifts.size - 1].cleared_at[@rows.size - 1]
+}
+
+pub spec fn last_pass_ends_at(night: Night, at: Micros) -> Bool {
+  every shift in night.shifts {
+    every pass in shift.passes { rolling.finishes_at(pass) <= at }
+  }
+    and any shift in night.shifts {
+      any pass in shift.passes { rolling.finishes_at(pass) == at }
+    }
+}
 
 pub fn Night.count_cold(self, cause: Cause) -> Int {
   claim result == @cold.count(patch => has_cause(@rows[patch.row], @rows, cause))

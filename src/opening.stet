@@ -4,6 +4,7 @@ import ./haulage
 import ./job { Job }
 import ./mat { row_meters }
 import ./night { Night }
+import ./rolling
 import ./units { Micros, Pace, hour, minute }
 import ./words
 
@@ -32,11 +33,18 @@ pub data Opening {
 
 // The first time after the start that a watch shows `open`.
 pub fn Opening.new(start: TimeOfDay, open: TimeOfDay, clear: ClearMinutes) -> Opening {
+  claim 0 < result.at <= 24 * 3_600_000_000 and result.clear == clear
+  claim (words.since_midnight(start) + result.at) % (24 * 3_600_000_000)
+    == words.since_midnight(open)
+
   wait = words.since_midnight(open) - words.since_midnight(start)
   Opening { at: if wait > 0 { wait } else { wait + 24 * hour }, clear }
 }
 
 pub fn Opening.ready_at(self, night: Night) -> Micros {
+  spec done_at = result - @clear * 60_000_000
+  claim done_at == max(night.rolled_at(), mat.cooled_at(night.job, night.trips))
+
   max(night.rolled_at(), mat.cooled_at(night.job, night.trips)) + @clear * minute
 }
 
@@ -61,4 +69,18 @@ pub fn Opening.longest_part(self, take whole: Night) -> Night? {
 fn Opening.can_cool_in_time(self, job: Job, pace: Pace) -> Bool {
   due_at = @at - @clear * minute
   job.total_kg() * pace <= due_at and mat.cooled_at(job, haulage.schedule(job, pace)) <= due_at
+}
+
+// While the cones are lifted and after, nothing is being tipped, laid or rolled, and none of the
+// road is more than 2 microseconds from cool.
+pub proof fn a_ready_road_is_safe(opening: Opening, night: Night) {
+  spec clearing_at = opening.ready_at(night) - opening.clear * 60_000_000
+  claim every shift in night.shifts {
+    every pass in shift.passes { rolling.finishes_at(pass) <= clearing_at }
+  }
+
+  claim every trip in night.trips {
+    trip.emptied_at <= trip.laid_at <= clearing_at
+      and not mat.is_warm(night.job, trip, trip.laid_at, clearing_at + 2)
+  }
 }

@@ -87,6 +87,15 @@ pub spec fn never_collide(shifts: [Shift], rows: [Row]) -> Bool {
     and every place in 1..shifts.size { stays_behind(shifts[place], shifts[place - 1]) }
 }
 
+// No pass ends after the last roller is done with the last row.
+pub spec fn last_roller_ends_last(shifts: [Shift], rows: [Row]) -> Bool {
+  every shift in shifts { shift.cleared_at.size == rows.size } and every shift in shifts {
+    every pass in shift.passes {
+      rows.size > 0 and finishes_at(pass) <= shifts[shifts.size - 1].cleared_at[rows.size - 1]
+    }
+  }
+}
+
 // No roller stands idle, except to reverse, while its next row is free to roll.
 pub spec fn never_idle(shifts: [Shift], rows: [Row]) -> Bool {
   every place, shift in shifts {
@@ -165,7 +174,7 @@ pub fn plan_shifts(rows: [Row], rollers: [Roller]) -> List<Shift> {
   proved require are_laid_in_turn(rows), every roller in rollers { can_work(roller) }
   claim result.map(shift => shift.roller) == rollers
   claim every shift in result { is_driven_truly(shift, rows) }
-  claim never_collide(result, rows)
+  claim never_collide(result, rows) and last_roller_ends_last(result, rows)
   claim never_idle(result, rows) and take_all_thats_free(result, rows)
 
   var shifts = List<Shift>()
