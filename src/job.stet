@@ -123,6 +123,7 @@ pub fn Job.with_first_rollers(self, count: Int) -> Job {
 // The same job, on just the start of its road.
 pub fn Job.with_first_meters(self, meters: Int) -> Job {
   require 1 <= meters <= @length
+  claim result.length == meters and Job { ..result, length: @length } == self
 
   Job { ..self, length: meters }
 }

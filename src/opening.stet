@@ -1,9 +1,9 @@
 // When the road has to reopen, and how much of it can be ready for traffic by then.
 import time { TimeOfDay }
-import ./haulage
+import ./haulage { Trip }
 import ./job { Job }
 import ./mat { row_meters }
-import ./night { Night }
+import ./night { Night, never_stops }
 import ./rolling
 import ./units { Micros, Pace, hour, minute }
 import ./words
@@ -50,11 +50,31 @@ pub fn Opening.ready_at(self, night: Night) -> Micros {
 
 // The whole night if it's ready in time, or else its longest multiple of 5 m that would be.
 pub fn Opening.longest_part(self, take whole: Night) -> Night? {
+  claim if @ready_at(old whole) <= @at { result == old whole }
+  claim if result is some(part) {
+    @ready_at(part) <= @at
+      and is_part_of(part, old whole)
+      and if haulage.can_keep_up(part.job, part.pace) and never_stops(old whole) {
+        never_stops(part)
+      }
+  }
+
+  // No longer multiple of 5 m would be ready.
+  claim every rows: Int {
+    if (result?.job.length else 0) < rows * 5 < (old whole).job.length {
+      is_too_long(self, old whole, rows * 5)
+    }
+  }
+
   if @ready_at(whole) <= @at { return whole }
 
   // The rollers can finish a longer part sooner, as their stretches fall differently. So this can't
   // be a binary search.
   for rows in reverse 1..whole.job.length.ceil_div(row_meters) {
+    invariant every tried: Int {
+      if rows <= tried and tried * 5 < whole.job.length { is_too_long(self, whole, tried * 5) }
+    }
+
     job = whole.job.with_first_meters(rows * row_meters)
     if not @can_cool_in_time(job, whole.pace) { continue }
     night = Night(job, whole.pace)
@@ -64,11 +84,39 @@ pub fn Opening.longest_part(self, take whole: Night) -> Night? {
   none
 }
 
+// It's the same job at the same pace, on the whole road or a multiple of 5 m of it.
+pub spec fn is_part_of(part: Night, whole: Night) -> Bool {
+  part.pace == whole.pace
+    and Job { ..part.job, length: whole.job.length } == whole.job
+    and (part == whole or (part.job.length < whole.job.length and part.job.length % 5 == 0))
+}
+
+// As a road of its own, at the whole one's pace, this much wouldn't be ready in time.
+pub spec fn is_too_long(opening: Opening, whole: Night, meters: Int) -> Bool {
+  if 1 <= meters <= whole.job.length
+      and Night(whole.job.with_first_meters(meters), whole.pace) returns part {
+    if opening.ready_at(part) returns ready_at { ready_at > opening.at }
+  }
+}
+
 // Rules out most parts without planning their rollers, and those that take too long to lay without
 // even scheduling their loads.
 fn Opening.can_cool_in_time(self, job: Job, pace: Pace) -> Bool {
+  claim if not result and Night(job, pace) returns night { @ready_at(night) > @at } by {
+    if Night(job, pace) returns planned {
+      laying_takes_its_time(planned.trips, job, pace, planned.trips.size - 1)
+    }
+  }
+
   due_at = @at - @clear * minute
   job.total_kg() * pace <= due_at and mat.cooled_at(job, haulage.schedule(job, pace)) <= due_at
+}
+
+proof fn laying_takes_its_time(trips: [Trip], job: Job, pace: Pace, index: Int) {
+  require haulage.is_schedule_of(trips, job, pace), 0 <= index < trips.size
+  claim (trips[index].load.before_kg + trips[index].load.kg) * pace <= trips[index].laid_at
+
+  if index > 0 { laying_takes_its_time(trips, job, pace, index - 1) }
 }
 
 // While the cones are lifted and after, nothing is being tipped, laid or rolled, and none of the
