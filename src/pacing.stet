@@ -86,7 +86,7 @@ proof fn keeping_up_is_within_supply(job: Job, pace: Pace) {
 // cold, this tries slower paces, down to half the speed, and keeps the first that leaves fewest.
 fn night_with_whole_list(job: Job) -> Night {
   claim result.job == job and sustained_pace(job) <= result.pace <= 2 * sustained_pace(job)
-  claim is_within_supply(job, result.pace)
+  claim is_within_supply(job, result.pace) and haulage.can_keep_up(job, result.pace)
   claim never_stops(result)
 
   // No step from the sustained speed down to half of it does better.
@@ -126,7 +126,7 @@ proof fn slower_keeps_up_too(job: Job, pace: Pace, slower: Pace) {
 // rollers from the end of the list if that gives a better night, whose job then lists the rest.
 pub fn steady_night(job: Job) -> Night {
   // The chosen speed never outruns the average supply, and the paver never stops.
-  claim is_within_supply(job, result.pace)
+  claim is_within_supply(job, result.pace) and haulage.can_keep_up(job, result.pace)
   claim never_stops(result)
 
   // It's the night of one of the choices, and no other choice beats it.

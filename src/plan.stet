@@ -1,6 +1,7 @@
 // Tonight's work for one fleet: the steady night, on as much of the road as can open on time.
+import ./haulage { is_within_supply }
 import ./job { Job }
-import ./night { Night }
+import ./night { Night, never_stops }
 import ./opening { Opening }
 import ./pacing
 
@@ -18,6 +19,20 @@ pub fn Plan.whole(take steady: Night) -> Plan {
 
 // Returns none if no part can be ready in time.
 pub fn Plan.tonight(job: Job, opening: Opening?) -> Plan? {
+  // The speed and the rollers are those of the whole road, and only an opening cuts it.
+  claim if pacing.steady_night(job) returns whole {
+    result?.steady == if opening is some(due) { due.longest_part(whole) } else { whole }
+  }
+
+  claim if result is some(plan) {
+    plan.road_m == job.length and plan.opening == opening and plan.steady.job.trucks == job.trucks
+  }
+
+  // The part never outruns the supply either, and its paver never stops.
+  claim if result is some(plan) {
+    is_within_supply(plan.steady.job, plan.steady.pace) and never_stops(plan.steady)
+  }
+
   var plan = Plan.whole(pacing.steady_night(job))
   plan.opening = opening
   if opening is some(due) { plan.steady = try due.longest_part(plan.steady) }

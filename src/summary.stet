@@ -42,6 +42,19 @@ pub proof fn shown_speed_is_within_supply(job: Job) {
   }
 }
 
+// Nor is it for a part of the road, whose weight is rounded up on its own.
+pub proof fn shown_speed_of_a_part_is_within_supply(job: Job, opening: Opening?) {
+  claim if Plan.tonight(job, opening) returns some(plan) {
+    words.shown_speed(plan.steady.job, plan.steady.pace)
+      <= words.shown_speed(plan.steady.job, haulage.supply_pace(plan.steady.job))
+  }
+
+  if Plan.tonight(job, opening) returns some(plan) {
+    part = plan.steady
+    words.slower_is_never_shown_faster(part.job, haulage.supply_pace(part.job), part.pace)
+  }
+}
+
 // How much of the road is paved, if it has to open.
 pub fn tonight_line(plan: Plan) -> Text? {
   job = plan.steady.job
