@@ -130,6 +130,8 @@ pub fn Job.with_first_meters(self, meters: Int) -> Job {
 
 // The same job, with these trucks at the end of its fleet.
 pub fn Job.with_more_trucks(self, sizes: [Tonnes]) -> Job {
+  claim result.trucks.sizes == @trucks.sizes + sizes and Job { ..result, trucks: @trucks } == self
+
   Job { ..self, trucks: Fleet { sizes: @trucks.sizes + sizes } }
 }
 

@@ -28,6 +28,8 @@ pub fn Plan.tonight(job: Job, opening: Opening?) -> Plan? {
     plan.road_m == job.length and plan.opening == opening and plan.steady.job.trucks == job.trucks
   }
 
+  claim if result is some(plan) and opening is some(due) { due.ready_at(plan.steady) <= due.at }
+
   // The part never outruns the supply either, and its paver never stops.
   claim if result is some(plan) {
     is_within_supply(plan.steady.job, plan.steady.pace) and never_stops(plan.steady)
