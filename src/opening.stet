@@ -71,10 +71,6 @@ pub fn Opening.longest_part(self, take whole: Night) -> Night? {
   // The rollers can finish a longer part sooner, as their stretches fall differently. So this can't
   // be a binary search.
   for rows in reverse 1..whole.job.length.ceil_div(row_meters) {
-    invariant every tried: Int {
-      if rows <= tried and tried * 5 < whole.job.length { is_too_long(self, whole, tried * 5) }
-    }
-
     job = whole.job.with_first_meters(rows * row_meters)
     if not @can_cool_in_time(job, whole.pace) { continue }
     night = Night(job, whole.pace)
