@@ -26,3 +26,17 @@ largest='--length 20000 --width 16 --thickness 300 --density 3000'
 "$PROGRAM" --length 20000 --cooling 6 --rollers "4.5$(printf ',4%.0s' $(seq 2000))" \
   --out many.svg 2> summary
 cmp two.svg many.svg
+
+# The largest road again, with a day to pave what it can, and 30 trucks on offer.
+offer="20$(printf ',20%.0s' $(seq 29))"
+"$PROGRAM" $largest --open 21:00 --hire "$offer" --out part.svg 2> summary
+[ "$(grep -c '^         With ' summary)" = 31 ]
+grep -q "$(grep '^Tonight: .* of 20,000 m' summary)" part.svg
+
+# A mat that takes days to cool rules out every part, for every choice.
+code=0
+"$PROGRAM" --length 20000 --cooling 0.01 --open 21:00 --hire "$offer" --out none.svg 2> error \
+  || code=$?
+[ "$code" = 2 ]
+[ ! -e none.svg ]
+grep -q 'no road can be ready by 21:00' error
