@@ -46,7 +46,7 @@ With `--open` or `--hire`, the road and the trucks in these rules are tonight's 
 - All cold patches get the same blue mark, whose legend gives no cause. Only the summary does, and it leaves out a cause that has no patches.
 
 **Opening**
-- `--open` takes no seconds. An opening that's 24 hours on is written like any such time, as `21:00+1d`.
+- `--open` takes no seconds. An opening that's 24 hours on is written like any such time, as `21:00+1d`. Any fraction of a second in `--start` is ignored.
 - The last kilogram starts to cool on the road when the paver finishes. If it's already too cold to roll, it counts as cool from then. The trucks don't have to be home for the road to open.
 - The speed, its reason and the rollers are the whole road's, even if the part alone would get others. So cutting the road may leave a few patches cold at its new end.
 - The part keeps the whole road's microseconds a kilogram. Its weight is rounded up on its own, so the m/min that's shown, and that `--hurry` has to beat, can differ a little from the whole road's.

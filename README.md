@@ -32,7 +32,23 @@ Here's a job of your own, in which one roller can't keep up with a hurried paver
       --cooling 3 --rollers 4.5 --hurry 8 --out mine.svg
     out/paver --sheet --start 22:30
 
-Lengths are in meters, thickness in millimeters, trucks in tonnes, the haul in minutes each way, cooling in °C a minute, rollers in km/h and the paver in m/min. `--help` lists the rest. The picture repeats at 90 times life, which `--once` and `--speedup` change. The exit code is 2 for a wrong option, and 1 if the output can't be written.
+Lengths are in meters, thickness in millimeters, trucks in tonnes, the haul in minutes each way, cooling in °C a minute, rollers in km/h and the paver in m/min. `--help` lists the rest. The picture repeats at 90 times life, which `--once` and `--speedup` change. The exit code is 2 for a wrong option or if no road can be ready in time, and 1 if the output can't be written.
+
+## Opening on time, and hiring trucks
+    out/paver --length 2500 --open 05:00 --hire 20,20,20 --out night.svg
+
+That adds these lines under `Road`, and ends each night with one such as `Ready for traffic by 04:58.`
+
+    Tonight: 2,500 m of 2,500 m, to open at 05:00.
+    Hire:    2 of the 3 on offer.
+             With 0: 1,815 m at 4.52 m/min, 0 of 1,089 cold.
+             With 1: 2,165 m at 5.39 m/min, 0 of 1,299 cold.
+             With 2: 2,500 m at 6.26 m/min, 0 of 1,500 cold.
+             With 3: 2,500 m at 7.13 m/min, 0 of 1,500 cold.
+
+`--open` is the first such time after `--start`. A night is ready for traffic `--clear` minutes (30 by default) after the last roller pass has ended and the last kilogram on the road is down to `--min-temp`. The speed and the rollers are chosen for the whole road. If its steady night would be late, tonight's part is the longest multiple of 5 m that wouldn't be. Both nights pave just that part, and the summary, the sheet and the picture describe it. The hurried night may be ready late.
+
+`--hire` lists the trucks on offer, with or without `--open`. The choices are to hire none, the first, the first two, and so on, and each gets its own speed, rollers and part. One is left out if it has no part ready in time, or if a hired truck would carry no load. Of the rest, the lowest share of cold patches wins, in whole percent rounded down, then the longest part, and then the fewest trucks. To overrule the pick, add the trucks that you want to `--trucks`, and leave out `--hire`.
 
 ## What's proved
 These hold for every job that the program finishes planning. That it finishes, and doesn't panic, is only tested.
@@ -49,10 +65,17 @@ These hold for every job that the program finishes planning. That it finishes, a
 
 **Of the speeds and the choice of rollers**
 - The steady pace never outruns the fleet's average supply or the plant, and at that pace the paver never waits for a load.
-- With the chosen rollers, the steady speed is between the one that the limits allow and half of that. Neither that speed nor those that take 10%, 20% and so on to 100% longer would leave fewer patches cold, and none of them that's faster would leave as few.
+- On the whole road, with the chosen rollers, the steady speed is between the one that the limits allow and half of that. Neither that speed nor those that take 10%, 20% and so on to 100% longer would leave fewer patches cold, and none of them that's faster would leave as few.
 - The supply is the fastest pace that the fleet and the plant allow. A pace is turned into m/min by rounding down, by less than 0.01, and the steady m/min is never above the supply's.
 - The hurried night has the steady one's job and rollers, at a faster pace: twice the speed, or `--hurry`, to within a microsecond a kilogram. A `--hurry` gives no night exactly when it's no faster, which is when it's at most the steady speed rounded down to three decimals.
-- Adding rollers to the end of the list never leaves more patches cold on the steady night. Which list wins is only tested.
+- For given trucks on the whole road, adding rollers to the end of the list never leaves more patches cold on the steady night. Which list wins is only tested.
+
+**Of the opening and the hiring**
+- A night is ready just `--clear` minutes after its last pass has ended and its last kilogram is laid and cool, to within 2 microseconds. By then, the end of every earlier load is cool too.
+- With `--open`, the steady night is ready by then. The road is only cut if the whole of it would be late, and no longer multiple of 5 m would be ready at that pace. A fleet gets no part only if none would be ready.
+- The part has the whole road's pace and rollers. All that's proved of both nights holds of it, so its loads add up to just what it needs.
+- Every hired truck carries a load. The fleet is yours, followed by the first trucks on offer.
+- Just the choices that aren't left out are listed, fewest trucks first. The one that's taken is among them, and none beats it.
 
 The proofs say that the plan could be carried out, but not that it's the best one. They would allow limits that are needlessly slow, or a truck that's sent late on the hurried night. A patch that's `rolled too late` was warm when the paver freed it, but may have had too little time left for any roller.
 
@@ -61,7 +84,8 @@ They also stop at the plan's numbers. Reading the options, writing the summary, 
 ## What's only tested
 On generated jobs:
 - The list of rollers is the one that a slow model picks by planning them all.
-- The summary gives each speed on the right line, the sheet's tonnes add up, and a clock time reads as the right day and minute.
+- Each choice is listed with its own count of cold patches.
+- The summary gives each speed on the right line, the sheet's tonnes add up, and a clock time reads as the right day and minute, whether it's cut or rounded up.
 - Each night's `Why cold` line is the one that a slow model writes, and a refusal names the fastest `--hurry` that's refused.
 - In the picture, each cold patch and each stop is marked at its distance and lane, from its time to the end. Nothing hides a mark on the laid mat, apart from a passing roller or another mark.
 - A cold patch still shows blue at the end, on a road of any length.
@@ -71,6 +95,6 @@ On generated jobs:
 
 Those tests play the picture in a small SVG viewer of their own, at chosen moments, and mostly on roads of up to 150 m. It leaves out the style sheet, and the size of lines and text.
 
-On examples: how fast a speed each limit allows, when trucks set off, the time that a truck takes to tip, the trucks' routes, the speed chart, the legend's words for a cold patch, and the largest road. The picture's looks were only checked by eye, in Chromium.
+On examples: how fast a speed each limit allows, when trucks set off, the time that a truck takes to tip, the trucks' routes, the speed chart, the legend's words for a cold patch, the `Tonight`, `Hire`, `With` and `Ready` lines, that a part gives the whole road's reason for its speed, and the largest road. The picture's looks were only checked by eye, in Chromium.
 
 NOTES.md has what the model assumes about trucks, cooling and rollers.
