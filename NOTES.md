@@ -1,5 +1,8 @@
 # Notes
 
+## Open question
+**What should give when making up the last load would stop the paver?** The last truck is then needed sooner and may not be back, or the load before it is too short to cover the change of trucks. Rule 4 outranks `--min-load`, so for now both loads are left alone, and the summary says that the last is under the minimum. The other way out is to slow the whole night.
+
 ## Rules that must always hold
 With `--open` or `--hire`, the road and the trucks in these rules are tonight's part and fleet.
 
@@ -17,17 +20,25 @@ With `--open` or `--hire`, the road and the trucks in these rules are tonight's 
 12. With `--open`, the steady night is ready for traffic by then, and no longer part would be at that pace.
 13. The opening never hurries the paver, and no asphalt is sent for road that isn't laid tonight.
 14. Every hired truck carries a load, and no listed choice beats the one that's taken.
+15. Making up the last load changes only the last two loads, and never how many there are.
+16. No load under the minimum is sent without the summary saying so.
 
 ## Other rules
 **Trucks**
-- Trucks take turns in the order given, and go full, apart from the last load. The plant loads one at a time, and sends asphalt out at the pace at which it's laid. A load counts as dispatched when it leaves.
+- Trucks take turns in the order given, and go full, apart from the last load and one that makes it up. The plant loads one at a time, and sends asphalt out at the pace at which it's laid. A load counts as dispatched when it leaves.
 - One truck tips at a time, at up to 10 t a minute, or faster if the paver lays faster. Changing trucks takes 45 seconds. A truck stays until the rest of its load fits in the hopper.
 - The paver sets off as the first truck starts to tip. It has one speed, or stands still.
+
+**The minimum load**
+- A last load under `--min-load` is made up to just that from the load before it, unless it's the only one or rule 4 forbids it. The hurried night carries the steady one's loads, even if they stop it.
+- Each list of rollers gets its speed with the last load made up. If the paver would stop at that speed, the list gets the night that it would have without `--min-load`. The lists are compared after that, for rule 8.
+- Each part that's tried for `--open` has its last load made up, unless that would stop the paver at the whole road's pace. So by rule 12, a longer part whose last load is too small beats a shorter one whose isn't.
+- `--min-load` has to suit every truck on offer, even one that isn't hired.
 
 **Speed**
 - The average supply is the whole fleet's load for each round trip of its largest truck, or the plant's output if that's less.
 - The steady speed is one that the trucks, the plant, the changing of trucks and the rollers could keep up on an endless road, even if the job is short. It allows for the `--early` minutes, and for trucks that a full hopper holds.
-- Two of those limits are cautious, so a faster night may do no harm. The rollers have to keep up on stretches of 30 m, and even the smallest load has to last while it's tipped and the trucks change.
+- Two of those limits are cautious, so a faster night may do no harm. The rollers have to keep up on stretches of 30 m, and even the smallest truck's full load has to last while it's tipped and the trucks change.
 - If patches go cold at that speed, slower ones are tried, down to half of it. The fastest that leaves the fewest cold is chosen, and those that remain are marked.
 - The hurried night is the same job, with the same trucks and working rollers. It may end sooner, since it spends the minutes in hand, and the hopper holds its trucks for less time. A `--hurry` that's no faster than the chosen steady speed is refused. That message alone gives the speed to three decimals, rounded down and without trailing zeros.
 - A pace is a whole number of microseconds a kilogram, so the hurried night can be a little faster than `--hurry`, by about 2% on the heaviest mat. Its true speed is shown.
