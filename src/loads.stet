@@ -55,6 +55,15 @@ pub fn split_into_loads(total_kg: Size, sizes_kg: [TruckKg]) -> List<Load> {
   loads
 }
 
+// Moves asphalt from the load before the last, so that the last weighs at least `min_kg`.
+pub fn make_up_last(edit loads: List<Load>, min_kg: LoadKg) {
+  [.., before, last] = loads else return
+  moved_kg = min_kg - last.kg
+  if moved_kg <= 0 { return }
+  loads[loads.size - 2].kg = before.kg - moved_kg
+  loads[loads.size - 1] = Load { ..last, kg: min_kg, before_kg: last.before_kg - moved_kg }
+}
+
 test "trucks take turns, and the last takes the remainder" {
   expect split_into_loads(45_000, [20_000, 18_000]) == [
     Load { truck: 0, kg: 20_000, before_kg: 0 },
@@ -64,3 +73,23 @@ test "trucks take turns, and the last takes the remainder" {
 }
 
 expect split_into_loads(40_000, [20_000]).size == 2
+
+fn made_up(total_kg: Size) -> List<Load> {
+  var loads = split_into_loads(total_kg, [20_000, 18_000])
+  make_up_last(edit loads, 5000)
+  loads
+}
+
+test "a tiny last load is made up from the one before it" {
+  expect made_up(38_096) == [
+    Load { truck: 0, kg: 20_000, before_kg: 0 },
+    Load { truck: 1, kg: 13_096, before_kg: 20_000 },
+    Load { truck: 0, kg: 5000, before_kg: 33_096 },
+  ]
+  expect made_up(24_999).map(load => load.kg) == [19_999, 5000]
+}
+
+test "a last load that's heavy enough is left alone, and so is an only one" {
+  total_kg = each(2220, 25_000, 25_001, 38_000)
+  expect made_up(total_kg) == split_into_loads(total_kg, [20_000, 18_000])
+}
