@@ -1,6 +1,6 @@
 // Schedules each load's trip from the plant to the road, for a paver that keeps to a given pace.
 import ./job { Job }
-import ./loads { Load, split_into_loads }
+import ./loads { Load, make_up_last, split_into_loads }
 import ./units { Micros, Pace, minute, second }
 
 // The time for one truck to pull away from the paver and the next to back in.
@@ -64,7 +64,8 @@ pub fn schedule(job: Job, pace: Pace) -> List<Trip> {
     every trip in result { is_on_time(trip, job, pace) }
   }
 
-  loads = split_into_loads(job.total_kg(), job.trucks.sizes_kg())
+  var loads = split_into_loads(job.total_kg(), job.trucks.sizes_kg())
+  if job.min_load_kg() is some(min_kg) { make_up_last(edit loads, min_kg) }
   var trips = List<Trip>(), trucks_back_at = List.filled(job.trucks.sizes.size, 0)
 
   // The first truck waits for the paver to set off, since nothing makes room in the hopper till

@@ -23,7 +23,12 @@ type OpensAfter = Int where 20 <= it <= 200
 
 // The model keeps every night, and narrows them down by one rule at a time.
 test "the hiring matches a slow model" (scene: Scene, offer: Offer, opens_after: OpensAfter?) {
-  job = scene.job()
+  // The command refuses a minimum load that doesn't suit the offer.
+  job = Job {
+    ..scene.job(),
+    min_load: if offer.can_make_up(scene.min_load) { scene.min_load } else { none },
+  }
+
   opening = opens_after.map(minutes => Opening { at: minutes * minute, clear: 5 })
   var left = List<(Int, Night)>()
   for hired in 0..=offer.sizes.size {

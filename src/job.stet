@@ -15,6 +15,7 @@ type Width = Hundredths where 0.5 <= it <= 16
 type Thickness = Int where 10 <= it <= 300
 type Density = Int where 1000 <= it <= 3000
 pub type Tonnes = Tenths where 1 <= it <= 100
+pub type MinLoad = Tenths where 0.1 <= it <= 50
 type Haul = Int where 1 <= it <= 360
 type Early = Int where 0 <= it <= 60
 type PlantRate = Int where 10 <= it <= 2000
@@ -37,6 +38,7 @@ pub data Job {
   haul: Haul = 20,  // the drive from the plant to the paver, in minutes each way
   early: Early = 7,  // minutes that each truck is timed to have in hand
   plant: PlantRate = 300,  // tonnes an hour that the plant can load
+  min_load: MinLoad? = none,  // the least that the plant will load, in tonnes
   hopper: Tonnes = 8,  // what the paver's hopper holds, in tonnes
   start: time.TimeOfDay = nine_at_night,  // when the first truck starts to load
   cooling: Cooling = 3.5,  // degrees Celsius that the mat loses each minute
@@ -48,7 +50,8 @@ pub data Job {
   passes: Passes = 4,  // roller passes that each patch needs while it's warm
 }
   where min_temp < mix_temp, "--min-temp must be below --mix-temp",
-    overlap * 2 <= drum, "--overlap can't be more than half of --drum"
+    overlap * 2 <= drum, "--overlap can't be more than half of --drum",
+    trucks.can_make_up(min_load), "--min-load can't be more than half of the smallest truck"
 
 pub Job is cli.Cli {
   length as "--length M",
@@ -59,6 +62,7 @@ pub Job is cli.Cli {
   haul as "--haul MIN",
   early as "--early MIN",
   plant as "--plant TPH",
+  min_load as "--min-load T",
   hopper as "--hopper T",
   start as "--start HH:MM",
   cooling as "--cooling C",
@@ -97,6 +101,7 @@ pub fn Job.pace_at(self, speed: PaverSpeed) -> Pace {
   @length * minute * 1000 / (@total_kg() * speed.units)
 }
 
+pub fn Job.min_load_kg(self) -> Int? { (try @min_load).units * 100 }
 pub fn Job.hopper_kg(self) -> Int { @hopper.units * 100 }
 pub fn Job.haul_time(self) -> Micros { @haul * minute }
 pub fn Job.early_time(self) -> Micros { @early * minute }
@@ -164,6 +169,12 @@ pub fn Fleet.total_kg(self) -> Int {
 
 pub fn Fleet.smallest_kg(self) -> TruckKg { @sizes_kg().min() else panic("a fleet has a truck") }
 pub fn Fleet.largest_kg(self) -> TruckKg { @sizes_kg().max() else panic("a fleet has a truck") }
+
+// Any of these trucks could make up the next one's load, and still carry the minimum itself.
+pub fn Fleet.can_make_up(self, min_load: MinLoad?) -> Bool {
+  least = min_load else return true
+  @sizes.all(size => least * 2 <= size)
+}
 
 // The rollers' speeds, in the order that they follow the paver.
 pub data Speeds { speeds: List<RollerSpeed> } where speeds.size > 0

@@ -23,7 +23,10 @@ data Options {
   playback: page.Playback,
   sheet: Bool,     // write the dispatch sheet instead of the picture
   out: cli.File?,  // save to this file instead of printing
-} where clear is none or open is not none, "--clear needs --open"
+}
+  where clear is none or open is not none, "--clear needs --open",
+    hire?.can_make_up(job.min_load) else true,
+    "--min-load can't be more than half of the smallest truck"
 
 Options is cli.Cli {
   open as "--open HH:MM",

@@ -535,3 +535,173 @@ test "an offer is written like a fleet" with scenarios {
       == refusal("--hire must be sizes from 1 to 100 tonnes, such as 20,20,18.5")
   })
 }
+
+test "a tiny last load is made up from the one before it" with scenarios {
+  with_tool(() => {
+    run = run_command("--length 784 --min-load 5 --sheet")
+    expect run.stdout == """
+      Load  Truck  Tonnes  Fills  Leaves  Arrives   Tips  Empty   Back
+         1      1  20.000  21:00   21:04    21:24  21:31  21:37  21:57
+         2      2  20.000  21:09   21:13    21:33  21:38  21:47  22:07
+         3      3  20.000  21:19   21:23    21:43  21:48  21:57  22:17
+         4      4  20.000  21:29   21:33    21:53  21:58  22:07  22:27
+         5      5  18.000  21:39   21:43    22:03  22:08  22:16  22:36
+         6      6  18.000  21:48   21:52    22:12  22:17  22:25  22:45
+         7      1  20.000  21:57   22:01    22:21  22:26  22:35  22:55
+         8      2  20.000  22:07   22:11    22:31  22:36  22:45  23:05
+         9      3  20.000  22:17   22:21    22:41  22:46  22:55  23:15
+        10      4  20.000  22:27   22:31    22:51  22:56  23:05  23:25
+        11      5  18.000  22:37   22:41    23:01  23:06  23:14  23:34
+        12      6  18.000  22:46   22:50    23:10  23:15  23:23  23:43
+        13      1  20.000  22:55   22:59    23:19  23:23  23:33  23:53
+        14      2  20.000  23:05   23:09    23:29  23:33  23:43  00:03
+        15      3  20.000  23:15   23:19    23:39  23:43  23:53  00:13
+        16      4  20.000  23:25   23:29    23:49  23:53  00:03  00:23
+        17      5  18.000  23:35   23:38    23:58  00:03  00:11  00:31
+        18      6  13.096  23:44   23:46    00:06  00:12  00:18  00:38
+        19      1   5.000  23:53   23:54    00:14  00:19  00:20  00:40
+
+      """
+    expect run.stderr == """
+      Road:    784 m by 3.7 m, 50 mm thick, takes 348.096 t in 19 loads.
+      Last:    5.000 t, with 4.904 t from the load before.
+      Supply:  on average, enough for 5.58 m/min.
+      Rolling: 3 lanes; on each stretch, roller 1 makes 7 passes, roller 2 makes 5 passes.
+      Steady:  4.52 m/min, limited by the trucks' round trip.
+               No stops. No cold patches. Laid by 00:24.
+      Hurried: 9.05 m/min, for comparison.
+               3 stops, for 55 min. 27 of 471 patches left cold. Laid by 23:53.
+               Why cold: 18 too near the paver to roll, 9 rolled too late.
+
+      """
+  })
+}
+
+test "a last load of just the minimum is left alone" with scenarios {
+  with_tool(() => {
+    run = run_command("--length 100 --width 4 --trucks 22,22,22 --haul 10 --min-load 4 --sheet")
+    expect run.stdout == """
+      Load  Truck  Tonnes  Fills  Leaves  Arrives   Tips  Empty   Back
+         1      1  22.000  21:00   21:04    21:14  21:22  21:30  21:40
+         2      2  22.000  21:13   21:18    21:28  21:31  21:44  21:54
+         3      3   4.000  21:27   21:28    21:38  21:45  21:46  21:56
+
+      """
+    expect run.stderr.starts_with("""
+      Road:    100 m by 4 m, 50 mm thick, takes 48.000 t in 3 loads.
+      Supply:  on average, enough for 5.02 m/min.
+      """)
+  })
+}
+
+test "a night's only load is sent as it is, and the summary says so" with scenarios {
+  with_tool(() => {
+    run = run_command("--length 5 --min-load 5 --sheet")
+    expect run.stdout == """
+      Load  Truck  Tonnes  Fills  Leaves  Arrives   Tips  Empty   Back
+         1      1   2.220  21:00   21:00    21:20  21:31  21:31  21:51
+
+      """
+    expect run.stderr.starts_with("""
+      Road:    5 m by 3.7 m, 50 mm thick, takes 2.220 t in 1 load.
+      Last:    2.220 t, under the minimum of 5.000 t.
+      Supply:  on average, enough for 5.58 m/min.
+      """)
+  })
+}
+
+test "the limits on the speed go by the trucks' sizes, and not by a short load" with scenarios {
+  with_tool(() => {
+    run = run_command("--length 91 --trucks 10,10,10,10,10,10 --haul 8 --min-load 5 --sheet")
+    expect run.stdout == """
+      Load  Truck  Tonnes  Fills  Leaves  Arrives   Tips  Empty   Back
+         1      1  10.000  21:00   21:02    21:10  21:17  21:18  21:26
+         2      2  10.000  21:04   21:06    21:14  21:19  21:23  21:31
+         3      3  10.000  21:08   21:10    21:18  21:23  21:27  21:35
+         4      4   5.404  21:13   21:14    21:22  21:28  21:29  21:37
+         5      5   5.000  21:15   21:16    21:24  21:30  21:32  21:40
+
+      """
+    expect run.stderr.starts_with("""
+      Road:    91 m by 3.7 m, 50 mm thick, takes 40.404 t in 5 loads.
+      Last:    5.000 t, with 4.596 t from the load before.
+      Supply:  on average, enough for 6.84 m/min.
+      """)
+  })
+}
+
+test "the speed and the rollers follow from the made-up loads" with scenarios {
+  with_tool(() => {
+    expect summary_of("--length 320 --trucks 20,20,20 --haul 35 --cooling 4 --min-load 5") == """
+      Road:    320 m by 3.7 m, 50 mm thick, takes 142.080 t in 8 loads.
+      Last:    5.000 t, with 2.920 t from the load before.
+      Supply:  on average, enough for 1.76 m/min.
+      Rolling: 3 lanes; on each stretch, roller 1 makes 13 passes.
+      Steady:  1.32 m/min, limited by the trucks' round trip.
+               No stops. No cold patches. Laid by 01:48.
+      Hurried: 2.64 m/min, for comparison.
+               3 stops, for 68 min. 12 of 192 patches left cold. Laid by 00:54.
+               Why cold: 12 too near the paver to roll.
+
+      """
+  })
+}
+
+test "it's the last load of tonight's part that's made up" with scenarios {
+  with_tool(() => {
+    expect summary_of("--length 2500 --open 23:38 --min-load 5") == """
+      Road:    355 m by 3.7 m, 50 mm thick, takes 157.620 t in 9 loads.
+      Tonight: 355 m of 2,500 m, to open at 23:38.
+      Last:    5.000 t, with 3.380 t from the load before.
+      Supply:  on average, enough for 5.58 m/min.
+      Rolling: 3 lanes; on each stretch, roller 1 makes 7 passes, roller 2 makes 5 passes.
+      Steady:  4.52 m/min, limited by the trucks' round trip.
+               No stops. No cold patches. Laid by 22:50.
+               Ready for traffic by 23:38.
+      Hurried: 9.05 m/min, for comparison.
+               1 stop, for 19 min. 9 of 213 patches left cold. Laid by 22:29.
+               Why cold: 6 too near the paver to roll, 3 rolled too late.
+               Ready for traffic by 23:18.
+
+      """
+  })
+}
+
+test "the last load's line comes after the hiring's" with scenarios {
+  with_tool(() => {
+    expect summary_of("--length 2500 --open 05:05 --hire 20 --min-load 4.5") == """
+      Road:    2,190 m by 3.7 m, 50 mm thick, takes 972.360 t in 51 loads.
+      Tonight: 2,190 m of 2,500 m, to open at 05:05.
+      Hire:    1 of the 1 on offer.
+               With 0: 1,840 m at 4.52 m/min, 0 of 1,104 cold.
+               With 1: 2,190 m at 5.39 m/min, 0 of 1,314 cold.
+      Last:    4.500 t, with 4.140 t from the load before.
+      Supply:  on average, enough for 6.55 m/min.
+      Rolling: 3 lanes; on each stretch, roller 1 makes 7 passes, roller 2 makes 5 passes.
+      Steady:  5.39 m/min, limited by the trucks' round trip.
+               No stops. No cold patches. Laid by 04:17.
+               Ready for traffic by 05:05.
+      Hurried: 10.79 m/min, for comparison.
+               7 stops, for 132 min. 63 of 1,314 patches left cold. Laid by 03:05.
+               Why cold: 42 too near the paver to roll, 21 rolled too late.
+               Ready for traffic by 03:54.
+
+      """
+  })
+}
+
+test "the minimum load is at most half of the smallest truck, hired or not" with scenarios {
+  with_tool(() => {
+    expect run_command("{each("--hire", "--trucks")} 20,9.9 --min-load 5 --sheet")
+      == refusal("--min-load can't be more than half of the smallest truck")
+    expect run_command("{each("--hire", "--trucks")} 20,10 --min-load 5 --sheet").exit_code == 0
+  })
+}
+
+test "a minimum load that makes no sense is refused" with scenarios {
+  with_tool(() => {
+    expect run_command("--trucks 100 --min-load {each("0", "50.1")}")
+      == refusal("--min-load must be 0.1 to 50")
+    expect run_command("--min-load 4.55").exit_code == 2
+  })
+}

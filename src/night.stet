@@ -85,6 +85,12 @@ fn all_passes(shifts: [Shift]) -> List<Pass> { shifts.flat_map(shift => shift.pa
 
 pub fn Night.patch_count(self) -> Int { @rows.size * @lanes.size }
 
+// What the load before the last gave up to it.
+pub fn Night.moved_kg(self) -> Int {
+  [.., before, _] = @trips else return 0
+  @job.trucks.sizes_kg()[before.load.truck] - before.load.kg
+}
+
 pub fn Night.laid_at(self) -> Micros { @trips[@trips.size - 1].laid_at }
 
 pub fn Night.rolled_at(self) -> Micros {

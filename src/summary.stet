@@ -14,7 +14,7 @@ pub fn summary(plan: Plan, hurried: Night, hiring: Hiring = Hiring {}) -> Text {
   job = steady.job
   tonight = if tonight_line(plan) is some(line) { "\n{line}" } else { "" }
   """
-    Road:    {words.road(job)}, takes {words.tonnes(job.total_kg())} t in {steady.trips.size.with_noun("load", "loads")}.{tonight}{hire_lines(hiring)}
+    Road:    {words.road(job)}, takes {words.tonnes(job.total_kg())} t in {steady.trips.size.with_noun("load", "loads")}.{tonight}{hire_lines(hiring)}{last_line(steady)}
     Supply:  on average, enough for {words.speed(job, haulage.supply_pace(job))}.
     Rolling: {rolling_plan(steady)}.
     Steady:  {words.speed(job, steady.pace)}, limited by {plan.reason_for_speed}.
@@ -74,6 +74,23 @@ fn hire_lines(hiring: Hiring) -> Text {
   }
 
   lines
+}
+
+// A line to go above the supply's, if the last load is too small or had to be made up.
+fn last_line(night: Night) -> Text {
+  min_kg = night.job.min_load_kg() else return ""
+  last_kg = night.trips[night.trips.size - 1].load.kg
+  line = "\nLast:    {words.tonnes(last_kg)} t"
+  if last_kg < min_kg {
+    return "{line}, under the minimum of {words.tonnes(min_kg)} t."
+  }
+
+  moved_kg = night.moved_kg()
+  if moved_kg == 0 {
+    ""
+  } else {
+    "{line}, with {words.tonnes(moved_kg)} t from the load before."
+  }
 }
 
 fn rolling_plan(night: Night) -> Text {

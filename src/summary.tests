@@ -73,8 +73,9 @@ fn check_causes(hurried: Night) {
   steady = Night(hurried.job, pacing.sustained_pace(hurried.job))
   text = summary(Plan.whole(steady), hurried)
   lines = text.lines().map(line => Text(line))
+  first = lines.find_where(line => line.starts_with("Steady:")) else panic("no such line")
   second = lines.find_where(line => line.starts_with("Hurried:")) else panic("no such line")
-  expect lines[5..second] == why_cold_lines(steady)
+  expect lines[first + 2..second] == why_cold_lines(steady)
   expect lines[second + 2..] == why_cold_lines(hurried)
 }
 
@@ -84,4 +85,45 @@ test "each cold patch is counted under its own cause, on any job" (sample: Sampl
 
 test "each cold patch is counted under its own cause, on an everyday job" (scene: Scene) {
   check_causes(Night(scene.job(), pacing.sustained_pace(scene.job()) * 100 / scene.haste_percent))
+}
+
+// A slow model of the loads' weights, and of the lines between `Road` and `Supply`.
+fn loads_and_last_lines(job: Job) -> (List<Int>, List<Text>) {
+  var weights = List<Int>()
+  while weights.sum() < job.total_kg() {
+    size = job.trucks.sizes[weights.size % job.trucks.sizes.size]
+    weights.push(min(size.units * 100, job.total_kg() - weights.sum()))
+  }
+
+  least = (job.min_load?.units else 0) * 100
+  rest = weights[weights.size - 1]
+  if rest >= least { return (weights, []) }
+  (rest_t, least_t) = (words.tonnes(rest), words.tonnes(least))
+  if weights.size == 1 {
+    return (weights, ["Last:    {rest_t} t, under the minimum of {least_t} t."])
+  }
+
+  weights[weights.size - 1] = least
+  weights[weights.size - 2] -= least - rest
+  (weights, ["Last:    {least_t} t, with {words.tonnes(least - rest)} t from the load before."])
+}
+
+fn check_last_load(job: Job) {
+  steady = pacing.steady_night(job)
+  hurried = pacing.hurried_night(steady, none) else panic("twice the speed is faster")
+  (weights, last_lines) = loads_and_last_lines(job)
+  expect steady.trips.map(trip => Int(trip.load.kg)) == weights
+  expect hurried.trips.map(trip => trip.load) == steady.trips.map(trip => trip.load)
+
+  lines = summary(Plan.whole(steady), hurried).lines().map(line => Text(line))
+  supply = lines.find_where(line => line.starts_with("Supply:")) else panic("no such line")
+  expect lines[1..supply] == last_lines
+}
+
+test "the loads and the Last line match a slow model, on any job" (sample: Sample) {
+  check_last_load(sample.night().job)
+}
+
+test "the loads and the Last line match a slow model, on an everyday job" (scene: Scene) {
+  check_last_load(scene.job())
 }

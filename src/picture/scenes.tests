@@ -13,6 +13,7 @@ type WidthCm = Int where 100 <= it <= 500
 type TruckTonnes = Int where 8 <= it <= 25
 type Trucks = List<TruckTonnes> where 1 <= it.size <= 4
 type Haul = Int where 1 <= it <= 40
+type MinLoad = Tenths where 0.1 <= it <= 4
 type Hopper = Int where 2 <= it <= 15
 type Cooling = Int where 2 <= it <= 12
 type Passes = Int where 1 <= it <= 4
@@ -26,6 +27,7 @@ pub data Scene {
   width_cm: WidthCm,
   trucks: Trucks,
   haul: Haul,
+  min_load: MinLoad? = none,
   hopper: Hopper,
   cooling: Cooling,
   passes: Passes,
@@ -57,6 +59,7 @@ pub fn Scene.job(self) -> Job {
     width: Hundredths.units(@width_cm),
     trucks: Fleet { sizes: @trucks.map(tonnes => Tenths.units(tonnes * 10)) },
     haul: @haul,
+    min_load: @min_load,
     hopper: Tenths.units(@hopper * 10),
     cooling: Hundredths.units(@cooling * 100),
     passes: @passes,

@@ -112,3 +112,9 @@ test "the stock is drawn truly when one truck leaves at a telling time for anoth
     speedup: 1,
   })
 }
+
+test "a made-up last load is drawn as it's sent" {
+  scene = Scene { ..eventful, length: 60, min_load: 4 }
+  expect scene.panels().all(panel => panel.night.moved_kg() == 3360)
+  check_stock(scene)
+}
