@@ -25,6 +25,9 @@ pub type Trip {
   // Asphalt isn't laid before it's tipped.
   claim @tipping_at <= @laying_at < @laid_at and @emptied_at <= @laid_at
 
+// What's done about a last load that's under the job's minimum.
+pub type LastLoad = made_up | left_alone
+
 // The paver stands still, with an empty hopper.
 pub data Stop { laid_kg: Int, from: Micros, until: Micros }
 
@@ -58,14 +61,17 @@ pub fn paving_starts_at(job: Job) -> Micros {
 
 // The plant sends asphalt out at the pace at which the paver lays it, so that none cools for longer
 // than it has to. A load goes late if its truck isn't back, or the plant is busy.
-pub fn schedule(job: Job, pace: Pace) -> List<Trip> {
+pub fn schedule(job: Job, pace: Pace, last_load: LastLoad = :made_up) -> List<Trip> {
   claim is_schedule_of(result, job, pace)
   claim if can_keep_up(job, pace) {
     every trip in result { is_on_time(trip, job, pace) }
   }
 
   var loads = split_into_loads(job.total_kg(), job.trucks.sizes_kg())
-  if job.min_load_kg() is some(min_kg) { make_up_last(edit loads, min_kg) }
+  if last_load is :made_up and job.min_load_kg() is some(min_kg) {
+    make_up_last(edit loads, min_kg)
+  }
+
   var trips = List<Trip>(), trucks_back_at = List.filled(job.trucks.sizes.size, 0)
 
   // The first truck waits for the paver to set off, since nothing makes room in the hopper till
@@ -100,6 +106,16 @@ pub fn schedule(job: Job, pace: Pace) -> List<Trip> {
   }
 
   trips
+}
+
+// Making up the last load can stop a paver that full loads would keep fed. The last truck is needed
+// sooner, and the load before it may not last while the trucks change.
+pub fn last_load_at(job: Job, pace: Pace) -> LastLoad {
+  if job.min_load is none or find_stops(schedule(job, pace, :made_up)).is_empty() {
+    :made_up
+  } else {
+    :left_alone
+  }
 }
 
 // When each of the things that handle one load at a time is done with the last one.

@@ -705,3 +705,57 @@ test "a minimum load that makes no sense is refused" with scenarios {
     expect run_command("--min-load 4.55").exit_code == 2
   })
 }
+
+// Checks that the job gets the loads, and both of the nights, that it would with no minimum.
+fn check_left_alone(job: Str, last_t: Str) {
+  line = "Last:    {last_t} t, under the minimum of 5.000 t.\n"
+  for output in ["--sheet", "--once"] {
+    run = run_command("{job} {output} --min-load 5")
+    expect run.stderr.contains("{line}Supply:")
+    expect CommandResult { ..run, stderr: run.stderr.replace(line, "") }
+      == run_command("{job} {output}")
+  }
+}
+
+test "a last load isn't made up if its truck would be back too late" with scenarios {
+  with_tool(() => check_left_alone("--length 65 --trucks 14,14 --haul 19", "0.860"))
+}
+
+test "a last load isn't made up if the one before would run out as the trucks change"
+    with scenarios {
+  with_tool(() => {
+    fleet = List.filled(10, "10").join(",")
+    check_left_alone("--length 23 --trucks {fleet} --haul 5 --passes 1", "0.212")
+  })
+}
+
+test "a part's last load is judged on its own, whatever becomes of the whole road's"
+    with scenarios {
+  with_tool(() => {
+    job = "--trucks 14,14 --haul 19"
+    check_left_alone("{job} --length 550 --open 23:21", "0.860")
+
+    expect summary_of("{job} --length 65 --open 22:50 --min-load 5")
+      .contains("Tonight: 35 m of 65 m, to open at 22:50.\nLast:    5.000 t, with 3.460 t from")
+  })
+}
+
+// Made up, the last load would stop the paver at 0.973 m/min, and leave patches cold.
+test "a last load is made up if it only stops the paver at a speed that isn't chosen"
+    with scenarios {
+  with_tool(() => {
+    summary = summary_of("--length 118 --trucks 10,10,10 --haul 31 --early 0 --min-load 5")
+    expect summary.contains("Last:    5.000 t, with 2.608 t from the load before.")
+    expect summary.contains("0.885 m/min, limited by the cooling of the mat.\n         No stops.")
+  })
+}
+
+test "a longer part that's ready in time wins, even if its last load is left too small"
+    with scenarios {
+  with_tool(() => {
+    check_left_alone(
+      "--length 413 --trucks 10,10,10,10,10 --haul 25 --early 0 --open 00:20",
+      "3.220",
+    )
+  })
+}

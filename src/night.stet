@@ -1,5 +1,5 @@
 // All that happens in one night, with the paver at one pace.
-import ./haulage { Stop, Trip }
+import ./haulage { LastLoad, Stop, Trip }
 import ./job { Job }
 import ./lanes { Lane }
 import ./mat { Row }
@@ -11,6 +11,7 @@ import ./units { Micros, Pace }
 pub type Night {
   pub readonly job: Job,
   pub readonly pace: Pace,
+  pub readonly last_load: LastLoad,
   pub readonly trips: List<Trip>,
   pub readonly stops: List<Stop>,
   pub readonly rows: List<Row>,
@@ -33,17 +34,17 @@ pub type Night {
   claim is_marked_truly(self)
   claim patches.lists_each_once(@cold)
 
-pub fn Night.new(job: Job, pace: Pace) -> Night {
+pub fn Night.new(job: Job, pace: Pace, last_load: LastLoad = :made_up) -> Night {
   claim result.job == job and result.pace == pace
   claim if haulage.can_keep_up(job, pace) { never_stops(result) }
 
-  trips = haulage.schedule(job, pace)
+  trips = haulage.schedule(job, pace, last_load)
   rows = mat.lay_rows(job, pace, trips)
   roller_lanes = lanes.plan_lanes(job)
   shifts = rolling.plan_shifts(rows, lanes.share_passes(job, roller_lanes.size))
   stops = haulage.find_stops(trips)
   cold = patches.find_cold_patches(rows, roller_lanes.size, all_passes(shifts), job.passes)
-  Night { job, pace, trips, stops, rows, lanes: roller_lanes, shifts, cold }
+  Night { job, pace, last_load, trips, stops, rows, lanes: roller_lanes, shifts, cold }
 }
 
 // The paver starts on each load just as it finishes the last, and no stop is reported.

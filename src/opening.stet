@@ -73,12 +73,15 @@ pub fn Opening.longest_part(self, take whole: Night) -> Night? {
   for rows in reverse 1..whole.job.length.ceil_div(row_meters) {
     job = whole.job.with_first_meters(rows * row_meters)
     if not @can_cool_in_time(job, whole.pace) { continue }
-    night = Night(job, whole.pace)
+    night = part_night(job, whole.pace)
     if @ready_at(night) <= @at { return night }
   }
 
   none
 }
+
+// A part has a last load of its own, which is made up unless that would stop the paver.
+fn part_night(job: Job, pace: Pace) -> Night { Night(job, pace, haulage.last_load_at(job, pace)) }
 
 // It's the same job at the same pace, on the whole road or a multiple of 5 m of it.
 pub spec fn is_part_of(part: Night, whole: Night) -> Bool {
@@ -90,7 +93,7 @@ pub spec fn is_part_of(part: Night, whole: Night) -> Bool {
 // As a road of its own, at the whole one's pace, this much wouldn't be ready in time.
 pub spec fn is_too_long(opening: Opening, whole: Night, meters: Int) -> Bool {
   if 1 <= meters <= whole.job.length
-      and Night(whole.job.with_first_meters(meters), whole.pace) returns part {
+      and part_night(whole.job.with_first_meters(meters), whole.pace) returns part {
     if opening.ready_at(part) returns ready_at { ready_at > opening.at }
   }
 }
@@ -98,14 +101,15 @@ pub spec fn is_too_long(opening: Opening, whole: Night, meters: Int) -> Bool {
 // Rules out most parts without planning their rollers, and those that take too long to lay without
 // even scheduling their loads.
 fn Opening.can_cool_in_time(self, job: Job, pace: Pace) -> Bool {
-  claim if not result and Night(job, pace) returns night { @ready_at(night) > @at } by {
-    if Night(job, pace) returns planned {
+  claim if not result and part_night(job, pace) returns night { @ready_at(night) > @at } by {
+    if part_night(job, pace) returns planned {
       laying_takes_its_time(planned.trips, job, pace, planned.trips.size - 1)
     }
   }
 
   due_at = @at - @clear * minute
-  job.total_kg() * pace <= due_at and mat.cooled_at(job, haulage.schedule(job, pace)) <= due_at
+  if job.total_kg() * pace > due_at { return false }
+  mat.cooled_at(job, haulage.schedule(job, pace, haulage.last_load_at(job, pace))) <= due_at
 }
 
 proof fn laying_takes_its_time(trips: [Trip], job: Job, pace: Pace, index: Int) {

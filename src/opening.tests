@@ -76,11 +76,14 @@ fn is_ready_by(night: Night, at: Micros) -> Bool {
 // Opens the road just as each of its parts is ready, and just before. The model tries every part.
 fn check_parts(whole: Night, clear: ClearMinutes) {
   var parts = List<Night>()
-  for length in 1..=whole.job.length {
-    if length % 5 == 0 or length == whole.job.length {
-      parts.push(Night(Job { ..whole.job, length }, whole.pace))
-    }
+  for length in 5..whole.job.length by 5 {
+    job = Job { ..whole.job, length }
+    made_up = Night(job, whole.pace, :made_up)
+    may_make_up = job.min_load is none or made_up.stops.is_empty()
+    parts.push(if may_make_up { made_up } else { Night(job, whole.pace, :left_alone) })
   }
+
+  parts.push(whole)
 
   // Times are rounded to microseconds, so the model is asked a little to either side.
   for part in parts {
@@ -98,4 +101,9 @@ test "the part matches a slow model, on any job" (sample: Sample, clear: ClearMi
 
 test "the part matches a slow model, on an everyday job" (scene: Scene, clear: ClearMinutes) {
   check_parts(pacing.steady_night(scene.job()), clear)
+}
+
+test "the part matches a slow model, where some parts' last loads can't be made up" {
+  job = Job { length: 150, trucks: Fleet { sizes: [14, 14] }, haul: 19, early: 0, min_load: 7 }
+  check_parts(pacing.steady_night(job), 0)
 }

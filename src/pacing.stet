@@ -1,5 +1,5 @@
 // Picks the speed that the crew can keep up all night, and the rollers that work at it.
-import ./haulage { changeover, is_within_supply, paving_starts_at, tipping_pace }
+import ./haulage { LastLoad, changeover, is_within_supply, paving_starts_at, tipping_pace }
 import ./job { Job, PaverSpeed }
 import ./lanes { usual_stretch_m }
 import ./night { Night, never_stops }
@@ -82,9 +82,15 @@ proof fn keeping_up_is_within_supply(job: Job, pace: Pace) {
   claim is_within_supply(job, pace)
 }
 
+// The paver must never stop, so the last load is left alone if making it up would stop it.
+fn night_with_whole_list(job: Job) -> Night {
+  night = night_with_fewest_cold(job, :made_up)
+  if night.stops.is_empty() { night } else { night_with_fewest_cold(job, :left_alone) }
+}
+
 // Rollers that keep up can still trail too far behind a mat that cools quickly. So if patches go
 // cold, this tries slower paces, down to half the speed, and keeps the first that leaves fewest.
-fn night_with_whole_list(job: Job) -> Night {
+fn night_with_fewest_cold(job: Job, last_load: LastLoad) -> Night {
   claim result.job == job and sustained_pace(job) <= result.pace <= 2 * sustained_pace(job)
   claim is_within_supply(job, result.pace) and haulage.can_keep_up(job, result.pace)
   claim never_stops(result)
@@ -93,7 +99,7 @@ fn night_with_whole_list(job: Job) -> Night {
   claim every tenths in 0..11 { is_no_worse_than_step(result, job, tenths) }
 
   sustained = sustained_pace(job)
-  var best = Night(job, sustained)
+  var best = Night(job, sustained, last_load)
   for tenths in 1..=10 {
     invariant best.pace <= sustained + sustained * (tenths - 1) / 10
     invariant every tried in 0..tenths { is_no_worse_than_step(best, job, tried) }
@@ -101,7 +107,7 @@ fn night_with_whole_list(job: Job) -> Night {
     if best.cold.is_empty() { break }
     slower_pace = sustained + sustained * tenths / 10
     proof slower_keeps_up_too(job, sustained, slower_pace)
-    slower = Night(job, slower_pace)
+    slower = Night(job, slower_pace, last_load)
     if slower.cold.size < best.cold.size { best = slower }
   }
 
@@ -206,8 +212,8 @@ pub fn reason_for_speed(steady: Night) -> Str {
   tightest_limit(steady.job).description
 }
 
-// The same job at a speed that nobody should choose, which is twice the steady one unless it's
-// given. Returns none if that speed is no faster.
+// The same job and loads at a speed that nobody should choose, which is twice the steady one unless
+// it's given. Returns none if that speed is no faster.
 pub fn hurried_night(steady: Night, speed: PaverSpeed?) -> Night? {
   claim if result is some(hurried) { hurried.job == steady.job and hurried.pace < steady.pace }
 
@@ -229,5 +235,5 @@ pub fn hurried_night(steady: Night, speed: PaverSpeed?) -> Night? {
 
   pace = if speed is some(given) { steady.job.pace_at(given) } else { steady.pace / 2 }
   if pace >= steady.pace { return none }
-  Night(steady.job, pace)
+  Night(steady.job, pace, steady.last_load)
 }
