@@ -1,6 +1,6 @@
 // Schedules each load's trip from the plant to the road, for a paver that keeps to a given pace.
 import ./job { Job }
-import ./loads { Load, make_up_last, split_into_loads }
+import ./loads { Load, is_made_up_from, make_up_last, split_into_loads }
 import ./units { Micros, Pace, minute, second }
 
 // The time for one truck to pull away from the paver and the next to back in.
@@ -63,7 +63,8 @@ pub fn paving_starts_at(job: Job) -> Micros {
 // than it has to. A load goes late if its truck isn't back, or the plant is busy.
 pub fn schedule(job: Job, pace: Pace, last_load: LastLoad = :made_up) -> List<Trip> {
   claim is_schedule_of(result, job, pace)
-  claim if can_keep_up(job, pace) {
+  claim carries_the_loads(result, job, last_load)
+  claim if can_keep_up(job, pace) and makes_up_nothing(job, last_load) {
     every trip in result { is_on_time(trip, job, pace) }
   }
 
@@ -94,7 +95,9 @@ pub fn schedule(job: Job, pace: Pace, last_load: LastLoad = :made_up) -> List<Tr
     invariant every trip in trips { trip.back_at <= trucks_back_at[trip.load.truck] }
     invariant if trips.last() is some(last) { free_at == free_after(last) }
     invariant free_at.screed - free_at.hopper - changeover <= job.hopper_kg() * pace
-    invariant if can_keep_up(job, pace) and index < loads.size {
+    invariant if can_keep_up(job, pace)
+        and makes_up_nothing(job, last_load)
+        and index < loads.size {
       is_free_in_time(free_at, loads[index].before_kg, job, pace)
         and every later in loads[index..] { trucks_back_at[later.truck] <= later.before_kg * pace }
     }
@@ -181,6 +184,21 @@ pub spec fn is_schedule_of(trips: [Trip], job: Job, pace: Pace) -> Bool {
     and is_in_order(trips)
     and every index in 1..trips.size { follows(trips[index - 1], trips[index]) }
     and is_never_double_booked(trips)
+}
+
+pub spec fn makes_up_nothing(job: Job, last_load: LastLoad) -> Bool {
+  job.min_load is none or last_load is :left_alone
+}
+
+// They're the loads that the job would have with no minimum, with the last made up if it's to be.
+pub spec fn carries_the_loads(trips: [Trip], job: Job, last_load: LastLoad) -> Bool {
+  min_kg = if last_load is :made_up and job.min_load is some(least) { least.units * 100 } else { 0 }
+  split_into_loads(job.total_kg(), job.trucks.sizes_kg()) returns _
+    and is_made_up_from(
+      trips.map(trip => trip.load),
+      split_into_loads(job.total_kg(), job.trucks.sizes_kg()),
+      min_kg,
+    )
 }
 
 // No truck is in two places at once.

@@ -57,11 +57,29 @@ pub fn split_into_loads(total_kg: Size, sizes_kg: [TruckKg]) -> List<Load> {
 
 // Moves asphalt from the load before the last, so that the last weighs at least `min_kg`.
 pub fn make_up_last(edit loads: List<Load>, min_kg: LoadKg) {
+  require loads.size < 2 or loads[loads.size - 2].kg >= min_kg
+  claim is_made_up_from(loads, old loads, min_kg)
+  claim loads.sum(load => load.kg) == (old loads).sum(load => load.kg)
+
   [.., before, last] = loads else return
   moved_kg = min_kg - last.kg
   if moved_kg <= 0 { return }
   loads[loads.size - 2].kg = before.kg - moved_kg
   loads[loads.size - 1] = Load { ..last, kg: min_kg, before_kg: last.before_kg - moved_kg }
+}
+
+// The same trucks go in the same order, and only the last two loads differ. If the last was too
+// small and isn't the only one, it's now just the minimum, and the one before is that much less.
+pub spec fn is_made_up_from(loads: [Load], plain: [Load], min_kg: Int) -> Bool {
+  last = plain.size - 1
+  moved_kg = if last < 1 { 0 } else { max(min_kg - plain[last].kg, 0) }
+  loads.size == plain.size and every index, load in loads {
+    load.truck == plain[index].truck
+      and load.kg
+        == plain[index].kg
+          + if index == last { moved_kg } else if index == last - 1 { -moved_kg } else { 0 }
+      and load.before_kg == plain[index].before_kg - if index == last { moved_kg } else { 0 }
+  }
 }
 
 test "trucks take turns, and the last takes the remainder" {

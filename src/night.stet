@@ -20,6 +20,7 @@ pub type Night {
   pub readonly cold: List<Patch>,
 }
   claim haulage.is_schedule_of(@trips, @job, @pace)
+  claim haulage.carries_the_loads(@trips, @job, @last_load)
   claim haulage.are_the_stops(@stops, @trips)
   claim mat.cover_the_road(@rows, @job)
   claim mat.are_laid_in_turn(@rows)
@@ -35,8 +36,10 @@ pub type Night {
   claim patches.lists_each_once(@cold)
 
 pub fn Night.new(job: Job, pace: Pace, last_load: LastLoad = :made_up) -> Night {
-  claim result.job == job and result.pace == pace
-  claim if haulage.can_keep_up(job, pace) { never_stops(result) }
+  claim result.job == job and result.pace == pace and result.last_load == last_load
+  claim if haulage.can_keep_up(job, pace) and haulage.makes_up_nothing(job, last_load) {
+    never_stops(result)
+  }
 
   trips = haulage.schedule(job, pace, last_load)
   rows = mat.lay_rows(job, pace, trips)

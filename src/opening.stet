@@ -81,7 +81,18 @@ pub fn Opening.longest_part(self, take whole: Night) -> Night? {
 }
 
 // A part has a last load of its own, which is made up unless that would stop the paver.
-fn part_night(job: Job, pace: Pace) -> Night { Night(job, pace, haulage.last_load_at(job, pace)) }
+fn part_night(job: Job, pace: Pace) -> Night {
+  claim result.job == job and result.pace == pace
+  claim if Night(job, pace, :made_up) returns made_up {
+    if job.min_load is none or never_stops(made_up) {
+      result == made_up
+    } else {
+      result.last_load is :left_alone
+    }
+  }
+
+  Night(job, pace, haulage.last_load_at(job, pace))
+}
 
 // It's the same job at the same pace, on the whole road or a multiple of 5 m of it.
 pub spec fn is_part_of(part: Night, whole: Night) -> Bool {

@@ -84,6 +84,16 @@ proof fn keeping_up_is_within_supply(job: Job, pace: Pace) {
 
 // The paver must never stop, so the last load is left alone if making it up would stop it.
 fn night_with_whole_list(job: Job) -> Night {
+  claim result.job == job and sustained_pace(job) <= result.pace <= 2 * sustained_pace(job)
+  claim is_within_supply(job, result.pace) and haulage.can_keep_up(job, result.pace)
+  claim never_stops(result)
+  claim every tenths in 0..11 { is_no_worse_than_step(result, job, tenths) }
+
+  // Nothing else gives up on the last load.
+  claim if night_with_fewest_cold(job, :made_up) returns made_up {
+    result == made_up or (job.min_load is not none and not never_stops(made_up))
+  }
+
   night = night_with_fewest_cold(job, :made_up)
   if night.stops.is_empty() { night } else { night_with_fewest_cold(job, :left_alone) }
 }
@@ -93,7 +103,8 @@ fn night_with_whole_list(job: Job) -> Night {
 fn night_with_fewest_cold(job: Job, last_load: LastLoad) -> Night {
   claim result.job == job and sustained_pace(job) <= result.pace <= 2 * sustained_pace(job)
   claim is_within_supply(job, result.pace) and haulage.can_keep_up(job, result.pace)
-  claim never_stops(result)
+  claim result.last_load == last_load
+  claim if haulage.makes_up_nothing(job, last_load) { never_stops(result) }
 
   // No step from the sustained speed down to half of it does better.
   claim every tenths in 0..11 { is_no_worse_than_step(result, job, tenths) }
@@ -114,11 +125,11 @@ fn night_with_fewest_cold(job: Job, last_load: LastLoad) -> Night {
   best
 }
 
-// Taking this many tenths longer over each kilogram leaves more patches cold, or as many and is no
-// faster.
+// Taking this many tenths longer over each kilogram of the same loads leaves more patches cold, or
+// as many and is no faster.
 spec fn is_no_worse_than_step(night: Night, job: Job, tenths: Int) -> Bool {
   pace = sustained_pace(job) * (10 + tenths) / 10
-  if 1 <= pace <= Int.max_value() and Night(job, pace) returns other {
+  if 1 <= pace <= Int.max_value() and Night(job, pace, night.last_load) returns other {
     (night.cold.size, night.pace) <= (other.cold.size, other.pace)
   }
 }
@@ -216,6 +227,10 @@ pub fn reason_for_speed(steady: Night) -> Str {
 // it's given. Returns none if that speed is no faster.
 pub fn hurried_night(steady: Night, speed: PaverSpeed?) -> Night? {
   claim if result is some(hurried) { hurried.job == steady.job and hurried.pace < steady.pace }
+  claim if result is some(hurried) {
+    hurried.trips.size == steady.trips.size
+      and every index, trip in hurried.trips { trip.load == steady.trips[index].load }
+  }
 
   // It's at the speed that was asked for, to within a microsecond a kilogram.
   claim if speed is some(given) {

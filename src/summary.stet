@@ -10,6 +10,9 @@ import ./words
 import ./job { Job }
 
 pub fn summary(plan: Plan, hurried: Night, hiring: Hiring = Hiring {}) -> Text {
+  // No load under the minimum is sent without the summary saying so.
+  claim if sends_too_small_a_load(plan.steady) { result.contains(", under the minimum of ") }
+
   steady = plan.steady
   job = steady.job
   tonight = if tonight_line(plan) is some(line) { "\n{line}" } else { "" }
@@ -78,6 +81,8 @@ fn hire_lines(hiring: Hiring) -> Text {
 
 // A line to go above the supply's, if the last load is too small or had to be made up.
 fn last_line(night: Night) -> Text {
+  claim if sends_too_small_a_load(night) { result.contains(", under the minimum of ") }
+
   min_kg = night.job.min_load_kg() else return ""
   last_kg = night.trips[night.trips.size - 1].load.kg
   line = "\nLast:    {words.tonnes(last_kg)} t"
@@ -91,6 +96,10 @@ fn last_line(night: Night) -> Text {
   } else {
     "{line}, with {words.tonnes(moved_kg)} t from the load before."
   }
+}
+
+spec fn sends_too_small_a_load(night: Night) -> Bool {
+  night.job.min_load is some(least) and any trip in night.trips { trip.load.kg < least.units * 100 }
 }
 
 fn rolling_plan(night: Night) -> Text {
