@@ -21,6 +21,12 @@ largest='--length 20000 --width 16 --thickness 300 --density 3000'
 "$PROGRAM" $largest --out largest.svg 2> summary
 [ "$(tail -n 1 largest.svg)" = '</svg>' ]
 
+# Its last truck would carry 8 tonnes.
+"$PROGRAM" $largest --min-load 9 --sheet > sheet 2> summary
+[ "$(awk 'NR > 1 { tonnes += $3 } END { print tonnes }' sheet)" = 288000 ]
+[ "$(tail -n 2 sheet | awk '{ print $3 }' | xargs)" = '19.000 9.000' ]
+grep -q '^Last:    9.000 t, with 1.000 t from the load before.$' summary
+
 # A long list of rollers, of which only the first two do any good.
 "$PROGRAM" --length 20000 --cooling 6 --rollers 4.5,4 --out two.svg 2> summary
 "$PROGRAM" --length 20000 --cooling 6 --rollers "4.5$(printf ',4%.0s' $(seq 2000))" \
