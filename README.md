@@ -50,6 +50,17 @@ That adds these lines under `Road`, and ends each night with one such as `Ready 
 
 `--hire` lists the trucks on offer, with or without `--open`. The choices are to hire none, the first, the first two, and so on, and each gets its own speed, rollers and part. One is left out if it has no part ready in time, or if a hired truck would carry no load. Of the rest, the lowest share of cold patches wins, in whole percent rounded down, then the longest part, and then the fewest trucks. To overrule the pick, add the trucks that you want to `--trucks`, and leave out `--hire`.
 
+## A tiny last load
+    out/paver --length 784 --min-load 5 --sheet
+
+`--min-load` is the least that the plant will load, from 0.1 to 50 tonnes, and at most half of the smallest truck in `--trucks` and `--hire`. A last load that's under it is made up to just that, from the load before. Both nights carry those loads, and the times and every choice follow from them. The supply and the limits on the speed still go by the trucks' sizes. The summary gets this line above `Supply`:
+
+    Last:    5.000 t, with 4.904 t from the load before.
+
+A night's only load can't be made up. Nor is one if that would stop the steady paver, because the last truck is needed before it's back, or the shorter load runs out while the trucks change. More `--early` minutes can help with the first of those. The load is then sent as it is, and you have to ring the plant:
+
+    Last:    0.860 t, under the minimum of 5.000 t.
+
 ## What's proved
 These hold for every job that the program finishes planning. That it finishes, and doesn't panic, is only tested.
 
@@ -65,26 +76,32 @@ These hold for every job that the program finishes planning. That it finishes, a
 
 **Of the speeds and the choice of rollers**
 - The steady pace never outruns the fleet's average supply or the plant, and at that pace the paver never waits for a load.
-- On the whole road, with the chosen rollers, the steady speed is between the one that the limits allow and half of that. Neither that speed nor those that take 10%, 20% and so on to 100% longer would leave fewer patches cold, and none of them that's faster would leave as few.
+- On the whole road, with the chosen rollers, the steady speed is between the one that the limits allow and half of that. Neither that speed nor those that take 10%, 20% and so on to 100% longer would leave fewer patches cold with the same loads, and none of them that's faster would leave as few.
 - The supply is the fastest pace that the fleet and the plant allow. A pace is turned into m/min by rounding down, by less than 0.01, and the steady m/min is never above the supply's.
-- The hurried night has the steady one's job and rollers, at a faster pace: twice the speed, or `--hurry`, to within a microsecond a kilogram. A `--hurry` gives no night exactly when it's no faster, which is when it's at most the steady speed rounded down to three decimals.
+- The hurried night has the steady one's job, loads and rollers, at a faster pace: twice the speed, or `--hurry`, to within a microsecond a kilogram. A `--hurry` gives no night exactly when it's no faster, which is when it's at most the steady speed rounded down to three decimals.
 - For given trucks on the whole road, adding rollers to the end of the list never leaves more patches cold on the steady night. Which list wins is only tested.
 
 **Of the opening and the hiring**
 - A night is ready just `--clear` minutes after its last pass has ended and its last kilogram is laid and cool, to within 2 microseconds. By then, the end of every earlier load is cool too.
-- With `--open`, the steady night is ready by then. The road is only cut if the whole of it would be late, and no longer multiple of 5 m would be ready at that pace. A fleet gets no part only if none would be ready.
+- With `--open`, the steady night is ready by then. The road is only cut if the whole of it would be late, and no longer multiple of 5 m would be ready at that pace, with the loads that it would get. A fleet gets no part only if none would be ready.
 - The part has the whole road's pace and rollers. All that's proved of both nights holds of it, so its loads add up to just what it needs.
 - Every hired truck carries a load. The fleet is yours, followed by the first trucks on offer.
 - Just the choices that aren't left out are listed, fewest trucks first. The one that's taken is among them, and none beats it.
 
+**Of the minimum load**
+- Making up the last load changes only the last two loads. There are as many as before, on the same trucks in the same order. The last is then just the minimum, and one that's heavy enough or is the only one is never changed.
+- For each list of rollers, a last load that could be made up is only left too small if the paver would stop at the speed that made-up loads would get. For a part, it's only if the paver would stop at the whole road's pace.
+- If any load is under the minimum, the summary has the words `under the minimum of`. The rest of the `Last` line is only tested.
+
 The proofs say that the plan could be carried out, but not that it's the best one. They would allow limits that are needlessly slow, or a truck that's sent late on the hurried night. A patch that's `rolled too late` was warm when the paver freed it, but may have had too little time left for any roller.
 
-They also stop at the plan's numbers. Reading the options, writing the summary, the sheet and a refusal, and drawing the picture are only tested.
+They also stop at the plan's numbers. Reading the options, writing the rest of the summary, the sheet and a refusal, and drawing the picture are only tested.
 
 ## What's only tested
 On generated jobs:
 - The list of rollers is the one that a slow model picks by planning them all.
 - Each choice is listed with its own count of cold patches.
+- The loads and the `Last` line are those of a slow model.
 - The summary gives each speed on the right line, the sheet's tonnes add up, and a clock time reads as the right day and minute, whether it's cut or rounded up.
 - Each night's `Why cold` line is the one that a slow model writes, and a refusal names the fastest `--hurry` that's refused.
 - In the picture, each cold patch and each stop is marked at its distance and lane, from its time to the end. Nothing hides a mark on the laid mat, apart from a passing roller or another mark.
