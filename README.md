@@ -62,7 +62,7 @@ A night's only load can't be made up. Nor is one if that would stop the steady p
     Last:    0.860 t, under the minimum of 5.000 t.
 
 ## What's proved
-These hold for every job that the program finishes planning. That it finishes, and doesn't panic, is only tested.
+These hold for every job that the program finishes planning. That it finishes, and doesn't panic, is only tested. A pace is the time that the paver takes to lay a kilogram.
 
 **Of both nights, steady and hurried**
 - The loads add up to what a road of that size weighs, rounded up to a kilogram. No truck is overloaded, drives the haul faster than you said, or loads again before it's back.
@@ -76,7 +76,8 @@ These hold for every job that the program finishes planning. That it finishes, a
 
 **Of the speeds and the choice of rollers**
 - The steady pace never outruns the fleet's average supply or the plant, and at that pace the paver never waits for a load.
-- On the whole road, with the chosen rollers, the steady speed is between the one that the limits allow and half of that. Neither that speed nor those that take 10%, 20% and so on to 100% longer would leave fewer patches cold with the same loads, and none of them that's faster would leave as few.
+- The trucks, the plant, the changing of trucks and the chosen rollers set a top speed. On the whole road, the steady speed is between that and half of it.
+- Compare it with the top speed, and with those that take 10%, 20% and so on to 100% longer. With the same loads, none of them leaves fewer patches cold, and no faster one leaves as few.
 - The supply is the fastest pace that the fleet and the plant allow. A pace is turned into m/min by rounding down, by less than 0.01, and the steady m/min is never above the supply's.
 - The hurried night has the steady one's job, loads and rollers, at a faster pace: twice the speed, or `--hurry`, to within a microsecond a kilogram. A `--hurry` gives no night exactly when it's no faster, which is when it's at most the steady speed rounded down to three decimals.
 - For given trucks on the whole road, adding rollers to the end of the list never leaves more patches cold on the steady night. Which list wins is only tested.
@@ -89,11 +90,13 @@ These hold for every job that the program finishes planning. That it finishes, a
 - Just the choices that aren't left out are listed, fewest trucks first. The one that's taken is among them, and none beats it.
 
 **Of the minimum load**
-- Making up the last load changes only the last two loads. There are as many as before, on the same trucks in the same order. The last is then just the minimum, and one that's heavy enough or is the only one is never changed.
-- For each list of rollers, a last load that could be made up is only left too small if the paver would stop at the speed that made-up loads would get. For a part, it's only if the paver would stop at the whole road's pace.
+- For a given road and fleet, making up the last load changes only the last two loads. There are as many as before, on the same trucks in the same order. With `--open` or `--hire`, it can still change which part or fleet is chosen, and so the number of loads.
+- A made-up load weighs just the minimum. A last load that's heavy enough, or is the only one, is never changed.
+- On the whole road, any other last load is made up, unless the night that's planned with it made up has a stop. The night is then planned again and may get another speed, so it isn't proved that making it up would stop the paver at the speed that's shown.
+- When `--open` cuts the road, the part's last load is made up too, unless that would stop the paver. That's only tested.
 - If any load is under the minimum, the summary has the words `under the minimum of`. The rest of the `Last` line is only tested.
 
-The proofs say that the plan could be carried out, but not that it's the best one. They would allow limits that are needlessly slow, or a truck that's sent late on the hurried night. A patch that's `rolled too late` was warm when the paver freed it, but may have had too little time left for any roller.
+The proofs say that the plan could be carried out, but not that it's the best one. They would allow a top speed that's needlessly slow, or a truck that's sent late on the hurried night. A patch that's `rolled too late` was warm when the paver freed it, but may have had too little time left for any roller.
 
 They also stop at the plan's numbers. Reading the options, writing the rest of the summary, the sheet and a refusal, and drawing the picture are only tested.
 
