@@ -82,6 +82,19 @@ proof fn keeping_up_is_within_supply(job: Job, pace: Pace) {
   claim is_within_supply(job, pace)
 }
 
+// A round trip that no truck makes holds nothing back. The top speed is one that another limit
+// sets, and the supply is all that the plant makes.
+pub proof fn only_a_second_load_waits_for_a_truck(night: Night) {
+  require every later in 0..night.trips.size {
+    every earlier in 0..later { night.trips[earlier].load.truck != night.trips[later].load.truck }
+  }
+
+  claim tightest_limit(night.job) != :trucks
+  claim sustained_pace(night.job)
+    == max(night.job.plant_pace(), max(changeovers_pace(night.job), rollers_pace(night.job)))
+  claim haulage.supply_pace(night.job) == night.job.plant_pace()
+}
+
 // The paver must never stop, so the last load is left alone if making it up would stop it.
 fn night_with_whole_list(job: Job) -> Night {
   claim result.job == job and sustained_pace(job) <= result.pace <= 2 * sustained_pace(job)

@@ -1,7 +1,7 @@
 import ./job { Speed, Tenths }
 import ./picture/scenes { Scene }
 import ./samples { Sample }
-import ./units { Micros }
+import ./units { Micros, minute }
 
 // The m/min on the line that has this heading.
 fn speed_on(text: Str, heading: Str) -> F64 {
@@ -11,13 +11,26 @@ fn speed_on(text: Str, heading: Str) -> F64 {
   F64(Speed.read(number) else panic("that's no speed"))
 }
 
+// The loads' weights, before any is made up.
+fn full_loads(job: Job) -> List<Int> {
+  var weights = List<Int>()
+  while weights.sum() < job.total_kg() {
+    size = job.trucks.sizes[weights.size % job.trucks.sizes.size]
+    weights.push(min(size.units * 100, job.total_kg() - weights.sum()))
+  }
+
+  weights
+}
+
 // The model is in minutes and tonnes, and uses none of the plan's own arithmetic.
 fn supply_in_meters_a_minute(job: Job) -> F64 {
   sizes = job.trucks.sizes.map(size => F64(size))
   largest = sizes.max() else panic("a fleet has a truck")
   plant = F64(job.plant) / 60
   round_trip = largest / plant + largest / 10 + 2 * F64(job.haul) + 0.75
-  min(sizes.sum() / round_trip, plant) / (F64(job.total_kg()) / 1000 / F64(job.length))
+  goes_twice = full_loads(job).size > sizes.size
+  supply = if goes_twice { min(sizes.sum() / round_trip, plant) } else { plant }
+  supply / (F64(job.total_kg()) / 1000 / F64(job.length))
 }
 
 // How fast the screed really moves, leaving out its stops.
@@ -36,6 +49,17 @@ test "each speed in the summary is the one that its line names" (sample: Sample)
   expect is_rounded_down(speed_on(text, "Steady:"), meters_a_minute(steady))
   expect is_rounded_down(speed_on(text, "Hurried:"), meters_a_minute(hurried))
   expect speed_on(text, "Steady:") <= speed_on(text, "Supply:")
+}
+
+type MinutesShort = Int where 0 <= it <= 60
+
+// The mat takes a whole number of kilograms a meter, so a part's m/min are the whole road's.
+test "the supply is the whole road's, wherever it's cut" (scene: Scene, short: MinutesShort) {
+  job = Job { ..scene.job(), density: 2000 }
+  ready_at = Opening { at: 0, clear: 0 }.ready_at(pacing.steady_night(job))
+  plan = Plan.tonight(job, Opening { at: ready_at - short * minute, clear: 0 }) else return
+  shown = speed_on(summary(plan, plan.steady), "Supply:")
+  expect is_rounded_down(shown, supply_in_meters_a_minute(job))
 }
 
 // When the screed gets this far. This goes by the loads, and not by the rows' own times.
@@ -97,12 +121,7 @@ fn making_up_stops_the_paver(job: Job) -> Bool {
 
 // A slow model of the loads' weights, and of the lines between `Road` and `Supply`.
 fn loads_and_last_lines(job: Job) -> (List<Int>, List<Text>) {
-  var weights = List<Int>()
-  while weights.sum() < job.total_kg() {
-    size = job.trucks.sizes[weights.size % job.trucks.sizes.size]
-    weights.push(min(size.units * 100, job.total_kg() - weights.sum()))
-  }
-
+  var weights = full_loads(job)
   least = (job.min_load?.units else 0) * 100
   rest = weights[weights.size - 1]
   if rest >= least { return (weights, []) }
