@@ -4,7 +4,7 @@
 **What should give when making up the last load would stop the paver?** The last truck is then needed sooner and may not be back, or the load before it is too short to cover the change of trucks. Rule 4 outranks `--min-load`, so for now both loads are left alone, and the summary says that the last is under the minimum. The other way out is to slow the whole night.
 
 ## Rules that must always hold
-With `--open` or `--hire`, the road and the trucks in these rules are tonight's part and fleet.
+With `--open` or `--hire`, the road and the trucks in these rules are tonight's part and fleet, unless a rule says the whole road. The supply is always the whole road's.
 
 1. Every kilogram dispatched is on a truck, in the hopper or on the road.
 2. The loads add up to just what the road needs, and no truck carries more than its size.
@@ -22,6 +22,7 @@ With `--open` or `--hire`, the road and the trucks in these rules are tonight's 
 14. Every hired truck carries a load, and no listed choice beats the one that's taken.
 15. Making up the last load changes only the last two loads, and never how many there are.
 16. No load under the minimum is sent without the summary saying so.
+17. If no truck would go twice on the whole road, the round trip never holds the paver back.
 
 ## Other rules
 **Trucks**
@@ -36,8 +37,8 @@ With `--open` or `--hire`, the road and the trucks in these rules are tonight's 
 - `--min-load` has to suit every truck on offer, even one that isn't hired.
 
 **Speed**
-- The average supply is the whole fleet's load for each round trip of its largest truck, or the plant's output if that's less.
-- The steady speed is one that the trucks, the plant, the changing of trucks and the rollers could keep up on an endless road, even if the job is short. It allows for the `--early` minutes, and for trucks that a full hopper holds.
+- The average supply is the whole fleet's load for each round trip of its largest truck, or the plant's output if that's less or no truck would go twice.
+- The steady speed is one that the trucks, the plant, the changing of trucks and the rollers could keep up on an endless road, even if the job is short. It allows for the `--early` minutes, and for trucks that a full hopper holds. The round trip is left out if no truck would go twice, but counts in full for even one second load.
 - Two of those limits are cautious, so a faster night may do no harm. The rollers have to keep up on stretches of 30 m, and even the smallest truck's full load has to last while it's tipped and the trucks change.
 - If patches go cold at that speed, slower ones are tried, down to half of it. The fastest that leaves the fewest cold is chosen, and those that remain are marked.
 - The hurried night is the same job, with the same trucks and working rollers. It may end sooner, since it spends the minutes in hand, and the hopper holds its trucks for less time. A `--hurry` that's no faster than the chosen steady speed is refused. That message alone gives the speed to three decimals, rounded down and without trailing zeros.
@@ -59,7 +60,7 @@ With `--open` or `--hire`, the road and the trucks in these rules are tonight's 
 **Opening**
 - `--open` takes no seconds. An opening that's 24 hours on is written like any such time, as `21:00+1d`. Any fraction of a second in `--start` is ignored.
 - The last kilogram starts to cool on the road when the paver finishes. If it's already too cold to roll, it counts as cool from then. The trucks don't have to be home for the road to open.
-- The speed, its reason and the rollers are the whole road's, even if the part alone would get others. So cutting the road may leave a few patches cold at its new end.
+- The supply, the speed, its reason and the rollers are the whole road's, even if the part alone would get others. So cutting the road may leave a few patches cold at its new end.
 - The part keeps the whole road's microseconds a kilogram. Its weight is rounded up on its own, so the m/min that's shown, and that `--hurry` has to beat, can differ a little from the whole road's.
 - The picture draws the part as a road of its own, so its strip of "The whole road" is all of tonight's.
 

@@ -19,6 +19,8 @@ With no options it plans a sample job, and prints this on standard error:
              3 stops, for 55 min. 27 of 480 patches left cold. Laid by 23:54.
              Why cold: 12 too near the paver to roll, 15 rolled too late.
 
+If the fleet can carry the whole road with no truck going twice, the round trip doesn't limit the speed, and the supply is the plant's output.
+
 Each cold patch counts under the first of these that fits:
 - `laid cold`: it's cold at the moment that its oldest asphalt is laid.
 - `too near the paver to roll`: it goes cold at or before the moment that the paver finishes it and the next 5 m, or reaches the road's end.
@@ -46,7 +48,7 @@ That adds these lines under `Road`, and ends each night with one such as `Ready 
              With 2: 2,500 m at 6.26 m/min, 0 of 1,500 cold.
              With 3: 2,500 m at 7.13 m/min, 0 of 1,500 cold.
 
-`--open` is the first such time after `--start`. A night is ready for traffic `--clear` minutes (30 by default) after the last roller pass has ended and the last kilogram on the road is down to `--min-temp`. The speed and the rollers are chosen for the whole road. If its steady night would be late, tonight's part is the longest multiple of 5 m that wouldn't be. Both nights pave just that part, and the summary, the sheet and the picture describe it. The hurried night may be ready late.
+`--open` is the first such time after `--start`. A night is ready for traffic `--clear` minutes (30 by default) after the last roller pass has ended and the last kilogram on the road is down to `--min-temp`. The supply, the speed and the rollers are those of the whole road. If its steady night would be late, tonight's part is the longest multiple of 5 m that wouldn't be. Both nights pave just that part, and the summary, the sheet and the picture describe it. The hurried night may be ready late.
 
 `--hire` lists the trucks on offer, with or without `--open`. The choices are to hire none, the first, the first two, and so on, and each gets its own speed, rollers and part. One is left out if it has no part ready in time, or if a hired truck would carry no load. Of the rest, the lowest share of cold patches wins, in whole percent rounded down, then the longest part, and then the fewest trucks. To overrule the pick, add the trucks that you want to `--trucks`, and leave out `--hire`.
 
@@ -75,8 +77,9 @@ These hold for every job that the program finishes planning. That it finishes, a
 - Each cold patch is counted under just the cause that's given above, and the counts add up to the night's cold patches. If it was laid cold or too near the paver, no roller that kept its distance could have given it a warm pass.
 
 **Of the speeds and the choice of rollers**
-- The steady pace never outruns the fleet's average supply or the plant, and at that pace the paver never waits for a load.
+- The steady pace never outruns the plant, nor the fleet's average supply if a truck would go twice on the whole road. At that pace the paver never waits for a load.
 - The trucks, the plant, the changing of trucks and the chosen rollers set a top speed. On the whole road, the steady speed is between that and half of it.
+- If no truck goes twice on the whole road, the other three alone set the top speed, and the supply is the plant's output.
 - Compare it with the top speed, and with those that take 10%, 20% and so on to 100% longer. With the same loads, none of them leaves fewer patches cold, and no faster one leaves as few.
 - The supply is the fastest pace that the fleet and the plant allow. A pace is turned into m/min by rounding down, by less than 0.01, and the steady m/min is never above the supply's.
 - The hurried night has the steady one's job, loads and rollers, at a faster pace: twice the speed, or `--hurry`, to within a microsecond a kilogram. A `--hurry` gives no night exactly when it's no faster, which is when it's at most the steady speed rounded down to three decimals.
@@ -85,7 +88,7 @@ These hold for every job that the program finishes planning. That it finishes, a
 **Of the opening and the hiring**
 - A night is ready just `--clear` minutes after its last pass has ended and its last kilogram is laid and cool, to within 2 microseconds. By then, the end of every earlier load is cool too.
 - With `--open`, the steady night is ready by then. The road is only cut if the whole of it would be late, and no longer multiple of 5 m would be ready at that pace, with the loads that it would get. A fleet gets no part only if none would be ready.
-- The part has the whole road's pace and rollers. All that's proved of both nights holds of it, so its loads add up to just what it needs.
+- The part has the whole road's supply, pace and rollers. All that's proved of both nights holds of it, so its loads add up to just what it needs.
 - Every hired truck carries a load. The fleet is yours, followed by the first trucks on offer.
 - Just the choices that aren't left out are listed, fewest trucks first. The one that's taken is among them, and none beats it.
 

@@ -36,22 +36,30 @@ pub fn round_trip(job: Job) -> Micros {
   job.trucks.largest_kg() * (job.plant_pace() + tipping_pace) + 2 * job.haul_time() + changeover
 }
 
-// The average supply: what the trucks can bring, or what the plant can load if that's less.
+// The road takes more than one load from each truck. If it doesn't, nothing waits for one to
+// return.
+pub fn sends_a_truck_twice(job: Job) -> Bool { job.total_kg() > job.trucks.total_kg() }
+
+// The average supply: what the plant can load, or what the trucks can bring if that's less.
 pub fn supply_pace(job: Job) -> Pace {
   claim every pace: Pace { is_within_supply(job, pace) == (pace >= result) }
 
+  if not sends_a_truck_twice(job) { return job.plant_pace() }
   max(round_trip(job).ceil_div(job.trucks.total_kg()), job.plant_pace())
 }
 
-// In the time that the paver takes to lay a load from every truck, any truck can load, drive, tip
-// and return. And the paver lays no more in an hour than the plant makes.
+// The paver lays no more in an hour than the plant makes. And unless the fleet holds the whole
+// road, any truck can load, drive, tip and return while the paver lays a load from every truck.
 pub spec fn is_within_supply(job: Job, pace: Pace) -> Bool {
-  pace * job.plant * 1000 >= 3_600_000_000 and every size in job.trucks.sizes {
-    job.trucks.total_kg() * pace
-      >= size.units * 100 * (job.plant_pace() + tipping_pace)
-        + 2 * job.haul * 60_000_000
-        + changeover
-  }
+  pace * job.plant * 1000 >= 3_600_000_000
+    and if job.total_kg() > job.trucks.total_kg() {
+      every size in job.trucks.sizes {
+        job.trucks.total_kg() * pace
+          >= size.units * 100 * (job.plant_pace() + tipping_pace)
+            + 2 * job.haul * 60_000_000
+            + changeover
+      }
+    }
 }
 
 // When the paver sets off. Even the largest truck has had time to get there early.
@@ -141,7 +149,9 @@ fn plan_trip(job: Job, pace: Pace, load: Load, truck_back_at: Micros, free_at: F
     and is_free_in_time(free_at, load.before_kg, job, pace)
   claim if goes_on_time {
     is_on_time(result, job, pace)
-      and result.back_at <= (load.before_kg + job.trucks.total_kg()) * pace
+      and if sends_a_truck_twice(job) {
+        result.back_at <= (load.before_kg + job.trucks.total_kg()) * pace
+      }
   }
 
   claim if goes_on_time and load.kg >= job.trucks.smallest_kg() {
@@ -252,7 +262,9 @@ pub spec fn follows(earlier: Trip, later: Trip) -> Bool {
 
 // The plant, the hopper and the fleet can each handle asphalt as fast as the paver lays it.
 pub spec fn can_keep_up(job: Job, pace: Pace) -> Bool {
-  pace >= job.plant_pace() and has_time_to_change(job, pace) and has_time_to_return(job, pace)
+  pace >= job.plant_pace()
+    and has_time_to_change(job, pace)
+    and if sends_a_truck_twice(job) { has_time_to_return(job, pace) }
 }
 
 // The hopper doesn't run out while one truck makes way for the next.

@@ -129,6 +129,7 @@ pub fn Job.with_first_rollers(self, count: Int) -> Job {
 pub fn Job.with_first_meters(self, meters: Int) -> Job {
   require 1 <= meters <= @length
   claim result.length == meters and Job { ..result, length: @length } == self
+  claim result.total_kg() <= @total_kg()
 
   Job { ..self, length: meters }
 }

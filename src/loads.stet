@@ -18,7 +18,7 @@ pub fn split_into_loads(total_kg: Size, sizes_kg: [TruckKg]) -> List<Load> {
   // The loads add up to just what the road needs, and no truck is overloaded.
   claim result.sum(load => load.kg) == total_kg
   claim every load in result {
-    load.truck < sizes_kg.size and load.kg <= sizes_kg[load.truck]
+    load.truck < sizes_kg.size and load.kg <= sizes_kg[load.truck] and load.before_kg < total_kg
   }
 
   claim every index, load in result {
@@ -35,6 +35,11 @@ pub fn split_into_loads(total_kg: Size, sizes_kg: [TruckKg]) -> List<Load> {
     }
   }
 
+  // The first truck goes again if the fleet can't hold it all.
+  claim if total_kg > sizes_kg.sum() {
+    result.size > sizes_kg.size and result[sizes_kg.size].truck == result[0].truck
+  }
+
   var loads = List<Load>(), before_kg = 0, truck = 0
   spec var round_kg = 0  // What was sent before this round of the fleet.
   while before_kg < total_kg {
@@ -44,6 +49,12 @@ pub fn split_into_loads(total_kg: Size, sizes_kg: [TruckKg]) -> List<Load> {
         and load.before_kg - sizes_kg[..load.truck].sum()
           <= if load.truck < truck { round_kg } else { round_kg - sizes_kg.sum() }
     }
+
+    invariant if loads.size < sizes_kg.size { truck == loads.size and round_kg == 0 }
+    invariant if loads.size <= sizes_kg.size { before_kg <= sizes_kg[..loads.size].sum() }
+    invariant if loads.size == sizes_kg.size { truck == 0 }
+    invariant if loads.size > 0 { loads[0].truck == 0 }
+    invariant if loads.size > sizes_kg.size { loads[sizes_kg.size].truck == 0 }
 
     kg = min(sizes_kg[truck], total_kg - before_kg)
     loads.push(Load { truck, kg, before_kg })

@@ -86,12 +86,28 @@ test "a roller that does harm stays parked, on both nights" with scenarios {
 
 test "a small job can be better off with the first roller alone" with scenarios {
   with_tool(() => {
-    run = run_command("--length 80 --trucks 20,20 --sheet")
+    run = run_command("--length 100 --trucks 20,20 --sheet")
     expect run.stderr.contains("on each stretch, roller 1 makes 13 passes.")
     expect run.stdout == """
       Load  Truck  Tonnes  Fills  Leaves  Arrives   Tips  Empty   Back
          1      1  20.000  21:00   21:04    21:24  21:31  21:53  22:13
-         2      2  15.520  21:36   21:40    22:00  22:00  22:22  22:42
+         2      2  20.000  21:36   21:40    22:00  22:01  22:30  22:50
+         3      1   4.400  22:13   22:14    22:34  22:35  22:39  22:59
+
+      """
+  })
+}
+
+test "a smaller one, with no truck to wait for, goes as fast as both rollers" with scenarios {
+  with_tool(() => {
+    run = run_command("--length 80 --trucks 20,20 --sheet")
+    expect run.stderr.contains(
+      "roller 2 makes 5 passes.\nSteady:  8.57 m/min, limited by the rollers."
+    )
+    expect run.stdout == """
+      Load  Truck  Tonnes  Fills  Leaves  Arrives   Tips  Empty   Back
+         1      1  20.000  21:00   21:04    21:24  21:31  21:34  21:54
+         2      2  15.520  21:05   21:08    21:28  21:35  21:38  21:58
 
       """
   })
@@ -170,7 +186,7 @@ test "the picture names the passes in its legend, and leaves the causes out" wit
   with_tool(() => {
     picture = run_command("--haul 90 --cooling 8 --length 100 --passes 1").stdout
     expect picture.contains(">Went cold before 1 pass<")
-    expect picture.contains(">No stops. 60 of 60 patches left cold. Laid by 00:03.<")
+    expect picture.contains(">No stops. 60 of 60 patches left cold. Laid by 22:50.<")
     expect not picture.contains("Why cold")
   })
 }
@@ -378,13 +394,13 @@ test "a hurried night that's ready late says so" with scenarios {
 
 test "the picture is of tonight's part, and says so across from its title" with scenarios {
   with_tool(() => {
-    picture = run_command("--open 23:00").stdout
-    line = "Tonight: 185 m of 800 m, to open at 23:00."
+    picture = run_command("--open 23:30").stdout
+    line = "Tonight: 320 m of 800 m, to open at 23:30."
     top = Svg.read(picture).frame(none).filter(shape => shape.tag == "text" and shape.area.top < 58)
     expect top.map(shape => (shape.text, shape.class, shape.area.left))
       == [("Keeping the Paver Fed", "title", 20), (line, "end", 1180)]
     expect picture.replace("<text class='end' x='1180' y='38'>{line}</text>", "")
-      == run_command("--length 185").stdout
+      == run_command("--length 320").stdout
   })
 }
 
@@ -582,14 +598,14 @@ test "a last load of just the minimum is left alone" with scenarios {
     run = run_command("--length 100 --width 4 --trucks 22,22,22 --haul 10 --min-load 4 --sheet")
     expect run.stdout == """
       Load  Truck  Tonnes  Fills  Leaves  Arrives   Tips  Empty   Back
-         1      1  22.000  21:00   21:04    21:14  21:22  21:30  21:40
-         2      2  22.000  21:13   21:18    21:28  21:31  21:44  21:54
-         3      3   4.000  21:27   21:28    21:38  21:45  21:46  21:56
+         1      1  22.000  21:00   21:04    21:14  21:22  21:25  21:35
+         2      2  22.000  21:05   21:09    21:19  21:26  21:30  21:40
+         3      3   4.000  21:10   21:11    21:21  21:31  21:32  21:42
 
       """
     expect run.stderr.starts_with("""
       Road:    100 m by 4 m, 50 mm thick, takes 48.000 t in 3 loads.
-      Supply:  on average, enough for 5.02 m/min.
+      Supply:  on average, enough for 10.41 m/min.
       """)
   })
 }
@@ -605,7 +621,7 @@ test "a night's only load is sent as it is, and the summary says so" with scenar
     expect run.stderr.starts_with("""
       Road:    5 m by 3.7 m, 50 mm thick, takes 2.220 t in 1 load.
       Last:    2.220 t, under the minimum of 5.000 t.
-      Supply:  on average, enough for 5.58 m/min.
+      Supply:  on average, enough for 11.26 m/min.
       """)
   })
 }
@@ -616,17 +632,21 @@ test "the limits on the speed go by the trucks' sizes, and not by a short load" 
     expect run.stdout == """
       Load  Truck  Tonnes  Fills  Leaves  Arrives   Tips  Empty   Back
          1      1  10.000  21:00   21:02    21:10  21:17  21:18  21:26
-         2      2  10.000  21:04   21:06    21:14  21:19  21:23  21:31
-         3      3  10.000  21:08   21:10    21:18  21:23  21:27  21:35
-         4      4   5.404  21:13   21:14    21:22  21:28  21:29  21:37
-         5      5   5.000  21:15   21:16    21:24  21:30  21:32  21:40
+         2      2  10.000  21:02   21:04    21:12  21:19  21:20  21:28
+         3      3  10.000  21:05   21:07    21:15  21:21  21:23  21:31
+         4      4   5.404  21:07   21:08    21:16  21:24  21:24  21:32
+         5      5   5.000  21:09   21:10    21:18  21:25  21:26  21:34
 
       """
     expect run.stderr.starts_with("""
       Road:    91 m by 3.7 m, 50 mm thick, takes 40.404 t in 5 loads.
       Last:    5.000 t, with 4.596 t from the load before.
-      Supply:  on average, enough for 6.84 m/min.
+      Supply:  on average, enough for 11.26 m/min.
       """)
+
+    // With four trucks the first goes twice, and the supply is still that of full loads.
+    expect summary_of("--length 91 --trucks 10,10,10,10 --haul 8 --min-load 5")
+      .contains("from the load before.\nSupply:  on average, enough for 4.56 m/min.")
   })
 }
 

@@ -54,7 +54,7 @@ pub fn Opening.longest_part(self, take whole: Night) -> Night? {
   claim if result is some(part) {
     @ready_at(part) <= @at
       and is_part_of(part, old whole)
-      and if haulage.can_keep_up(part.job, part.pace) and never_stops(old whole) {
+      and if haulage.can_keep_up((old whole).job, part.pace) and never_stops(old whole) {
         never_stops(part)
       }
   }

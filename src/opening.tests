@@ -53,7 +53,7 @@ test "no part is under 5 m, unless it's the whole road" {
 
 test "a part can be ready in time although a shorter one isn't" {
   whole = pacing.steady_night(Job {
-    length: 300,
+    length: 500,
     trucks: Fleet { sizes: List.filled(10, 20) },
     cooling: 20,
     rollers: Speeds { speeds: [3, 3, 3] },

@@ -1,5 +1,7 @@
 // Picks the speed that the crew can keep up all night, and the rollers that work at it.
-import ./haulage { LastLoad, changeover, is_within_supply, paving_starts_at, tipping_pace }
+import ./haulage {
+  LastLoad, changeover, is_within_supply, paving_starts_at, sends_a_truck_twice, tipping_pace,
+}
 import ./job { Job, PaverSpeed }
 import ./lanes { usual_stretch_m }
 import ./night { Night, never_stops }
@@ -24,12 +26,13 @@ fn fastest_pace(job: Job, limit: Limit) -> Pace {
 }
 
 // A truck's round includes the minutes that it has in hand, and the time that a full hopper holds
-// it, so this is slower than the bare average supply.
+// it, so this is slower than the bare average supply. If no truck goes twice, any pace will do.
 fn trucks_pace(job: Job) -> Pace {
   claim every pace: Pace {
-    if pace >= result { haulage.has_time_to_return(job, pace) }
+    if pace >= result and sends_a_truck_twice(job) { haulage.has_time_to_return(job, pace) }
   }
 
+  if not sends_a_truck_twice(job) { return 1 }
   (fleet_kg, largest_kg) = (job.trucks.total_kg(), job.trucks.largest_kg())
   away = paving_starts_at(job) + job.haul_time()
   if_tipped_at_once = pace_to_last(away + largest_kg * tipping_pace, fleet_kg)
@@ -86,13 +89,23 @@ proof fn keeping_up_is_within_supply(job: Job, pace: Pace) {
 // sets, and the supply is all that the plant makes.
 pub proof fn only_a_second_load_waits_for_a_truck(night: Night) {
   require every later in 0..night.trips.size {
-    every earlier in 0..later { night.trips[earlier].load.truck != night.trips[later].load.truck }
+    every earlier in 0..later {
+      night.trips[earlier].load.truck != night.trips[later].load.truck
+    }
   }
 
   claim tightest_limit(night.job) != :trucks
   claim sustained_pace(night.job)
     == max(night.job.plant_pace(), max(changeovers_pace(night.job), rollers_pace(night.job)))
   claim haulage.supply_pace(night.job) == night.job.plant_pace()
+
+  spec fleet_size = night.job.trucks.sizes.size
+  prove if sends_a_truck_twice(night.job) {
+    night.trips.size > fleet_size
+      and night.trips[fleet_size].load.truck == night.trips[0].load.truck
+  }
+
+  prove not sends_a_truck_twice(night.job)
 }
 
 // The paver must never stop, so the last load is left alone if making it up would stop it.

@@ -4,17 +4,26 @@ import ./job { Job }
 import ./night { Night, never_stops }
 import ./opening { Opening }
 import ./pacing
+import ./units { Pace }
 
 pub data Plan {
   steady: Night,  // Its job has just tonight's part of the road.
   road_m: Int,
-  reason_for_speed: Text,  // The whole road's, which the part alone might not give.
   opening: Opening? = none,
+
+  // These are the whole road's, which the part alone might not give.
+  supply: Pace,
+  reason_for_speed: Text,
 }
 
 // The plan that paves all of a night's road.
 pub fn Plan.whole(take steady: Night) -> Plan {
-  Plan { road_m: steady.job.length, reason_for_speed: pacing.reason_for_speed(steady), steady }
+  Plan {
+    road_m: steady.job.length,
+    supply: haulage.supply_pace(steady.job),
+    reason_for_speed: pacing.reason_for_speed(steady),
+    steady,
+  }
 }
 
 // Returns none if no part can be ready in time.
@@ -30,9 +39,11 @@ pub fn Plan.tonight(job: Job, opening: Opening?) -> Plan? {
 
   claim if result is some(plan) and opening is some(due) { due.ready_at(plan.steady) <= due.at }
 
-  // The part never outruns the supply either, and its paver never stops.
+  // The supply is the whole road's. The part never outruns it either, and its paver never stops.
   claim if result is some(plan) {
-    is_within_supply(plan.steady.job, plan.steady.pace) and never_stops(plan.steady)
+    plan.supply == haulage.supply_pace(job)
+      and is_within_supply(job, plan.steady.pace)
+      and never_stops(plan.steady)
   }
 
   var plan = Plan.whole(pacing.steady_night(job))

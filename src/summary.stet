@@ -18,7 +18,7 @@ pub fn summary(plan: Plan, hurried: Night, hiring: Hiring = Hiring {}) -> Text {
   tonight = if tonight_line(plan) is some(line) { "\n{line}" } else { "" }
   """
     Road:    {words.road(job)}, takes {words.tonnes(job.total_kg())} t in {steady.trips.size.with_noun("load", "loads")}.{tonight}{hire_lines(hiring)}{last_line(steady)}
-    Supply:  on average, enough for {words.speed(job, haulage.supply_pace(job))}.
+    Supply:  on average, enough for {words.speed(job, plan.supply)}.
     Rolling: {rolling_plan(steady)}.
     Steady:  {words.speed(job, steady.pace)}, limited by {plan.reason_for_speed}.
              {outcome(steady)}{why_cold(steady)}{readiness(steady, plan.opening)}
@@ -49,12 +49,11 @@ pub proof fn shown_speed_is_within_supply(job: Job) {
 pub proof fn shown_speed_of_a_part_is_within_supply(job: Job, opening: Opening?) {
   claim if Plan.tonight(job, opening) returns some(plan) {
     words.shown_speed(plan.steady.job, plan.steady.pace)
-      <= words.shown_speed(plan.steady.job, haulage.supply_pace(plan.steady.job))
+      <= words.shown_speed(plan.steady.job, plan.supply)
   }
 
   if Plan.tonight(job, opening) returns some(plan) {
-    part = plan.steady
-    words.slower_is_never_shown_faster(part.job, haulage.supply_pace(part.job), part.pace)
+    words.slower_is_never_shown_faster(plan.steady.job, plan.supply, plan.steady.pace)
   }
 }
 

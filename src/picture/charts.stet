@@ -1,7 +1,6 @@
 // The charts beside the overhead views: where the asphalt is, and the paver's speed through the
 // night.
 import markup
-import /src/haulage
 import /src/ledger { Stock }
 import /src/night { Night }
 import /src/units { Micros, Pace, minute }
@@ -34,8 +33,7 @@ fn bar(film: Film, stocks: [(Micros, Stock)], scale: F64, kg: fn(Stock) -> Int) 
 const chart_height = 56.0
 
 // Its cursor is the picture's clock.
-pub fn speed_chart(film: Film, steady: Night, hurried: Night) -> Html {
-  supply = haulage.supply_pace(steady.job)
+pub fn speed_chart(film: Film, steady: Night, hurried: Night, supply: Pace) -> Html {
   top = min(hurried.pace, supply)
   supply_y = height_of(supply, top)
   veil: Html = """

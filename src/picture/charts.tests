@@ -1,3 +1,4 @@
+import /src/haulage
 import /src/job { Job }
 import /src/pacing
 import /src/units { hour }
@@ -19,7 +20,8 @@ test "the time axis has round times" {
 
 test "the dashed supply is on the same scale as the speeds" {
   steady = pacing.steady_night(Job {})
-  chart = speed_chart(evening, steady, Night(Job {}, steady.pace / 2)).xml()
+  hurried = Night(Job {}, steady.pace / 2)
+  chart = speed_chart(evening, steady, hurried, haulage.supply_pace(Job {})).xml()
 
   // 5.58 m/min, where the chart's 56 pixels stand for the hurried 9.05.
   expect chart.contains("<path d='M0 21.4")

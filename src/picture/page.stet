@@ -48,7 +48,7 @@ pub fn draw(plan: Plan, hurried: Night, playback: Playback) -> Text {
     The steady one is limited by {plan.reason_for_speed}.</text>
     <g transform='translate(20 76)'>{panel(film, steady, "Steady")}</g>
     <g transform='translate(20 380)'>{panel(film, hurried, "Hurried")}</g>
-    <g transform='translate(20 724)'>{charts.speed_chart(film, steady, hurried)}</g>
+    <g transform='translate(20 724)'>{charts.speed_chart(film, steady, hurried, plan.supply)}</g>
     <g transform='translate(20 816)'>{legend(job)}</g>
     </svg>
 
