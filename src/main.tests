@@ -877,3 +877,50 @@ test "a part that takes one load keeps the whole road's supply and speed" with s
       """
   })
 }
+
+test "the opening adds no load that the plant won't weigh out" with scenarios {
+  with_tool(() => {
+    run = run_command("--length 500 --trucks 20,20 --haul 25 --min-load 7 --open 00:40 --sheet")
+    expect run.stdout == """
+      Load  Truck  Tonnes  Fills  Leaves  Arrives   Tips  Empty   Back
+         1      1  20.000  21:00   21:04    21:29  21:36  22:03  22:28
+         2      2  20.000  21:44   21:48    22:13  22:13  22:47  23:12
+         3      1  19.940  22:28   22:32    22:57  22:57  23:31  23:56
+
+      """
+    expect run.stderr == """
+      Road:    135 m by 3.7 m, 50 mm thick, takes 59.940 t in 3 loads.
+      Tonight: 135 m of 500 m, to open at 00:40.
+      Supply:  on average, enough for 1.58 m/min.
+      Rolling: 3 lanes; on each stretch, roller 1 makes 13 passes.
+      Steady:  1.02 m/min, limited by the trucks' round trip.
+               No stops. No cold patches. Laid by 23:48.
+               Ready for traffic by 00:32.
+      Hurried: 2.04 m/min, for comparison.
+               1 stop, for 24 min. 6 of 81 patches left cold. Laid by 23:06.
+               Why cold: 6 too near the paver to roll.
+               Ready for traffic by 23:52.
+
+      """
+  })
+}
+
+test "a whole road that's ready in time isn't cut for a small load" with scenarios {
+  with_tool(() => {
+    expect summary_of("--length 140 --trucks 20,20 --haul 25 --min-load 7 --open 00:40") == """
+      Road:    140 m by 3.7 m, 50 mm thick, takes 62.160 t in 4 loads.
+      Tonight: 140 m of 140 m, to open at 00:40.
+      Last:    2.160 t, under the minimum of 7.000 t.
+      Supply:  on average, enough for 1.58 m/min.
+      Rolling: 3 lanes; on each stretch, roller 1 makes 13 passes.
+      Steady:  1.02 m/min, limited by the trucks' round trip.
+               No stops. No cold patches. Laid by 23:53.
+               Ready for traffic by 00:40.
+      Hurried: 2.04 m/min, for comparison.
+               1 stop, for 24 min. 6 of 84 patches left cold. Laid by 23:09.
+               Why cold: 6 too near the paver to roll.
+               Ready for traffic by 23:56.
+
+      """
+  })
+}
