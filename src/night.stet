@@ -57,6 +57,10 @@ pub spec fn never_stops(night: Night) -> Bool {
   }
 }
 
+pub spec fn sends_too_small_a_load(night: Night) -> Bool {
+  night.job.min_load is some(least) and any trip in night.trips { trip.load.kg < least.units * 100 }
+}
+
 // A patch is marked exactly when it cools before the working rollers have given it its passes.
 spec fn is_marked_truly(night: Night) -> Bool {
   patches.marks_just_the_cold(

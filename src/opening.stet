@@ -3,7 +3,7 @@ import time { TimeOfDay }
 import ./haulage { Trip }
 import ./job { Job }
 import ./mat { row_meters }
-import ./night { Night, never_stops }
+import ./night { Night, never_stops, sends_too_small_a_load }
 import ./rolling
 import ./units { Micros, Pace, hour, minute }
 import ./words
@@ -66,6 +66,13 @@ pub fn Opening.longest_part(self, take whole: Night) -> Night? {
     }
   }
 
+  // A cut road sends a load under the minimum only if every part that's ready in time would.
+  claim if @ready_at(old whole) > @at and result is some(part) and sends_too_small_a_load(part) {
+    every rows: Int {
+      if 0 < rows * 5 < (old whole).job.length { is_late_or_too_small(self, old whole, rows * 5) }
+    }
+  }
+
   if @ready_at(whole) <= @at { return whole }
 
   // The rollers can finish a longer part sooner, as their stretches fall differently. So this can't
@@ -106,6 +113,14 @@ pub spec fn is_too_long(opening: Opening, whole: Night, meters: Int) -> Bool {
   if 1 <= meters <= whole.job.length
       and part_night(whole.job.with_first_meters(meters), whole.pace) returns part {
     if opening.ready_at(part) returns ready_at { ready_at > opening.at }
+  }
+}
+
+// It wouldn't be ready in time, or it would send a load under the minimum.
+pub spec fn is_late_or_too_small(opening: Opening, whole: Night, meters: Int) -> Bool {
+  if 1 <= meters <= whole.job.length
+      and part_night(whole.job.with_first_meters(meters), whole.pace) returns part {
+    sends_too_small_a_load(part) or is_too_long(opening, whole, meters)
   }
 }
 

@@ -1,4 +1,4 @@
-import ./job { Fleet, Speeds }
+import ./job { Fleet, Speeds, Tenths }
 import ./pacing
 import ./picture/scenes { Scene }
 import ./samples { Sample }
@@ -73,6 +73,10 @@ fn is_ready_by(night: Night, at: Micros) -> Bool {
     and night.shifts.all(shift => shift.passes.all(pass => pass.ends_at() <= at))
 }
 
+fn has_no_small_load(night: Night) -> Bool {
+  night.trips.all(trip => trip.load.kg >= (night.job.min_load?.units else 0) * 100)
+}
+
 // Opens the road just as each of its parts is ready, and just before. The model tries every part.
 fn check_parts(whole: Night, clear: ClearMinutes) {
   var parts = List<Night>()
@@ -89,8 +93,9 @@ fn check_parts(whole: Night, clear: ClearMinutes) {
   for part in parts {
     ready_at = Opening { at: 0, clear }.ready_at(part)
     for at in [ready_at - 3, ready_at + 3] {
-      longest = parts.last_where(other => is_ready_by(other, at - clear * minute))
-      expect Opening { at, clear }.longest_part(whole) == longest
+      ready = parts.filter(other => is_ready_by(other, at - clear * minute))
+      best = ready.last_where(other => other == whole or has_no_small_load(other)) else ready.last()
+      expect Opening { at, clear }.longest_part(whole) == best
     }
   }
 }
@@ -106,4 +111,10 @@ test "the part matches a slow model, on an everyday job" (scene: Scene, clear: C
 test "the part matches a slow model, where some parts' last loads can't be made up" {
   job = Job { length: 150, trucks: Fleet { sizes: [14, 14] }, haul: 19, early: 0, min_load: 7 }
   check_parts(pacing.steady_night(job), 0)
+}
+
+test "the part matches a slow model, with a high minimum and no minutes in hand" (scene: Scene) {
+  job = scene.job()
+  half = Tenths.units(job.trucks.smallest_kg() / 200)
+  check_parts(pacing.steady_night(Job { ..job, early: 0, min_load: half }), 0)
 }

@@ -1,7 +1,7 @@
 // The few lines that tell the foreman what was planned.
 import ./haulage
 import ./hiring { Hiring }
-import ./night { Night }
+import ./night { Night, sends_too_small_a_load }
 import ./opening { Opening }
 import ./pacing
 import ./patches { Cause }
@@ -95,10 +95,6 @@ fn last_line(night: Night) -> Text {
   } else {
     "{line}, with {words.tonnes(moved_kg)} t from the load before."
   }
-}
-
-spec fn sends_too_small_a_load(night: Night) -> Bool {
-  night.job.min_load is some(least) and any trip in night.trips { trip.load.kg < least.units * 100 }
 }
 
 fn rolling_plan(night: Night) -> Text {
