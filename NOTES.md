@@ -17,12 +17,13 @@ With `--open` or `--hire`, the road and the trucks in these rules are tonight's 
 9. A working roller never stands idle, except to reverse, while its next patch is free to roll.
 10. Every cold patch is counted under exactly one cause, the right one, so the causes add up to the night's cold patches.
 11. A refused `--hurry` is never above the speed that the refusal names.
-12. With `--open`, the steady night is ready for traffic by then, and no longer part would be at that pace.
+12. With `--open`, the steady night is ready for traffic by then, and no longer part would be at that pace, unless it sends a load under the minimum and tonight's doesn't.
 13. The opening never hurries the paver, and no asphalt is sent for road that isn't laid tonight.
 14. Every hired truck carries a load, and no listed choice beats the one that's taken.
 15. Making up the last load changes only the last two loads, and never how many there are.
 16. No load under the minimum is sent without the summary saying so.
 17. If no truck would go twice on the whole road, the round trip never holds the paver back.
+18. A cut road sends a load under the minimum only if every part that's ready in time would.
 
 ## Other rules
 **Trucks**
@@ -33,7 +34,8 @@ With `--open` or `--hire`, the road and the trucks in these rules are tonight's 
 **The minimum load**
 - A last load under `--min-load` is made up to just that from the load before it, unless it's the only one or rule 4 forbids it. The hurried night carries the steady one's loads, even if they stop it.
 - Each list of rollers gets its speed with the last load made up. If the paver would stop at that speed, the list gets the night that it would have without `--min-load`. The lists are compared after that, for rule 8.
-- Each part that's tried for `--open` has its last load made up, unless that would stop the paver at the whole road's pace. So by rule 12, a longer part whose last load is too small beats a shorter one whose isn't.
+- Each part that's tried for `--open` has its last load made up, unless that would stop the paver at the whole road's pace. Any ready part with no small load beats one that has one, however much shorter it is.
+- Rule 18 holds for each choice of trucks to hire on its own. A small load plays no part in picking among them, and a choice is left out if its shorter part leaves a hired truck idle.
 - `--min-load` has to suit every truck on offer, even one that isn't hired.
 
 **Speed**

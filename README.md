@@ -48,7 +48,7 @@ That adds these lines under `Road`, and ends each night with one such as `Ready 
              With 2: 2,500 m at 6.26 m/min, 0 of 1,500 cold.
              With 3: 2,500 m at 7.13 m/min, 0 of 1,500 cold.
 
-`--open` is the first such time after `--start`. A night is ready for traffic `--clear` minutes (30 by default) after the last roller pass has ended and the last kilogram on the road is down to `--min-temp`. The supply, the speed and the rollers are those of the whole road. If its steady night would be late, tonight's part is the longest multiple of 5 m that wouldn't be. Both nights pave just that part, and the summary, the sheet and the picture describe it. The hurried night may be ready late.
+`--open` is the first such time after `--start`. A night is ready for traffic `--clear` minutes (30 by default) after the last roller pass has ended and the last kilogram on the road is down to `--min-temp`. The supply, the speed and the rollers are those of the whole road. If its steady night would be late, tonight's part is the longest multiple of 5 m that wouldn't be, and that sends no load under `--min-load`. Only if every ready part sends one is the longest of those taken. A whole road that's ready in time is never cut. Both nights pave just that part, and the summary, the sheet and the picture describe it. The hurried night may be ready late.
 
 `--hire` lists the trucks on offer, with or without `--open`. The choices are to hire none, the first, the first two, and so on, and each gets its own speed, rollers and part. One is left out if it has no part ready in time, or if a hired truck would carry no load. Of the rest, the lowest share of cold patches wins, in whole percent rounded down, then the longest part, and then the fewest trucks. To overrule the pick, add the trucks that you want to `--trucks`, and leave out `--hire`.
 
@@ -87,7 +87,8 @@ These hold for every job that the program finishes planning. That it finishes, a
 
 **Of the opening and the hiring**
 - A night is ready just `--clear` minutes after its last pass has ended and its last kilogram is laid and cool, to within 2 microseconds. By then, the end of every earlier load is cool too.
-- With `--open`, the steady night is ready by then. The road is only cut if the whole of it would be late, and no longer multiple of 5 m would be ready at that pace, with the loads that it would get. A fleet gets no part only if none would be ready.
+- With `--open`, the steady night is ready by then. The road is only cut if the whole of it would be late. A fleet gets no part only if none would be ready.
+- No longer multiple of 5 m would be ready at that pace, with the loads that it would get, unless it sends a load under the minimum and tonight's part doesn't. A cut road sends such a load only if every part that's ready in time would.
 - The part has the whole road's supply, pace and rollers. All that's proved of both nights holds of it, so its loads add up to just what it needs.
 - Every hired truck carries a load. The fleet is yours, followed by the first trucks on offer.
 - Just the choices that aren't left out are listed, fewest trucks first. The one that's taken is among them, and none beats it.

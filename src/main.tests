@@ -753,7 +753,9 @@ test "a part's last load is judged on its own, whatever becomes of the whole roa
     with scenarios {
   with_tool(() => {
     job = "--trucks 14,14 --haul 19"
-    check_left_alone("{job} --length 550 --open 23:21", "0.860")
+
+    // Only the first 5 m, which take 28.8 t, are ready in time.
+    check_left_alone("{job} --width 8 --thickness 300 --length 550 --open 23:45", "0.800")
 
     expect summary_of("{job} --length 65 --open 22:50 --min-load 5")
       .contains("Tonight: 35 m of 65 m, to open at 22:50.\nLast:    5.000 t, with 3.460 t from")
@@ -770,13 +772,14 @@ test "a last load is made up if it only stops the paver at a speed that isn't ch
   })
 }
 
-test "a longer part that's ready in time wins, even if its last load is left too small"
-    with scenarios {
+test "a shorter part wins if a longer one's last load would be left too small" with scenarios {
   with_tool(() => {
-    check_left_alone(
-      "--length 413 --trucks 10,10,10,10,10 --haul 25 --early 0 --open 00:20",
-      "3.220",
-    )
+    job = "--length 413 --trucks 10,10,10,10,10 --haul 25 --early 0 --open 00:20"
+    expect summary_of(job).contains("Tonight: 255 m of 413 m")
+    expect summary_of("{job} --min-load 5")
+      .contains("Tonight: 245 m of 413 m, to open at 00:20.\nSupply:")
+    expect summary_of("--length 550 --trucks 14,14 --haul 19 --open 23:21 --min-load 5")
+      .contains("Tonight: 60 m of 550 m, to open at 23:21.\nSupply:")
   })
 }
 

@@ -48,21 +48,23 @@ pub fn Opening.ready_at(self, night: Night) -> Micros {
   max(night.rolled_at(), mat.cooled_at(night.job, night.trips)) + @clear * minute
 }
 
-// The whole night if it's ready in time, or else its longest multiple of 5 m that would be.
+// The whole night if it's ready in time, or else its longest multiple of 5 m that would be. A part
+// that sends a load under the minimum is the last resort.
 pub fn Opening.longest_part(self, take whole: Night) -> Night? {
   claim if @ready_at(old whole) <= @at { result == old whole }
-  claim if result is some(part) {
-    @ready_at(part) <= @at
-      and is_part_of(part, old whole)
-      and if haulage.can_keep_up((old whole).job, part.pace) and never_stops(old whole) {
-        never_stops(part)
-      }
+  claim if result is some(part) { @ready_at(part) <= @at and is_part_of(part, old whole) }
+  claim if result is some(part) and haulage.can_keep_up((old whole).job, (old whole).pace) {
+    if never_stops(old whole) { never_stops(part) }
   }
 
-  // No longer multiple of 5 m would be ready.
+  // No longer multiple of 5 m would be ready, unless it sends too small a load and this doesn't.
   claim every rows: Int {
     if (result?.job.length else 0) < rows * 5 < (old whole).job.length {
-      is_too_long(self, old whole, rows * 5)
+      if result is some(part) and not sends_too_small_a_load(part) {
+        is_late_or_too_small(self, old whole, rows * 5)
+      } else {
+        is_too_long(self, old whole, rows * 5)
+      }
     }
   }
 
@@ -77,19 +79,46 @@ pub fn Opening.longest_part(self, take whole: Night) -> Night? {
 
   // The rollers can finish a longer part sooner, as their stretches fall differently. So this can't
   // be a binary search.
+  var last_resort: Night? = none
   for rows in reverse 1..whole.job.length.ceil_div(row_meters) {
+    invariant if last_resort is some(part) { part.job.length >= rows * 5 }
+    invariant if last_resort is some(part) {
+      @ready_at(part) <= @at
+        and is_part_of(part, whole)
+        and sends_too_small_a_load(part)
+        and if haulage.can_keep_up(whole.job, whole.pace) { never_stops(part) }
+    }
+
+    invariant every tried: Int {
+      if rows <= tried and 0 < tried * 5 < whole.job.length {
+        is_late_or_too_small(self, whole, tried * 5)
+      }
+    }
+
+    invariant every tried: Int {
+      if rows <= tried and (last_resort?.job.length else 0) < tried * 5 < whole.job.length {
+        is_too_long(self, whole, tried * 5)
+      }
+    }
+
     job = whole.job.with_first_meters(rows * row_meters)
     if not @can_cool_in_time(job, whole.pace) { continue }
+    is_too_small = would_send_too_small_a_load(job, whole.pace)
+    if is_too_small and last_resort is not none { continue }
+
     night = part_night(job, whole.pace)
-    if @ready_at(night) <= @at { return night }
+    if @ready_at(night) > @at { continue }
+    if not is_too_small { return night }
+    last_resort = night
   }
 
-  none
+  last_resort
 }
 
 // A part has a last load of its own, which is made up unless that would stop the paver.
 fn part_night(job: Job, pace: Pace) -> Night {
   claim result.job == job and result.pace == pace
+  claim if haulage.can_keep_up(job, pace) { never_stops(result) }
   claim if Night(job, pace, :made_up) returns made_up {
     if job.min_load is none or never_stops(made_up) {
       result == made_up
@@ -136,6 +165,14 @@ fn Opening.can_cool_in_time(self, job: Job, pace: Pace) -> Bool {
   due_at = @at - @clear * minute
   if job.total_kg() * pace > due_at { return false }
   mat.cooled_at(job, haulage.schedule(job, pace, haulage.last_load_at(job, pace))) <= due_at
+}
+
+// Thousands of parts in a row may do so, so this doesn't plan their rollers either.
+fn would_send_too_small_a_load(job: Job, pace: Pace) -> Bool {
+  claim if part_night(job, pace) returns night { result == sends_too_small_a_load(night) }
+
+  min_kg = job.min_load_kg() else return false
+  haulage.schedule(job, pace, haulage.last_load_at(job, pace)).any(trip => trip.load.kg < min_kg)
 }
 
 proof fn laying_takes_its_time(trips: [Trip], job: Job, pace: Pace, index: Int) {

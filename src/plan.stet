@@ -18,6 +18,9 @@ pub data Plan {
 
 // The plan that paves all of a night's road.
 pub fn Plan.whole(take steady: Night) -> Plan {
+  claim result.steady == old steady and result.road_m == result.steady.job.length
+  claim result.supply == haulage.supply_pace(result.steady.job)
+
   Plan {
     road_m: steady.job.length,
     supply: haulage.supply_pace(steady.job),
