@@ -927,3 +927,50 @@ test "a whole road that's ready in time isn't cut for a small load" with scenari
       """
   })
 }
+
+test "a last load is made up if that doesn't stop the paver at the chosen speed" with scenarios {
+  with_tool(() => {
+    job = "--length 164 --trucks 14,14,14,14 --haul 23 --early 0 --cooling 8 --rollers 3,3"
+    run = run_command("{job} --min-load 5 --sheet")
+    expect run.stdout == """
+      Load  Truck  Tonnes  Fills  Leaves  Arrives   Tips  Empty   Back
+         1      1  14.000  21:00   21:02    21:25  21:26  21:33  21:56
+         2      2  14.000  21:16   21:19    21:42  21:43  21:50  22:13
+         3      3  14.000  21:33   21:36    21:59  21:59  22:06  22:29
+         4      4  14.000  21:49   21:52    22:15  22:16  22:23  22:46
+         5      1  11.816  22:06   22:08    22:31  22:32  22:37  23:00
+         6      2   5.000  22:20   22:21    22:44  22:45  22:45  23:08
+
+      """
+    expect run.stderr == """
+      Road:    164 m by 3.7 m, 50 mm thick, takes 72.816 t in 6 loads.
+      Last:    5.000 t, with 2.184 t from the load before.
+      Supply:  on average, enough for 2.47 m/min.
+      Rolling: 3 lanes; on each stretch, roller 1 makes 13 passes.
+      Steady:  1.89 m/min, limited by the cooling of the mat.
+               No stops. 90 of 99 patches left cold. Laid by 22:53.
+               Why cold: 27 too near the paver to roll, 63 rolled too late.
+      Hurried: 3.78 m/min, for comparison.
+               1 stop, for 20 min. 86 of 99 patches left cold. Laid by 22:29.
+               Why cold: 6 too near the paver to roll, 80 rolled too late.
+
+      """
+  })
+}
+
+test "the night isn't slowed to make up its last load" with scenarios {
+  with_tool(() => {
+    expect summary_of("--length 274 --trucks 20,20,20 --haul 42 --early 0 --min-load 5") == """
+      Road:    274 m by 3.7 m, 50 mm thick, takes 121.656 t in 7 loads.
+      Last:    1.656 t, under the minimum of 5.000 t.
+      Supply:  on average, enough for 1.48 m/min.
+      Rolling: 3 lanes; on each stretch, roller 1 makes 13 passes.
+      Steady:  1.21 m/min, limited by the trucks' round trip.
+               No stops. No cold patches. Laid by 01:31.
+      Hurried: 2.43 m/min, for comparison.
+               2 stops, for 86 min. 12 of 165 patches left cold. Laid by 01:04.
+               Why cold: 12 too near the paver to roll.
+
+      """
+  })
+}
