@@ -61,6 +61,14 @@ pub spec fn sends_too_small_a_load(night: Night) -> Bool {
   night.job.min_load is some(least) and any trip in night.trips { trip.load.kg < least.units * 100 }
 }
 
+// A load is only under the minimum if it's the only one, or if making it up would stop the paver at
+// this very pace.
+pub spec fn heeds_the_minimum(night: Night) -> Bool {
+  if sends_too_small_a_load(night) and night.trips.size > 1 {
+    if Night(night.job, night.pace, :made_up) returns made_up { not never_stops(made_up) }
+  }
+}
+
 // A patch is marked exactly when it cools before the working rollers have given it its passes.
 spec fn is_marked_truly(night: Night) -> Bool {
   patches.marks_just_the_cold(

@@ -118,3 +118,29 @@ test "a roller keeps its number when one ahead of it has no passes" {
   job = Job { cooling: 6, rollers: Speeds { speeds: [4.5, 0.5, 4, 4] }, passes: 1 }
   expect steady_night(job).shifts.map(shift => shift.roller.number) == [1, 3, 4]
 }
+
+// The model plans all eleven speeds, each with its own loads.
+fn check_speed(job: Job) {
+  nights = List.filled_by(11, tenths => {
+    pace = sustained_pace(job) * (10 + tenths) / 10
+    made_up = Night(job, pace, :made_up)
+    if made_up.stops.is_empty() { made_up } else { Night(job, pace, :left_alone) }
+  })
+
+  best = nights.min_by(night => (night.cold.size, night.pace)) else panic("there are nights")
+  chosen = night_with_whole_list(job)
+  expect (chosen.pace, chosen.trips) == (best.pace, best.trips)
+}
+
+type Haul = Int where 5 <= it <= 45
+type TinyKg = Int where 1 <= it <= 4000
+
+test "the speed matches a slow model, where the last load is tiny" (
+  call: CloseCall,
+  haul: Haul,
+  last_kg: TinyKg,
+) {
+  // One truck goes twice, and a meter takes 444 kg.
+  length = (call.trucks * 20_000 + last_kg).ceil_div(444)
+  check_speed(Job { ..call.job(), length, haul, early: 0, min_load: 10 })
+}

@@ -1,7 +1,7 @@
 // Tonight's work for one fleet: the steady night, on as much of the road as can open on time.
 import ./haulage { is_within_supply }
 import ./job { Job }
-import ./night { Night, never_stops }
+import ./night { Night, heeds_the_minimum, never_stops }
 import ./opening { Opening }
 import ./pacing
 import ./units { Pace }
@@ -48,6 +48,8 @@ pub fn Plan.tonight(job: Job, opening: Opening?) -> Plan? {
       and is_within_supply(job, plan.steady.pace)
       and never_stops(plan.steady)
   }
+
+  claim if result is some(plan) { heeds_the_minimum(plan.steady) }
 
   var plan = Plan.whole(pacing.steady_night(job))
   plan.opening = opening

@@ -1,7 +1,7 @@
 import ./job { Speed, Tenths }
 import ./picture/scenes { Scene }
 import ./samples { Sample }
-import ./units { Micros, minute }
+import ./units { Micros, Pace, minute }
 
 // The m/min on the line that has this heading.
 fn speed_on(text: Str, heading: Str) -> F64 {
@@ -111,22 +111,14 @@ test "each cold patch is counted under its own cause, on an everyday job" (scene
   check_causes(Night(scene.job(), pacing.sustained_pace(scene.job()) * 100 / scene.haste_percent))
 }
 
-// Whether the paver would stop at the speed that made-up loads would get.
-fn making_up_stops_the_paver(job: Job) -> Bool {
-  fastest = pacing.sustained_pace(job)
-  nights = List.filled_by(11, tenths => Night(job, fastest * (10 + tenths) / 10, :made_up))
-  chosen = nights.min_by(night => (night.cold.size, night.pace)) else panic("there are nights")
-  not chosen.stops.is_empty()
-}
-
 // A slow model of the loads' weights, and of the lines between `Road` and `Supply`.
-fn loads_and_last_lines(job: Job) -> (List<Int>, List<Text>) {
+fn loads_and_last_lines(job: Job, pace: Pace) -> (List<Int>, List<Text>) {
   var weights = full_loads(job)
   least = (job.min_load?.units else 0) * 100
   rest = weights[weights.size - 1]
   if rest >= least { return (weights, []) }
   (rest_t, least_t) = (words.tonnes(rest), words.tonnes(least))
-  if weights.size == 1 or making_up_stops_the_paver(job) {
+  if weights.size == 1 or not Night(job, pace, :made_up).stops.is_empty() {
     return (weights, ["Last:    {rest_t} t, under the minimum of {least_t} t."])
   }
 
@@ -138,7 +130,7 @@ fn loads_and_last_lines(job: Job) -> (List<Int>, List<Text>) {
 fn check_last_load(job: Job) {
   steady = pacing.steady_night(job)
   hurried = pacing.hurried_night(steady, none) else panic("twice the speed is faster")
-  (weights, last_lines) = loads_and_last_lines(steady.job)
+  (weights, last_lines) = loads_and_last_lines(steady.job, steady.pace)
   expect steady.stops.is_empty()
   expect steady.trips.map(trip => Int(trip.load.kg)) == weights
   expect hurried.trips.map(trip => trip.load) == steady.trips.map(trip => trip.load)
