@@ -1,8 +1,5 @@
 # Notes
 
-## Open question
-**What should give when making up the last load would stop the paver?** The last truck is then needed sooner and may not be back, or the load before it is too short to cover the change of trucks. Rule 4 outranks `--min-load`, so for now both loads are left alone, and the summary says that the last is under the minimum. The other way out is to slow the whole night.
-
 ## Rules that must always hold
 With `--open` or `--hire`, the road and the trucks in these rules are tonight's part and fleet, unless a rule says the whole road. The supply is always the whole road's.
 
@@ -24,6 +21,7 @@ With `--open` or `--hire`, the road and the trucks in these rules are tonight's 
 16. No load under the minimum is sent without the summary saying so.
 17. If no truck would go twice on the whole road, the round trip never holds the paver back.
 18. A cut road sends a load under the minimum only if every part that's ready in time would.
+19. Unless it's the only load, a last load is left under the minimum only if making it up would stop the paver at the steady speed.
 
 ## Other rules
 **Trucks**
@@ -33,7 +31,7 @@ With `--open` or `--hire`, the road and the trucks in these rules are tonight's 
 
 **The minimum load**
 - A last load under `--min-load` is made up to just that from the load before it, unless it's the only one or rule 4 forbids it. The hurried night carries the steady one's loads, even if they stop it.
-- Each list of rollers gets its speed with the last load made up. If the paver would stop at that speed, the list gets the night that it would have without `--min-load`. The lists are compared after that, for rule 8.
+- Each speed that's tried gets its last load made up, unless that would stop the paver at that exact speed, before it's rounded to be shown. The speeds are then compared as usual, each with its own loads, so a faster night may win with a small last load.
 - Each part that's tried for `--open` has its last load made up, unless that would stop the paver at the whole road's pace. Any ready part with no small load beats one that has one, however much shorter it is.
 - Rule 18 holds for each choice of trucks to hire on its own. A small load plays no part in picking among them, and a choice is left out if its shorter part leaves a hired truck idle.
 - `--min-load` has to suit every truck on offer, even one that isn't hired.

@@ -59,7 +59,7 @@ That adds these lines under `Road`, and ends each night with one such as `Ready 
 
     Last:    5.000 t, with 4.904 t from the load before.
 
-A night's only load can't be made up. Nor is one if that would stop the steady paver, because the last truck is needed before it's back, or the shorter load runs out while the trucks change. More `--early` minutes can help with the first of those. The load is then sent as it is, and you have to ring the plant:
+A night's only load can't be made up. Nor is one if that would stop the steady paver, because the last truck is needed before it's back, or the shorter load runs out while the trucks change. More `--early` minutes can help with the first of those. Never stopping outranks the minimum, however short the stop, and the night isn't slowed for it. The load is then sent as it is, and you have to ring the plant:
 
     Last:    0.860 t, under the minimum of 5.000 t.
 
@@ -80,7 +80,7 @@ These hold for every job that the program finishes planning. That it finishes, a
 - The steady pace never outruns the plant, nor the fleet's average supply if a truck would go twice on the whole road. At that pace the paver never waits for a load.
 - The trucks, the plant, the changing of trucks and the chosen rollers set a top speed. On the whole road, the steady speed is between that and half of it.
 - If no truck goes twice on the whole road, the other three alone set the top speed, and the supply is the plant's output.
-- Compare it with the top speed, and with those that take 10%, 20% and so on to 100% longer. With the same loads, none of them leaves fewer patches cold, and no faster one leaves as few.
+- Compare it with the top speed, and with those that take 10%, 20% and so on to 100% longer. Each with its own loads, none of them leaves fewer patches cold, and no faster one leaves as few.
 - The supply is the fastest pace that the fleet and the plant allow. A pace is turned into m/min by rounding down, by less than 0.01, and the steady m/min is never above the supply's.
 - The hurried night has the steady one's job, loads and rollers, at a faster pace: twice the speed, or `--hurry`, to within a microsecond a kilogram. A `--hurry` gives no night exactly when it's no faster, which is when it's at most the steady speed rounded down to three decimals.
 - For given trucks on the whole road, adding rollers to the end of the list never leaves more patches cold on the steady night. Which list wins is only tested.
@@ -96,8 +96,7 @@ These hold for every job that the program finishes planning. That it finishes, a
 **Of the minimum load**
 - For a given road and fleet, making up the last load changes only the last two loads. There are as many as before, on the same trucks in the same order. With `--open` or `--hire`, it can still change which part or fleet is chosen, and so the number of loads.
 - A made-up load weighs just the minimum. A last load that's heavy enough, or is the only one, is never changed.
-- On the whole road, any other last load is made up, unless the night that's planned with it made up has a stop. The night is then planned again and may get another speed, so it isn't proved that making it up would stop the paver at the speed that's shown.
-- When `--open` cuts the road, the part's last load is made up too, unless that would stop the paver. That's only tested.
+- Any other last load is made up, unless that would stop the paver at the steady pace. That holds of the whole road and of tonight's part.
 - If any load is under the minimum, the summary has the words `under the minimum of`. The rest of the `Last` line is only tested.
 
 The proofs say that the plan could be carried out, but not that it's the best one. They would allow a top speed that's needlessly slow, or a truck that's sent late on the hurried night. A patch that's `rolled too late` was warm when the paver freed it, but may have had too little time left for any roller.
@@ -106,7 +105,7 @@ They also stop at the plan's numbers. Reading the options, writing the rest of t
 
 ## What's only tested
 On generated jobs:
-- The list of rollers is the one that a slow model picks by planning them all.
+- The list of rollers is the one that a slow model picks by planning them all, and so is the speed where the last load is tiny.
 - Each choice is listed with its own count of cold patches.
 - The loads and the `Last` line are those of a slow model.
 - The summary gives each speed on the right line, the sheet's tonnes add up, and a clock time reads as the right day and minute, whether it's cut or rounded up.

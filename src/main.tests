@@ -762,13 +762,12 @@ test "a part's last load is judged on its own, whatever becomes of the whole roa
   })
 }
 
-// Made up, the last load would stop the paver at 0.973 m/min, and leave patches cold.
-test "a last load is made up if it only stops the paver at a speed that isn't chosen"
-    with scenarios {
+// Made up, the last load would stop the paver at 0.973 m/min, but not at 0.885.
+test "a faster night wins with a small last load, if it's no colder" with scenarios {
   with_tool(() => {
-    summary = summary_of("--length 118 --trucks 10,10,10 --haul 31 --early 0 --min-load 5")
-    expect summary.contains("Last:    5.000 t, with 2.608 t from the load before.")
-    expect summary.contains("0.885 m/min, limited by the cooling of the mat.\n         No stops.")
+    job = "--length 118 --trucks 10,10,10 --haul 31 --early 0"
+    check_left_alone(job, "2.392")
+    expect summary_of(job).contains("Steady:  0.973 m/min, limited by the trucks' round trip.")
   })
 }
 

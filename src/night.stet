@@ -50,6 +50,22 @@ pub fn Night.new(job: Job, pace: Pace, last_load: LastLoad = :made_up) -> Night 
   Night { job, pace, last_load, trips, stops, rows, lanes: roller_lanes, shifts, cold }
 }
 
+// The night whose last load is made up, unless that would stop the paver at this pace.
+pub fn Night.steady(job: Job, pace: Pace) -> Night {
+  claim result.job == job and result.pace == pace
+  claim if haulage.can_keep_up(job, pace) { never_stops(result) }
+  claim heeds_the_minimum(result)
+  claim if Night(job, pace, :made_up) returns made_up {
+    if job.min_load is none or never_stops(made_up) {
+      result == made_up
+    } else {
+      result.last_load is :left_alone
+    }
+  }
+
+  Night(job, pace, haulage.last_load_at(job, pace))
+}
+
 // The paver starts on each load just as it finishes the last, and no stop is reported.
 pub spec fn never_stops(night: Night) -> Bool {
   night.stops.is_empty() and every index in 1..night.trips.size {

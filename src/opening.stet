@@ -3,7 +3,7 @@ import time { TimeOfDay }
 import ./haulage { Trip }
 import ./job { Job }
 import ./mat { row_meters }
-import ./night { Night, never_stops, sends_too_small_a_load }
+import ./night { Night, heeds_the_minimum, never_stops, sends_too_small_a_load }
 import ./rolling
 import ./units { Micros, Pace, hour, minute }
 import ./words
@@ -57,6 +57,8 @@ pub fn Opening.longest_part(self, take whole: Night) -> Night? {
     if never_stops(old whole) { never_stops(part) }
   }
 
+  claim if result is some(part) and heeds_the_minimum(old whole) { heeds_the_minimum(part) }
+
   // No longer multiple of 5 m would be ready, unless it sends too small a load and this doesn't.
   claim every rows: Int {
     if (result?.job.length else 0) < rows * 5 < (old whole).job.length {
@@ -86,6 +88,7 @@ pub fn Opening.longest_part(self, take whole: Night) -> Night? {
       @ready_at(part) <= @at
         and is_part_of(part, whole)
         and sends_too_small_a_load(part)
+        and heeds_the_minimum(part)
         and if haulage.can_keep_up(whole.job, whole.pace) { never_stops(part) }
     }
 
@@ -106,28 +109,13 @@ pub fn Opening.longest_part(self, take whole: Night) -> Night? {
     is_too_small = would_send_too_small_a_load(job, whole.pace)
     if is_too_small and last_resort is not none { continue }
 
-    night = part_night(job, whole.pace)
+    night = Night.steady(job, whole.pace)
     if @ready_at(night) > @at { continue }
     if not is_too_small { return night }
     last_resort = night
   }
 
   last_resort
-}
-
-// A part has a last load of its own, which is made up unless that would stop the paver.
-fn part_night(job: Job, pace: Pace) -> Night {
-  claim result.job == job and result.pace == pace
-  claim if haulage.can_keep_up(job, pace) { never_stops(result) }
-  claim if Night(job, pace, :made_up) returns made_up {
-    if job.min_load is none or never_stops(made_up) {
-      result == made_up
-    } else {
-      result.last_load is :left_alone
-    }
-  }
-
-  Night(job, pace, haulage.last_load_at(job, pace))
 }
 
 // It's the same job at the same pace, on the whole road or a multiple of 5 m of it.
@@ -140,7 +128,7 @@ pub spec fn is_part_of(part: Night, whole: Night) -> Bool {
 // As a road of its own, at the whole one's pace, this much wouldn't be ready in time.
 pub spec fn is_too_long(opening: Opening, whole: Night, meters: Int) -> Bool {
   if 1 <= meters <= whole.job.length
-      and part_night(whole.job.with_first_meters(meters), whole.pace) returns part {
+      and Night.steady(whole.job.with_first_meters(meters), whole.pace) returns part {
     if opening.ready_at(part) returns ready_at { ready_at > opening.at }
   }
 }
@@ -148,7 +136,7 @@ pub spec fn is_too_long(opening: Opening, whole: Night, meters: Int) -> Bool {
 // It wouldn't be ready in time, or it would send a load under the minimum.
 pub spec fn is_late_or_too_small(opening: Opening, whole: Night, meters: Int) -> Bool {
   if 1 <= meters <= whole.job.length
-      and part_night(whole.job.with_first_meters(meters), whole.pace) returns part {
+      and Night.steady(whole.job.with_first_meters(meters), whole.pace) returns part {
     sends_too_small_a_load(part) or is_too_long(opening, whole, meters)
   }
 }
@@ -156,8 +144,8 @@ pub spec fn is_late_or_too_small(opening: Opening, whole: Night, meters: Int) ->
 // Rules out most parts without planning their rollers, and those that take too long to lay without
 // even scheduling their loads.
 fn Opening.can_cool_in_time(self, job: Job, pace: Pace) -> Bool {
-  claim if not result and part_night(job, pace) returns night { @ready_at(night) > @at } by {
-    if part_night(job, pace) returns planned {
+  claim if not result and Night.steady(job, pace) returns night { @ready_at(night) > @at } by {
+    if Night.steady(job, pace) returns planned {
       laying_takes_its_time(planned.trips, job, pace, planned.trips.size - 1)
     }
   }
@@ -169,7 +157,7 @@ fn Opening.can_cool_in_time(self, job: Job, pace: Pace) -> Bool {
 
 // Thousands of parts in a row may do so, so this doesn't plan their rollers either.
 fn would_send_too_small_a_load(job: Job, pace: Pace) -> Bool {
-  claim if part_night(job, pace) returns night { result == sends_too_small_a_load(night) }
+  claim if Night.steady(job, pace) returns night { result == sends_too_small_a_load(night) }
 
   min_kg = job.min_load_kg() else return false
   haulage.schedule(job, pace, haulage.last_load_at(job, pace)).any(trip => trip.load.kg < min_kg)

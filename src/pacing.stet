@@ -1,10 +1,10 @@
 // Picks the speed that the crew can keep up all night, and the rollers that work at it.
 import ./haulage {
-  LastLoad, changeover, is_within_supply, paving_starts_at, sends_a_truck_twice, tipping_pace,
+  changeover, is_within_supply, paving_starts_at, sends_a_truck_twice, tipping_pace,
 }
 import ./job { Job, PaverSpeed }
 import ./lanes { usual_stretch_m }
-import ./night { Night, never_stops }
+import ./night { Night, heeds_the_minimum, never_stops }
 import ./units { Micros, Pace }
 
 // What can hold the paver back.
@@ -108,35 +108,18 @@ pub proof fn only_a_second_load_waits_for_a_truck(night: Night) {
   prove not sends_a_truck_twice(night.job)
 }
 
-// The paver must never stop, so the last load is left alone if making it up would stop it.
+// Rollers that keep up can still trail too far behind a mat that cools quickly. So if patches go
+// cold, this tries slower paces, down to half the speed, and keeps the first that leaves fewest.
 fn night_with_whole_list(job: Job) -> Night {
   claim result.job == job and sustained_pace(job) <= result.pace <= 2 * sustained_pace(job)
   claim is_within_supply(job, result.pace) and haulage.can_keep_up(job, result.pace)
-  claim never_stops(result)
-  claim every tenths in 0..11 { is_no_worse_than_step(result, job, tenths) }
-
-  // Nothing else gives up on the last load.
-  claim if night_with_fewest_cold(job, :made_up) returns made_up {
-    result == made_up or (job.min_load is not none and not never_stops(made_up))
-  }
-
-  night = night_with_fewest_cold(job, :made_up)
-  if night.stops.is_empty() { night } else { night_with_fewest_cold(job, :left_alone) }
-}
-
-// Rollers that keep up can still trail too far behind a mat that cools quickly. So if patches go
-// cold, this tries slower paces, down to half the speed, and keeps the first that leaves fewest.
-fn night_with_fewest_cold(job: Job, last_load: LastLoad) -> Night {
-  claim result.job == job and sustained_pace(job) <= result.pace <= 2 * sustained_pace(job)
-  claim is_within_supply(job, result.pace) and haulage.can_keep_up(job, result.pace)
-  claim result.last_load == last_load
-  claim if haulage.makes_up_nothing(job, last_load) { never_stops(result) }
+  claim never_stops(result) and heeds_the_minimum(result)
 
   // No step from the sustained speed down to half of it does better.
   claim every tenths in 0..11 { is_no_worse_than_step(result, job, tenths) }
 
   sustained = sustained_pace(job)
-  var best = Night(job, sustained, last_load)
+  var best = Night.steady(job, sustained)
   for tenths in 1..=10 {
     invariant best.pace <= sustained + sustained * (tenths - 1) / 10
     invariant every tried in 0..tenths { is_no_worse_than_step(best, job, tried) }
@@ -144,18 +127,18 @@ fn night_with_fewest_cold(job: Job, last_load: LastLoad) -> Night {
     if best.cold.is_empty() { break }
     slower_pace = sustained + sustained * tenths / 10
     proof slower_keeps_up_too(job, sustained, slower_pace)
-    slower = Night(job, slower_pace, last_load)
+    slower = Night.steady(job, slower_pace)
     if slower.cold.size < best.cold.size { best = slower }
   }
 
   best
 }
 
-// Taking this many tenths longer over each kilogram of the same loads leaves more patches cold, or
-// as many and is no faster.
+// Taking this many tenths longer over each kilogram, with the loads that suit that pace, leaves
+// more patches cold, or as many and is no faster.
 spec fn is_no_worse_than_step(night: Night, job: Job, tenths: Int) -> Bool {
   pace = sustained_pace(job) * (10 + tenths) / 10
-  if 1 <= pace <= Int.max_value() and Night(job, pace, night.last_load) returns other {
+  if 1 <= pace <= Int.max_value() and Night.steady(job, pace) returns other {
     (night.cold.size, night.pace) <= (other.cold.size, other.pace)
   }
 }
@@ -171,6 +154,7 @@ pub fn steady_night(job: Job) -> Night {
   // The chosen speed never outruns the average supply, and the paver never stops.
   claim is_within_supply(job, result.pace) and haulage.can_keep_up(job, result.pace)
   claim never_stops(result)
+  claim heeds_the_minimum(result)
 
   // It's the night of one of the choices, and no other choice beats it.
   claim is_choice(job, result.job.rollers.speeds.size) returns _
