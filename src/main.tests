@@ -973,3 +973,18 @@ test "the night isn't slowed to make up its last load" with scenarios {
       """
   })
 }
+
+test "the strips of a cut road are labeled as tonight's part" with scenarios {
+  with_tool(() => {
+    picture = run_command("--length 2500 --open 05:00").stdout
+    expect picture.count(">Tonight's part<") == 2 and picture.count(">1,815 m<") == 2
+    expect not picture.contains("The whole road")
+  })
+}
+
+test "a road that isn't cut keeps its label" with scenarios {
+  with_tool(() => {
+    picture = run_command(each("--length 800", "--open 01:16")).stdout
+    expect picture.count(">The whole road<") == 2 and not picture.contains("Tonight's part")
+  })
+}
