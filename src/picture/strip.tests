@@ -2,9 +2,14 @@
 // thinner than a line, so these tests allow for the widths that the style sheet gives to lines.
 import /src/job { Job }
 import /src/mat { Row }
+import /src/opening { Opening }
+import /src/pacing
+import /src/plan { Plan }
+import /src/units { minute }
 import ./layout { cold_blue }
+import ./page { Playback }
 import ./scenes { Road, Scene, eventful, spread }
-import ./viewer { Area, Shape }
+import ./viewer { Area, Shape, Svg }
 
 table line_width(class: Str) -> F64 {
   "cold" => 1
@@ -59,4 +64,20 @@ test "a cold patch shows blue at the end, however long the road" (scene: Scene, 
       expect shows_blue(panel.roads(frame)[1], frame, panel.night.rows[row])
     }
   }
+}
+
+type MinutesShort = Int where 0 <= it <= 30
+
+test "only a strip that shows all of the road says so" (scene: Scene, short: MinutesShort?) {
+  job = scene.job()
+  ready_at = Opening { at: 0, clear: 0 }.ready_at(pacing.steady_night(job))
+  opening = short.map(minutes => Opening { at: ready_at - minutes * minute, clear: 0 })
+  plan = Plan.tonight(job, opening) else return
+  texts = Svg.read(page.draw(plan, plan.steady, Playback {})).frame(none).map(shape => shape.text)
+
+  // Each strip's label comes just before its length.
+  shown_m = plan.steady.job.length
+  label = if shown_m == job.length { "The whole road" } else { "Tonight's part" }
+  expect texts.join("\n").count("\n{label}\n{shown_m} m\n") == 2
+  expect texts.any(text => text.contains("whole road")) == (shown_m == job.length)
 }
