@@ -62,7 +62,7 @@ With `--open` or `--hire`, the road and the trucks in these rules are tonight's 
 - The last kilogram starts to cool on the road when the paver finishes. If it's already too cold to roll, it counts as cool from then. The trucks don't have to be home for the road to open.
 - The supply, the speed, its reason and the rollers are the whole road's, even if the part alone would get others. So cutting the road may leave a few patches cold at its new end.
 - The part keeps the whole road's microseconds a kilogram. Its weight is rounded up on its own, so the m/min that's shown, and that `--hurry` has to beat, can differ a little from the whole road's.
-- The picture draws the part as a road of its own, so its strip of "The whole road" is all of tonight's.
+- The picture draws the part as a road of its own. Its strips are labeled "Tonight's part" if the road is cut, and otherwise "The whole road".
 
 **Hiring**
 - Hired trucks join the end of the fleet, and are numbered on from it. Only they have to carry a load, so hiring none is never left out for an idle truck.

@@ -2,7 +2,7 @@
 
 `paver` shows a crew why the machine should creep along steadily. Give it a road, trucks, a haul time, a cooling rate and rollers. It schedules the loads, picks a speed that can be kept up all night, and plans overlapping roller passes behind it. Rollers at the end of your list stay parked if the night goes better without them.
 
-It writes an overhead animated SVG, to open in a browser. The steady night plays above the same job done in a hurry. Fresh asphalt fades from orange to gray, and trucks queue, tip and return. A red line marks each stop, and a blue patch marks asphalt that went cold before it had its passes. A blue flag above the strip of the whole road shows where, however long the road is.
+It writes an overhead animated SVG, to open in a browser. The steady night plays above the same job done in a hurry. Fresh asphalt fades from orange to gray, and trucks queue, tip and return. A red line marks each stop, and a blue patch marks asphalt that went cold before it had its passes. A blue flag above the strip of all of tonight's road shows where, however long the road is.
 
 ## Running it
     stet release -o out/paver
@@ -112,6 +112,7 @@ On generated jobs:
 - Each night's `Why cold` line is the one that a slow model writes, and a refusal names the fastest `--hurry` that's refused.
 - In the picture, each cold patch and each stop is marked at its distance and lane, from its time to the end. Nothing hides a mark on the laid mat, apart from a passing roller or another mark.
 - A cold patch still shows blue at the end, on a road of any length.
+- The strips are only labeled as the whole road if it isn't cut.
 - The mat is drawn as far as it's laid. Asphalt glows until it's cold, on the road, on a truck or in the hopper.
 - The stock bar, the hopper and the trucks' beds show the right amounts, and queued trucks keep their order and their distance.
 - Each roller is drawn where its passes take it, and leaves a track just where it has been.

@@ -400,7 +400,7 @@ test "the picture is of tonight's part, and says so across from its title" with 
     expect top.map(shape => (shape.text, shape.class, shape.area.left))
       == [("Keeping the Paver Fed", "title", 20), (line, "end", 1180)]
     expect picture.replace("<text class='end' x='1180' y='38'>{line}</text>", "")
-      == run_command("--length 320").stdout
+      == run_command("--length 320").stdout.replace("The whole road", "Tonight's part")
   })
 }
 

@@ -36,6 +36,7 @@ pub fn draw(plan: Plan, hurried: Night, playback: Playback) -> Text {
   steady = plan.steady
   film = film_of([steady, hurried], playback)
   job = steady.job
+  strip_label: Html = if job.length < plan.road_m { "Tonight's part" } else { "The whole road" }
   page: Html = """
     <svg xmlns='http://www.w3.org/2000/svg' viewBox='0 0 1200 850' style='background:#0d1220'>
     <title>Keeping the Paver Fed</title>
@@ -46,8 +47,8 @@ pub fn draw(plan: Plan, hurried: Night, playback: Playback) -> Text {
     <text class='title' x='20' y='38'>Keeping the Paver Fed</text>{tonight(plan)}
     <text class='dim' x='20' y='60'>{words.road(job)}. The same trucks and rollers, at two speeds.
     The steady one is limited by {plan.reason_for_speed}.</text>
-    <g transform='translate(20 76)'>{panel(film, steady, "Steady")}</g>
-    <g transform='translate(20 380)'>{panel(film, hurried, "Hurried")}</g>
+    <g transform='translate(20 76)'>{panel(film, steady, "Steady", strip_label)}</g>
+    <g transform='translate(20 380)'>{panel(film, hurried, "Hurried", strip_label)}</g>
     <g transform='translate(20 724)'>{charts.speed_chart(film, steady, hurried, plan.supply)}</g>
     <g transform='translate(20 816)'>{legend(job)}</g>
     </svg>
@@ -77,24 +78,24 @@ fn quiet_at(night: Night) -> Micros {
   max(night.rolled_at(), night.trips[night.trips.size - 1].back_at)
 }
 
-fn panel(film: Film, night: Night, name: Literal) -> Html {
+fn panel(film: Film, night: Night, name: Literal, strip_label: Html) -> Html {
   """
     <text class='heading' y='20'>{name}: {words.speed(night.job, night.pace)}</text>
     <text class='end' x='{view_width}' y='20'>{summary.outcome(night)}</text>
     <g transform='translate(0 30)' clip-path='url(#view)'>{overhead_view(film, night, name)}</g>
-    <g transform='translate(0 238)'>{whole_road(film, night, name)}</g>
+    <g transform='translate(0 238)'>{strip(film, night, name, strip_label)}</g>
     <g transform='translate(820 238)'>{charts.stock_bar(film, night)}</g>
     """
 }
 
 // The overhead view's mat again, shrunk so that no mark or roller is out of sight.
-fn whole_road(film: Film, night: Night, name: Literal) -> Html {
+fn strip(film: Film, night: Night, name: Literal, label: Html) -> Html {
   """
     <g clip-path='url(#strip)'>
     <use href='#mat-{name}' transform='scale({strip_width / along(night.job.length)} {22 / mat_height})'/>
     </g>
     {marks.cold_flags(film, night, strip_width)}
-    <text class='small' y='37'>The whole road</text>
+    <text class='small' y='37'>{label}</text>
     <text class='small end' x='{strip_width}' y='37'>{night.job.length.with_commas()} m</text>
     """
 }

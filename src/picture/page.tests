@@ -35,7 +35,7 @@ test "every animation has a time for each value, in order from 0 to 1" (
   playback: Playback,
 ) {
   night = sample.night()
-  svg = panel(film_of([night], playback), night, "Steady").xml()
+  svg = panel(film_of([night], playback), night, "Steady", "The whole road").xml()
   values = attributes(svg, "values")
   for index, list in attributes(svg, "keyTimes") {
     times = list.split(';').map(time => time.to_float() else panic("that's no number"))
