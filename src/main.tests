@@ -988,3 +988,16 @@ test "a road that isn't cut keeps its label" with scenarios {
     expect picture.count(">The whole road<") == 2 and not picture.contains("Tonight's part")
   })
 }
+
+// An option's line in the help.
+fn help_for(option: Str) -> Text {
+  help = run_command("--help").stdout
+  help.lines().first_where(line => line.starts_with("  {option} ")) else panic("no such option")
+}
+
+test "the help gives the ranges of the lists" with scenarios {
+  with_tool(() => {
+    expect help_for(each("--trucks", "--hire")).contains("(1 to 100)")
+    expect help_for("--rollers").contains("(0.5 to 20)")
+  })
+}
