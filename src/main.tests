@@ -1001,3 +1001,21 @@ test "the help gives the ranges of the lists" with scenarios {
     expect help_for("--rollers").contains("(0.5 to 20)")
   })
 }
+
+test "the help gives each number the range that its refusal names" with scenarios {
+  with_tool(() => {
+    for line in run_command("--help").stdout.lines() {
+      // Leave out the flags, the file and the times of day.
+      [option, value] = line.trim().cut_text("  ").0.words().list() else continue
+      if value == "HH:MM" { continue }
+
+      refused = run_command("{option} 999999").stderr
+      (before, some(after)) = refused.cut_text(" to ") else panic("the refusal gives no range")
+      (low, high) = (before.cut_last(' ').1 else "", after.cut(' ').0)
+      expect line.contains("({low} to {high})")
+      for end in [low, high] {
+        expect run_command("{option} {end} --sheet").stderr != refused
+      }
+    }
+  })
+}
