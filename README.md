@@ -119,6 +119,6 @@ On generated jobs:
 
 Those tests play the picture in a small SVG viewer of their own, at chosen moments, and mostly on roads of up to 150 m. It leaves out the style sheet, and the size of lines and text.
 
-On examples: how fast a speed each limit allows, when trucks set off, the time that a truck takes to tip, the trucks' routes, the speed chart, the legend's words for a cold patch, the `Tonight`, `Hire`, `With` and `Ready` lines, that a part gives the whole road's reason for its speed, and the largest road. The picture's looks were only checked by eye, in Chromium.
+On examples: the ranges in `--help`, how fast a speed each limit allows, when trucks set off, the time that a truck takes to tip, the trucks' routes, the speed chart, the legend's words for a cold patch, the `Tonight`, `Hire`, `With` and `Ready` lines, that a part gives the whole road's reason for its speed, and the largest road. The picture's looks were only checked by eye, in Chromium.
 
 NOTES.md has what the model assumes about trucks, cooling and rollers.

@@ -30,11 +30,12 @@ pub type PaverSpeed = Speed where 0.001 <= it <= 100
 const nine_at_night = time.TimeOfDay { hour: 21, minute: 0, second: 0, ms: 0 }
 
 pub data Job {
-  length: Length = 800,  // length of the road, in meters
-  width: Width = 3.7,  // width of the mat, in meters
+  length: Length = 800,       // length of the road, in meters
+  width: Width = 3.7,         // width of the mat, in meters
   thickness: Thickness = 50,  // thickness of the rolled mat, in millimeters
-  density: Density = 2400,  // of the rolled mat, in kilograms per cubic meter
-  trucks: Fleet = Fleet { sizes: [20, 20, 20, 20, 18, 18] },  // what each truck carries, in tonnes
+  density: Density = 2400,    // of the rolled mat, in kilograms per cubic meter
+  // what each truck carries, in tonnes (1 to 100)
+  trucks: Fleet = Fleet { sizes: [20, 20, 20, 20, 18, 18] },
   haul: Haul = 20,  // the drive from the plant to the paver, in minutes each way
   early: Early = 7,  // minutes that each truck is timed to have in hand
   plant: PlantRate = 300,  // tonnes an hour that the plant can load
@@ -44,10 +45,11 @@ pub data Job {
   cooling: Cooling = 3.5,  // degrees Celsius that the mat loses each minute
   mix_temp: Celsius = 150,  // of the mix as it leaves the plant
   min_temp: Celsius = 80,  // below which rolling does no good
-  rollers: Speeds = Speeds { speeds: [4.5, 4] },  // each roller's speed, in kilometers an hour
-  drum: Drum = 1.7,  // width of a roller's drum, in meters
+  // each roller's speed, in kilometers an hour (0.5 to 20)
+  rollers: Speeds = Speeds { speeds: [4.5, 4] },
+  drum: Drum = 1.7,         // width of a roller's drum, in meters
   overlap: Overlap = 0.15,  // the least overlap between roller lanes, in meters
-  passes: Passes = 4,  // roller passes that each patch needs while it's warm
+  passes: Passes = 4,       // roller passes that each patch needs while it's warm
 }
   where min_temp < mix_temp, "--min-temp must be below --mix-temp",
     overlap * 2 <= drum, "--overlap can't be more than half of --drum",

@@ -18,8 +18,9 @@ data Options {
   job: Job,
   open: OpenTime?,       // pave only as much as can be ready for traffic by this time
   clear: ClearMinutes?,  // minutes for hardening and lifting the cones, if not 30
-  hire: Fleet?,          // trucks on offer, in tonnes, to be hired in this order if they help
-  hurry: PaverSpeed?,    // a speed to compare, in meters a minute, if not twice the steady one
+  // trucks on offer, in tonnes, to be hired in this order if they help (1 to 100)
+  hire: Fleet?,
+  hurry: PaverSpeed?,  // a speed to compare, in meters a minute, if not twice the steady one
   playback: page.Playback,
   sheet: Bool,     // write the dispatch sheet instead of the picture
   out: cli.File?,  // save to this file instead of printing

@@ -1007,7 +1007,7 @@ test "the help gives each number the range that its refusal names" with scenario
     for line in run_command("--help").stdout.lines() {
       // Leave out the flags, the file and the times of day.
       [option, value] = line.trim().cut_text("  ").0.words().list() else continue
-      if value == "HH:MM" { continue }
+      if value == "HH:MM" or value == "--help" { continue }
 
       refused = run_command("{option} 999999").stderr
       (before, some(after)) = refused.cut_text(" to ") else panic("the refusal gives no range")
