@@ -63,6 +63,11 @@ A night's only load can't be made up. Nor is one if that would stop the steady p
 
     Last:    0.860 t, under the minimum of 5.000 t.
 
+## Limits
+- Only eleven speeds are tried, so another truck, a bigger hopper or a faster plant can give a colder or slower night. `--hire` compares fleets.
+- The speed is the whole road's, so a few cold patches, even beyond tonight's part, can slow it a lot. A refused opening means that no road is ready at that speed, and a shorter `--length` may be.
+- Patches that are `rolled too late` may need a faster paver, through more trucks or fewer `--early` minutes.
+
 ## What's proved
 These hold for every job that the program finishes planning. That it finishes, and doesn't panic, is only tested. A pace is the time that the paver takes to lay a kilogram.
 
