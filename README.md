@@ -93,7 +93,7 @@ These hold for every job that the program finishes planning. That it finishes, a
 **Of the opening and the hiring**
 - A night is ready just `--clear` minutes after its last pass has ended and its last kilogram is laid and cool, to within 2 microseconds. By then, the end of every earlier load is cool too.
 - With `--open`, the steady night is ready by then. The road is only cut if the whole of it would be late. A fleet gets no part only if none would be ready.
-- No longer multiple of 5 m would be ready at that pace, with the loads that it would get, unless it sends a load under the minimum and tonight's part doesn't. A cut road sends such a load only if every part that's ready in time would.
+- No longer multiple of 5 m would be ready at that pace, with the loads that it would get, unless it sends a load under the minimum and tonight's part doesn't. A cut road sends such a load only if every part that's ready in time with that fleet would.
 - The part has the whole road's supply, pace and rollers. All that's proved of both nights holds of it, so its loads add up to just what it needs.
 - Every hired truck carries a load. The fleet is yours, followed by the first trucks on offer.
 - Just the choices that aren't left out are listed, fewest trucks first. The one that's taken is among them, and none beats it.

@@ -27,6 +27,17 @@ largest='--length 20000 --width 16 --thickness 300 --density 3000'
 [ "$(tail -n 2 sheet | awk '{ print $3 }' | xargs)" = '19.000 9.000' ]
 grep -q '^Last:    9.000 t, with 1.000 t from the load before.$' summary
 
+# A fleet that just holds it all, so that not even the longest haul limits the speed.
+fleet="100$(printf ',100%.0s' $(seq 2879))"
+"$PROGRAM" $largest --trucks "$fleet" --haul 360 --plant 2000 --sheet > sheet 2> summary
+[ "$(tail -n 1 sheet | awk '{ print $1, $2 }')" = '2880 2880' ]
+grep -q '^Supply:  on average, enough for 2.31 m/min.$' summary
+
+# Each of the 1,599 parts that are ready in time is one load, and under the minimum.
+"$PROGRAM" --length 20000 --width 0.5 --thickness 10 --density 1000 --trucks 100 --min-load 50 \
+  --open 05:00 --sheet > sheet 2> summary
+grep -q '^Tonight: 7,995 m of 20,000 m' summary
+
 # A long list of rollers, of which only the first two do any good.
 "$PROGRAM" --length 20000 --cooling 6 --rollers 4.5,4 --out two.svg 2> summary
 "$PROGRAM" --length 20000 --cooling 6 --rollers "4.5$(printf ',4%.0s' $(seq 2000))" \
