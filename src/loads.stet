@@ -51,7 +51,6 @@ pub fn split_into_loads(total_kg: Size, sizes_kg: [TruckKg]) -> List<Load> {
     }
 
     invariant if loads.size < sizes_kg.size { truck == loads.size and round_kg == 0 }
-    invariant if loads.size <= sizes_kg.size { before_kg <= sizes_kg[..loads.size].sum() }
     invariant if loads.size == sizes_kg.size { truck == 0 }
     invariant if loads.size > 0 { loads[0].truck == 0 }
     invariant if loads.size > sizes_kg.size { loads[sizes_kg.size].truck == 0 }

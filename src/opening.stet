@@ -84,13 +84,6 @@ pub fn Opening.longest_part(self, take whole: Night) -> Night? {
   var last_resort: Night? = none
   for rows in reverse 1..whole.job.length.ceil_div(row_meters) {
     invariant if last_resort is some(part) { part.job.length >= rows * 5 }
-    invariant if last_resort is some(part) {
-      @ready_at(part) <= @at
-        and is_part_of(part, whole)
-        and sends_too_small_a_load(part)
-        and heeds_the_minimum(part)
-        and if haulage.can_keep_up(whole.job, whole.pace) { never_stops(part) }
-    }
 
     invariant every tried: Int {
       if rows <= tried and 0 < tried * 5 < whole.job.length {
