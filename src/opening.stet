@@ -148,7 +148,7 @@ fn Opening.can_cool_in_time(self, job: Job, pace: Pace) -> Bool {
   mat.cooled_at(job, haulage.schedule(job, pace, haulage.last_load_at(job, pace))) <= due_at
 }
 
-// Thousands of parts in a row may do so, so this doesn't plan their rollers either.
+// Thousands of parts in a row may have a small load, so this doesn't plan their rollers either.
 fn would_send_too_small_a_load(job: Job, pace: Pace) -> Bool {
   claim if Night.steady(job, pace) returns night { result == sends_too_small_a_load(night) }
 
