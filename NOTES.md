@@ -4,24 +4,20 @@
 With `--open` or `--hire`, the road and the trucks in these rules are tonight's part and fleet, unless a rule says the whole road. The supply is always the whole road's.
 
 1. Every kilogram dispatched is on a truck, in the hopper or on the road.
-2. The loads add up to just what the road needs, and no truck carries more than its size.
-3. The chosen speed never outruns the average supply.
+2. The loads add up to just what tonight's road needs, and no truck carries more than its size.
+3. The chosen speed never outruns the average supply, and an opening never hurries the paver.
 4. At the chosen speed, the paver never stops for want of asphalt.
-5. No truck is in two places at once, and the hopper never overflows.
-6. Roller lanes overlap and leave no gap, and a roller never drives through the machine ahead.
-7. Any patch that cools before the working rollers have given it its required passes is marked, and stays marked. No other patch is.
-8. For given trucks on the whole road, adding a roller to the end of the list never leaves more patches cold on the steady night.
-9. A working roller never stands idle, except to reverse, while its next patch is free to roll.
-10. Every cold patch is counted under exactly one cause, the right one, so the causes add up to the night's cold patches.
+5. If no truck would go twice on the whole road, the round trip never holds the paver back.
+6. No truck is in two places at once, and the hopper never overflows.
+7. Roller lanes overlap and leave no gap, and a roller never drives through the machine ahead.
+8. A working roller never stands idle, except to reverse, while its next patch is free to roll.
+9. For given trucks on the whole road, adding a roller to the end of the list never leaves more patches cold on the steady night.
+10. Any patch that cools before the working rollers have given it its required passes is marked, stays marked, and is counted under exactly one cause, the right one. No other patch is.
 11. A refused `--hurry` is never above the speed that the refusal names.
-12. With `--open`, the steady night is ready for traffic by then, and no longer part would be at that pace, unless it sends a load under the minimum and tonight's doesn't.
-13. The opening never hurries the paver, and no asphalt is sent for road that isn't laid tonight.
-14. Every hired truck carries a load, and no listed choice beats the one that's taken.
-15. Making up the last load changes only the last two loads, and never how many there are.
-16. No load under the minimum is sent without the summary saying so.
-17. If no truck would go twice on the whole road, the round trip never holds the paver back.
-18. A cut road sends a load under the minimum only if every part that's ready in time would.
-19. Unless it's the only load, a last load is left under the minimum only if making it up would stop the paver at the steady speed.
+12. With `--open`, the steady night is ready for traffic by then. A road that has to be cut gets the longest part that's ready at the whole road's pace and sends no load under the minimum, or the longest that's ready if all of those send one. This holds for each `--hire` choice on its own.
+13. Every hired truck carries a load, and no listed choice beats the one that's taken.
+14. A last load under the minimum is made up to just that from the load before it, unless it's the only load, or that would stop the paver at the exact steady speed, before it's rounded to be shown. This changes only the last two loads, and never how many there are.
+15. No load under the minimum is sent without the summary saying so.
 
 ## Other rules
 **Trucks**
@@ -29,46 +25,40 @@ With `--open` or `--hire`, the road and the trucks in these rules are tonight's 
 - One truck tips at a time, at up to 10 t a minute, or faster if the paver lays faster. Changing trucks takes 45 seconds. A truck stays until the rest of its load fits in the hopper.
 - The paver sets off as the first truck starts to tip. It has one speed, or stands still.
 
-**The minimum load**
-- A last load under `--min-load` is made up to just that from the load before it, unless it's the only one or rule 4 forbids it. The hurried night carries the steady one's loads, even if they stop it.
-- Each speed that's tried gets its last load made up, unless that would stop the paver at that exact speed, before it's rounded to be shown. The speeds are then compared as usual, each with its own loads, so a faster night may win with a small last load.
-- Each part that's tried for `--open` has its last load made up, unless that would stop the paver at the whole road's pace. Any ready part with no small load beats one that has one, however much shorter it is.
-- Rule 18 holds for each choice of trucks to hire on its own. A small load plays no part in picking among them, and a choice is left out if its shorter part leaves a hired truck idle.
-- `--min-load` has to suit every truck on offer, even one that isn't hired.
-
 **Speed**
 - The average supply is the whole fleet's load for each round trip of its largest truck, or the plant's output if that's less or no truck would go twice.
-- The steady speed is one that the trucks, the plant, the changing of trucks and the rollers could keep up on an endless road, even if the job is short. It allows for the `--early` minutes, and for trucks that a full hopper holds. The round trip is left out if no truck would go twice, but counts in full for even one second load.
+- The steady speed is one that the trucks, the plant, the changing of trucks and the rollers could keep up on an endless road, even if the job is short. It allows for the `--early` minutes, and for trucks that a full hopper holds. The round trip counts in full for even one second load.
 - Two of those limits are cautious, so a faster night may do no harm. The rollers have to keep up on stretches of 30 m, and even the smallest truck's full load has to last while it's tipped and the trucks change.
-- If patches go cold at that speed, slower ones are tried, down to half of it. The fastest that leaves the fewest cold is chosen, and those that remain are marked.
-- The hurried night is the same job, with the same trucks and working rollers. It may end sooner, since it spends the minutes in hand, and the hopper holds its trucks for less time. A `--hurry` that's no faster than the chosen steady speed is refused. That message alone gives the speed to three decimals, rounded down and without trailing zeros.
+- If patches go cold at that speed, slower ones are tried, down to half of it. The fastest that leaves the fewest cold is chosen. Rule 14 gives each speed its own loads, so a faster night may win with a small last load.
+- The hurried night carries the steady one's loads, even if they stop it. It may end sooner, since it spends the minutes in hand, and the hopper holds its trucks for less time.
+- A `--hurry` that's no faster than the chosen steady speed is refused. That message alone gives the speed to three decimals, rounded down and without trailing zeros.
 - A pace is a whole number of microseconds a kilogram, so the hurried night can be a little faster than `--hurry`, by about 2% on the heaviest mat. Its true speed is shown.
 - Speeds are shown rounded down, clock times cut to the minute, and stops rounded up to one. The time at which a night is ready for traffic is rounded up.
 
 **Cooling**
 - Cooling is a straight line: the mat loses the same degrees each minute, and a load loses a tenth of that until it's laid. A real mat cools fastest at first, so enter the average rate down to the lowest rolling temperature.
+- A patch is 5 m of one roller lane. It goes cold when its oldest asphalt does. Only passes in its own lane count, so an overlap is a margin and not an extra pass.
+- The summary leaves out a cause that has no cold patches.
 
 **Rolling**
 - The choices of rollers are the whole list, and each shorter one made by dropping rollers from its end, down to the first alone. Each gets its own steady speed. The one that leaves the fewest patches cold is taken, then the faster, then the longer list.
-- The summary, the sheet and the picture are just what the chosen list gives. No roller changes its place or its number.
-- A patch is 5 m of one roller lane. It goes cold when its oldest asphalt does. Only passes in its own lane count, so an overlap is a margin and not an extra pass.
-- The rollers share the passes by speed, follow in the order given, and stay a patch's length behind the machine ahead. One that isn't needed stays parked, and isn't drawn.
+- The rollers share the passes by speed, follow in the order given, and are numbered by their places in the list. One that isn't needed stays parked, and isn't drawn.
 - A roller starts a stretch as soon as it has finished its last one, and the machine ahead is done with the next patch and the 5 m beyond. It takes all that's free at that moment, up to 50 m. A roller is done with a patch when it ends that stretch.
-- A roller makes an odd number of passes on each stretch, and takes 6 seconds to reverse before each pass. Cold patches are still rolled.
-- All cold patches get the same blue mark, whose legend gives no cause. Only the summary does, and it leaves out a cause that has no patches.
+- A roller makes an odd number of passes on each stretch, warm or cold, and takes 6 seconds to reverse before each pass.
 
 **Opening**
 - `--open` takes no seconds. An opening that's 24 hours on is written like any such time, as `21:00+1d`. Any fraction of a second in `--start` is ignored.
 - The last kilogram starts to cool on the road when the paver finishes. If it's already too cold to roll, it counts as cool from then. The trucks don't have to be home for the road to open.
-- The supply, the speed, its reason and the rollers are the whole road's, even if the part alone would get others. So cutting the road may leave a few patches cold at its new end.
+- The reason for the speed is the whole road's, like the speed and the rollers, even if the part alone would get others. So cutting the road may leave a few patches cold at its new end.
 - The part keeps the whole road's microseconds a kilogram. Its weight is rounded up on its own, so the m/min that's shown, and that `--hurry` has to beat, can differ a little from the whole road's.
-- The picture draws the part as a road of its own. Its strips are labeled "Tonight's part" if the road is cut, and otherwise "The whole road".
 
 **Hiring**
 - Hired trucks join the end of the fleet, and are numbered on from it. Only they have to carry a load, so hiring none is never left out for an idle truck.
-- `--hurry` plays no part in the choice. It's judged against the night that's taken, and not at all if no road can be ready.
+- Neither a small load nor `--hurry` sways the pick among the choices. `--hurry` is judged against the night that's taken, and not at all if no road can be ready.
 
 **Picture and options**
 - The view follows the paver. Distance along the mat is to scale, but its width, the machines and the haul road aren't. Only four trucks of a queue are shown, and any more share the last place. Trucks don't give way, so one that's turning may cross over another.
-- The film lingers for 8 seconds at the end, and at least until the rollers have parked. A mark stays until the night replays. A viewer that can't animate shows the end of the night.
+- Tonight's part is drawn as a road of its own. The strips are labeled "Tonight's part" if the road is cut, and otherwise "The whole road".
+- All cold patches get the same blue mark, whatever their cause. A mark stays until the night replays.
+- The film lingers for 8 seconds at the end, and at least until the rollers have parked. A viewer that can't animate shows the end of the night.
 - Each number has a generous range, which `--help` gives. A job may outlast the night. After its first 24 hours, a time also counts the midnights since the start, so `03:10+2d` is on the day after tomorrow.
