@@ -1019,3 +1019,178 @@ test "the help gives each number the range that its refusal names" with scenario
     }
   })
 }
+
+test "every line of the summary is in its place" with scenarios {
+  with_tool(() => {
+    job = "--length 1800 --width 3.65 --thickness 40 --trucks 20,20,20,18 --haul 25"
+    expect summary_of(
+      "{job} --start 20:30 --open 04:30 --hire 20,20,20,20 --min-load 5 --cooling 4.5"
+    ) == """
+      Road:    1,800 m by 3.65 m, 40 mm thick, takes 630.720 t in 33 loads.
+      Tonight: 1,800 m of 1,800 m, to open at 04:30.
+      Hire:    2 of the 4 on offer.
+               With 0: 1,225 m at 3.05 m/min, 0 of 735 cold.
+               With 1: 1,595 m at 3.97 m/min, 0 of 957 cold.
+               With 2: 1,800 m at 4.89 m/min, 0 of 1,080 cold.
+               With 3: 1,800 m at 5.82 m/min, 0 of 1,080 cold.
+               With 4: 1,800 m at 6.74 m/min, 0 of 1,080 cold.
+      Last:    5.000 t, with 4.280 t from the load before.
+      Supply:  on average, enough for 5.93 m/min.
+      Rolling: 3 lanes; on each stretch, roller 1 makes 7 passes, roller 2 makes 5 passes.
+      Steady:  4.89 m/min, limited by the trucks' round trip.
+               No stops. No cold patches. Laid by 03:14.
+               Ready for traffic by 03:57.
+      Hurried: 9.79 m/min, for comparison.
+               5 stops, for 120 min. 126 of 1,080 patches left cold. Laid by 02:09.
+               Why cold: 30 too near the paver to roll, 96 rolled too late.
+               Ready for traffic by 02:53.
+
+      """
+  })
+}
+
+test "the sheet shows a last load that's left too small" with scenarios {
+  with_tool(() => {
+    job = "--length 23 --trucks 10,10,10,10,10,10,10,10,10,10"
+    run = run_command("{job} --haul 5 --passes 1 --min-load 5 --sheet")
+    expect run.stdout == """
+      Load  Truck  Tonnes  Fills  Leaves  Arrives   Tips  Empty   Back
+         1      1  10.000  21:00   21:02    21:07  21:14  21:15  21:20
+         2      2   0.212  21:02   21:02    21:07  21:16  21:16  21:21
+
+      """
+    expect run.stderr == """
+      Road:    23 m by 3.7 m, 50 mm thick, takes 10.212 t in 2 loads.
+      Last:    0.212 t, under the minimum of 5.000 t.
+      Supply:  on average, enough for 11.26 m/min.
+      Rolling: 3 lanes; on each stretch, roller 1 makes 3 passes, roller 2 makes 1 pass.
+      Steady:  11.26 m/min, limited by the plant's output.
+               No stops. No cold patches. Laid by 21:16.
+      Hurried: 22.52 m/min, for comparison.
+               1 stop, for 1 min. No cold patches. Laid by 21:16.
+
+      """
+  })
+}
+
+test "no choice is listed after the one whose fleet holds the road" with scenarios {
+  with_tool(() => {
+    run = run_command("--length 80 --trucks 20 --haul 30 --hire 20,20 --sheet")
+    expect run.stdout == """
+      Load  Truck  Tonnes  Fills  Leaves  Arrives   Tips  Empty   Back
+         1      1  20.000  21:00   21:04    21:34  21:41  21:44  22:14
+         2      2  15.520  21:05   21:08    21:38  21:45  21:48  22:18
+
+      """
+    expect run.stderr == """
+      Road:    80 m by 3.7 m, 50 mm thick, takes 35.520 t in 2 loads.
+      Hire:    1 of the 2 on offer.
+               With 0: 80 m at 0.251 m/min, 48 of 48 cold.
+               With 1: 80 m at 8.57 m/min, 0 of 48 cold.
+      Supply:  on average, enough for 11.26 m/min.
+      Rolling: 3 lanes; on each stretch, roller 1 makes 7 passes, roller 2 makes 5 passes.
+      Steady:  8.57 m/min, limited by the rollers.
+               No stops. No cold patches. Laid by 21:51.
+      Hurried: 17.14 m/min, for comparison.
+               1 stop, for 1 min. No cold patches. Laid by 21:46.
+
+      """
+  })
+}
+
+test "a choice is listed by its own number when hiring none is left out" with scenarios {
+  with_tool(() => {
+    expect summary_of("--trucks 1 --hopper 1 --open 23:30 --hire 1") == """
+      Road:    5 m by 3.7 m, 50 mm thick, takes 2.220 t in 3 loads.
+      Tonight: 5 m of 800 m, to open at 23:30.
+      Hire:    1 of the 1 on offer.
+               With 1: 5 m at 0.093 m/min, 3 of 3 cold.
+      Supply:  on average, enough for 0.109 m/min.
+      Rolling: 3 lanes; on each stretch, roller 1 makes 7 passes, roller 2 makes 5 passes.
+      Steady:  0.093 m/min, limited by the trucks' round trip.
+               No stops. 3 of 3 patches left cold. Laid by 22:21.
+               Why cold: 3 too near the paver to roll.
+               Ready for traffic by 23:08.
+      Hurried: 0.187 m/min, for comparison.
+               1 stop, for 17 min. 3 of 3 patches left cold. Laid by 22:11.
+               Why cold: 3 too near the paver to roll.
+               Ready for traffic by 23:00.
+
+      """
+  })
+}
+
+test "a road that takes all day is ready at the same time tomorrow" with scenarios {
+  with_tool(() => {
+    expect summary_of("--length 20000 --open 21:00") == """
+      Road:    6,160 m by 3.7 m, 50 mm thick, takes 2,735.040 t in 142 loads.
+      Tonight: 6,160 m of 20,000 m, to open at 21:00+1d.
+      Supply:  on average, enough for 5.58 m/min.
+      Rolling: 3 lanes; on each stretch, roller 1 makes 7 passes, roller 2 makes 5 passes.
+      Steady:  4.52 m/min, limited by the trucks' round trip.
+               No stops. No cold patches. Laid by 20:12.
+               Ready for traffic by 21:00+1d.
+      Hurried: 9.05 m/min, for comparison.
+               23 stops, for 435 min. 207 of 3,696 patches left cold. Laid by 16:06.
+               Why cold: 138 too near the paver to roll, 69 rolled too late.
+               Ready for traffic by 16:54.
+
+      """
+  })
+}
+
+test "a parked roller is missing from the summary, and the rest keep their numbers" with scenarios {
+  with_tool(() => {
+    expect summary_of("--cooling 6 --rollers 4.5,0.5,4,4 --passes 1") == """
+      Road:    800 m by 3.7 m, 50 mm thick, takes 355.200 t in 19 loads.
+      Supply:  on average, enough for 5.58 m/min.
+      Rolling: 3 lanes; on each stretch, roller 1 makes 1 pass, roller 3 makes 1 pass, roller 4 makes 1 pass.
+      Steady:  4.52 m/min, limited by the trucks' round trip.
+               No stops. No cold patches. Laid by 00:28.
+      Hurried: 9.05 m/min, for comparison.
+               3 stops, for 55 min. 27 of 480 patches left cold. Laid by 23:54.
+               Why cold: 18 too near the paver to roll, 9 rolled too late.
+
+      """
+  })
+}
+
+test "the fastest --hurry stops at every load" with scenarios {
+  with_tool(() => {
+    expect summary_of("--hurry 100") == """
+      Road:    800 m by 3.7 m, 50 mm thick, takes 355.200 t in 19 loads.
+      Supply:  on average, enough for 5.58 m/min.
+      Rolling: 3 lanes; on each stretch, roller 1 makes 7 passes, roller 2 makes 5 passes.
+      Steady:  4.52 m/min, limited by the trucks' round trip.
+               No stops. No cold patches. Laid by 00:28.
+      Hurried: 100.02 m/min, for comparison.
+               18 stops, for 126 min. 80 of 480 patches left cold. Laid by 23:44.
+               Why cold: 18 too near the paver to roll, 62 rolled too late.
+
+      """
+  })
+}
+
+test "the plant, the mix and the drums can all be given" with scenarios {
+  with_tool(() => {
+    job = "--length 120 --density 2350 --plant 90 --mix-temp 160 --min-temp 90"
+    run = run_command("{job} --drum 2.1 --overlap 0.2 --hopper 12 --early 3 --sheet")
+    expect run.stdout == """
+      Load  Truck  Tonnes  Fills  Leaves  Arrives   Tips  Empty   Back
+         1      1  20.000  21:00   21:13    21:33  21:37  21:42  22:02
+         2      2  20.000  21:13   21:26    21:46  21:47  21:55  22:15
+         3      3  12.170  21:26   21:34    21:54  21:56  22:03  22:23
+
+      """
+    expect run.stderr == """
+      Road:    120 m by 3.7 m, 50 mm thick, takes 52.170 t in 3 loads.
+      Supply:  on average, enough for 3.45 m/min.
+      Rolling: 2 lanes; on each stretch, roller 1 makes 5 passes, roller 2 makes 3 passes.
+      Steady:  3.45 m/min, limited by the plant's output.
+               No stops. No cold patches. Laid by 22:11.
+      Hurried: 6.9 m/min, for comparison.
+               2 stops, for 6 min. No cold patches. Laid by 21:59.
+
+      """
+  })
+}
