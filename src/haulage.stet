@@ -1,6 +1,6 @@
 // Schedules each load's trip from the plant to the road, for a paver that keeps to a given pace.
 import ./job { Job }
-import ./loads { Load, is_made_up_from, make_up_last, split_into_loads }
+import ./loads { Load, are_loads_of, fits_its_truck, go_in_full_rounds }
 import ./units { Micros, Pace, minute, second }
 
 // The time for one truck to pull away from the paver and the next to back in.
@@ -24,9 +24,6 @@ pub type Trip {
 
   // Asphalt isn't laid before it's tipped.
   claim @tipping_at <= @laying_at < @laid_at and @emptied_at <= @laid_at
-
-// What's done about a last load that's under the job's minimum.
-pub type LastLoad = made_up | left_alone
 
 // The paver stands still, with an empty hopper.
 pub data Stop { laid_kg: Int, from: Micros, until: Micros }
@@ -69,16 +66,11 @@ pub fn paving_starts_at(job: Job) -> Micros {
 
 // The plant sends asphalt out at the pace at which the paver lays it, so that none cools for longer
 // than it has to. A load goes late if its truck isn't back, or the plant is busy.
-pub fn schedule(job: Job, pace: Pace, last_load: LastLoad = :made_up) -> List<Trip> {
-  claim is_schedule_of(result, job, pace)
-  claim carries_the_loads(result, job, last_load)
-  claim if can_keep_up(job, pace) and makes_up_nothing(job, last_load) {
+pub fn schedule(job: Job, pace: Pace, loads: [Load]) -> List<Trip> {
+  proved require are_loads_of(loads, job)
+  claim is_schedule_of(result, job, pace) and result.map(trip => trip.load) == loads
+  claim if can_keep_up(job, pace) and go_in_full_rounds(loads, job) {
     every trip in result { is_on_time(trip, job, pace) }
-  }
-
-  var loads = split_into_loads(job.total_kg(), job.trucks.sizes_kg())
-  if last_load is :made_up and job.min_load_kg() is some(min_kg) {
-    make_up_last(edit loads, min_kg)
   }
 
   var trips = List<Trip>(), trucks_back_at = List.filled(job.trucks.sizes.size, 0)
@@ -103,9 +95,7 @@ pub fn schedule(job: Job, pace: Pace, last_load: LastLoad = :made_up) -> List<Tr
     invariant every trip in trips { trip.back_at <= trucks_back_at[trip.load.truck] }
     invariant if trips.last() is some(last) { free_at == free_after(last) }
     invariant free_at.screed - free_at.hopper - changeover <= job.hopper_kg() * pace
-    invariant if can_keep_up(job, pace)
-        and makes_up_nothing(job, last_load)
-        and index < loads.size {
+    invariant if can_keep_up(job, pace) and go_in_full_rounds(loads, job) and index < loads.size {
       is_free_in_time(free_at, loads[index].before_kg, job, pace)
         and every later in loads[index..] { trucks_back_at[later.truck] <= later.before_kg * pace }
     }
@@ -117,16 +107,6 @@ pub fn schedule(job: Job, pace: Pace, last_load: LastLoad = :made_up) -> List<Tr
   }
 
   trips
-}
-
-// Making up the last load can stop a paver that full loads would keep fed. The last truck is needed
-// sooner, and the load before it may not last while the trucks change.
-pub fn last_load_at(job: Job, pace: Pace) -> LastLoad {
-  if job.min_load is none or find_stops(schedule(job, pace, :made_up)).is_empty() {
-    :made_up
-  } else {
-    :left_alone
-  }
 }
 
 // When each of the things that handle one load at a time is done with the last one.
@@ -196,21 +176,6 @@ pub spec fn is_schedule_of(trips: [Trip], job: Job, pace: Pace) -> Bool {
     and is_never_double_booked(trips)
 }
 
-pub spec fn makes_up_nothing(job: Job, last_load: LastLoad) -> Bool {
-  job.min_load is none or last_load is :left_alone
-}
-
-// They're the loads that the job would have with no minimum, with the last made up if it's to be.
-pub spec fn carries_the_loads(trips: [Trip], job: Job, last_load: LastLoad) -> Bool {
-  min_kg = if last_load is :made_up and job.min_load is some(least) { least.units * 100 } else { 0 }
-  split_into_loads(job.total_kg(), job.trucks.sizes_kg()) returns _
-    and is_made_up_from(
-      trips.map(trip => trip.load),
-      split_into_loads(job.total_kg(), job.trucks.sizes_kg()),
-      min_kg,
-    )
-}
-
 // No truck is in two places at once.
 pub spec fn is_never_double_booked(trips: [Trip]) -> Bool {
   every later in 0..trips.size {
@@ -220,10 +185,6 @@ pub spec fn is_never_double_booked(trips: [Trip]) -> Bool {
       }
     }
   }
-}
-
-pub spec fn fits_its_truck(load: Load, job: Job) -> Bool {
-  load.truck < job.trucks.sizes.size and load.kg <= job.trucks.sizes[load.truck].units * 100
 }
 
 // Nothing is done faster than the job allows.
@@ -291,6 +252,11 @@ spec fn is_free_in_time(free_at: FreeAt, before_kg: Int, job: Job, pace: Pace) -
   free_at.plant <= before_kg * pace
     and free_at.hopper + changeover <= needed_at
     and free_at.screed == needed_at
+}
+
+// The paver starts on each load just as it finishes the last.
+pub spec fn never_wait(trips: [Trip]) -> Bool {
+  every index in 1..trips.size { trips[index].laying_at == trips[index - 1].laid_at }
 }
 
 // There's one stop for each time that the paver waits between two loads.

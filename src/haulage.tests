@@ -1,4 +1,5 @@
 import ./job { Fleet }
+import ./loads { plain_loads }
 
 // It takes 48 tonnes. A full truck takes 4 minutes to load and 2 to tip.
 const small_job = Job {
@@ -17,7 +18,7 @@ fn seconds(trip: Trip) -> List<Int> {
 }
 
 test "a schedule that was worked out by hand" {
-  trips = schedule(small_job, two_tonnes_a_minute)
+  trips = schedule(small_job, two_tonnes_a_minute, plain_loads(small_job))
   expect trips.map(trip => seconds(trip)) == [
     [0, 240, 840, 1185, 1545],       // It's held until 12 of its 20 tonnes are laid.
     [600, 840, 1440, 1590, 2145],    // It's timed for the paver, and queues behind the first.

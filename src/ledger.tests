@@ -1,13 +1,13 @@
 import ./haulage
 import ./job { Fleet, Job }
-import ./samples { Sample }
+import ./samples { Sample, plain_night }
 import ./units { second }
 
 fn places(stock: Stock) -> List<Int> { [stock.on_trucks_kg, stock.in_hopper_kg, stock.on_road_kg] }
 
 test "a ledger that was worked out by hand" {
   job = Job { length: 100, width: 4, trucks: Fleet { sizes: [20, 20] }, haul: 10, early: 5 }
-  night = Night(job, 30_000)  // Its times are in haulage.tests.
+  night = plain_night(job, 30_000)  // Its times are in haulage.tests.
   expect places(stock_at(night, 239 * second)) == [0, 0, 0]
   expect places(stock_at(night, 240 * second)) == [20_000, 0, 0]
   expect places(stock_at(night, 1365 * second)) == [30_000, 4000, 6000]
@@ -38,6 +38,6 @@ test "the hopper is empty during a stop" (sample: Sample) {
 
 test "the first truck doesn't overfill the hopper before the paver sets off" {
   job = Job { early: 30 }
-  night = Night(job, 30_000)
+  night = plain_night(job, 30_000)
   expect stock_at(night, haulage.paving_starts_at(job)).in_hopper_kg == 0
 }

@@ -1,5 +1,5 @@
 // Splits the road's asphalt into truckloads.
-import ./job { TruckKg }
+import ./job { Job, TruckKg }
 
 pub type LoadKg = Int where 1 <= it <= 100_000
 
@@ -10,6 +10,45 @@ pub data Load {
 }
 
 pub fn Load.after_kg(self) -> Int { @before_kg + @kg }
+
+// The job's loads as they fall, however small the last one is.
+pub fn plain_loads(job: Job) -> List<Load> {
+  claim are_loads_of(result, job) and go_in_full_rounds(result, job)
+
+  split_into_loads(job.total_kg(), job.trucks.sizes_kg())
+}
+
+// They add up to just what the road needs, each fits its truck, and each knows the weight of those
+// before it.
+pub spec fn are_loads_of(loads: [Load], job: Job) -> Bool {
+  loads.sum(load => load.kg) == job.total_kg()
+    and every load in loads { fits_its_truck(load, job) }
+    and every index, load in loads {
+      load.before_kg
+        == if index == 0 { 0 } else { loads[index - 1].before_kg + loads[index - 1].kg }
+    }
+}
+
+pub spec fn fits_its_truck(load: Load, job: Job) -> Bool {
+  load.truck < job.trucks.sizes.size and load.kg <= job.trucks.sizes[load.truck].units * 100
+}
+
+// Each truck but the last goes full, and the whole fleet goes before it goes again.
+pub spec fn go_in_full_rounds(loads: [Load], job: Job) -> Bool {
+  every load in loads {
+    fits_its_truck(load, job) and load.before_kg < job.total_kg()
+  }
+    and every index in 0..loads.size - 1 {
+      loads[index].kg == job.trucks.sizes[loads[index].truck].units * 100
+    }
+    and every later in 0..loads.size {
+      every earlier in 0..later {
+        if loads[earlier].truck == loads[later].truck {
+          loads[earlier].before_kg + job.trucks.total_kg() <= loads[later].before_kg
+        }
+      }
+    }
+}
 
 // The trucks take turns, and each goes full, apart from the one that takes the remainder.
 pub fn split_into_loads(total_kg: Size, sizes_kg: [TruckKg]) -> List<Load> {
@@ -65,33 +104,6 @@ pub fn split_into_loads(total_kg: Size, sizes_kg: [TruckKg]) -> List<Load> {
   loads
 }
 
-// Moves asphalt from the load before the last, so that the last weighs at least `min_kg`.
-pub fn make_up_last(edit loads: List<Load>, min_kg: LoadKg) {
-  require loads.size < 2 or loads[loads.size - 2].kg >= min_kg
-  claim is_made_up_from(loads, old loads, min_kg)
-  claim loads.sum(load => load.kg) == (old loads).sum(load => load.kg)
-
-  [.., before, last] = loads else return
-  moved_kg = min_kg - last.kg
-  if moved_kg <= 0 { return }
-  loads[loads.size - 2].kg = before.kg - moved_kg
-  loads[loads.size - 1] = Load { ..last, kg: min_kg, before_kg: last.before_kg - moved_kg }
-}
-
-// The same trucks go in the same order, and only the last two loads differ. If the last was too
-// small and isn't the only one, it's now just the minimum, and the one before is that much less.
-pub spec fn is_made_up_from(loads: [Load], plain: [Load], min_kg: Int) -> Bool {
-  last = plain.size - 1
-  moved_kg = if last < 1 { 0 } else { max(min_kg - plain[last].kg, 0) }
-  loads.size == plain.size and every index, load in loads {
-    load.truck == plain[index].truck
-      and load.kg
-        == plain[index].kg
-          + if index == last { moved_kg } else if index == last - 1 { -moved_kg } else { 0 }
-      and load.before_kg == plain[index].before_kg - if index == last { moved_kg } else { 0 }
-  }
-}
-
 test "trucks take turns, and the last takes the remainder" {
   expect split_into_loads(45_000, [20_000, 18_000]) == [
     Load { truck: 0, kg: 20_000, before_kg: 0 },
@@ -101,23 +113,3 @@ test "trucks take turns, and the last takes the remainder" {
 }
 
 expect split_into_loads(40_000, [20_000]).size == 2
-
-fn made_up(total_kg: Size) -> List<Load> {
-  var loads = split_into_loads(total_kg, [20_000, 18_000])
-  make_up_last(edit loads, 5000)
-  loads
-}
-
-test "a tiny last load is made up from the one before it" {
-  expect made_up(38_096) == [
-    Load { truck: 0, kg: 20_000, before_kg: 0 },
-    Load { truck: 1, kg: 13_096, before_kg: 20_000 },
-    Load { truck: 0, kg: 5000, before_kg: 33_096 },
-  ]
-  expect made_up(24_999).map(load => load.kg) == [19_999, 5000]
-}
-
-test "a last load that's heavy enough is left alone, and so is an only one" {
-  total_kg = each(2220, 25_000, 25_001, 38_000)
-  expect made_up(total_kg) == split_into_loads(total_kg, [20_000, 18_000])
-}

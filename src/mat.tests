@@ -1,5 +1,6 @@
 import ./haulage
 import ./job { Fleet }
+import ./loads { plain_loads }
 import ./samples { Sample }
 import ./units { second }
 
@@ -14,7 +15,9 @@ const small_job = Job {
   cooling: 2,
 }
 
-fn rows_of(job: Job) -> List<Row> { lay_rows(job, 30_000, haulage.schedule(job, 30_000)) }
+fn rows_of(job: Job) -> List<Row> {
+  lay_rows(job, 30_000, haulage.schedule(job, 30_000, plain_loads(job)))
+}
 
 fn seconds(row: Row) -> List<Int> {
   [row.laying_at, row.laid_at, row.cold_at].map(at => at / second)

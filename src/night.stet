@@ -1,7 +1,8 @@
 // All that happens in one night, with the paver at one pace.
-import ./haulage { LastLoad, Stop, Trip }
+import ./haulage { Stop, Trip }
 import ./job { Job }
 import ./lanes { Lane }
+import ./last_load
 import ./mat { Row }
 import ./patches { Cause, Patch }
 import ./rolling { Pass, Shift }
@@ -11,7 +12,6 @@ import ./units { Micros, Pace }
 pub type Night {
   pub readonly job: Job,
   pub readonly pace: Pace,
-  pub readonly last_load: LastLoad,
   pub readonly trips: List<Trip>,
   pub readonly stops: List<Stop>,
   pub readonly rows: List<Row>,
@@ -20,7 +20,7 @@ pub type Night {
   pub readonly cold: List<Patch>,
 }
   claim haulage.is_schedule_of(@trips, @job, @pace)
-  claim haulage.carries_the_loads(@trips, @job, @last_load)
+  claim last_load.carry_the_loads(@trips, @job)
   claim haulage.are_the_stops(@stops, @trips)
   claim mat.cover_the_road(@rows, @job)
   claim mat.are_laid_in_turn(@rows)
@@ -35,54 +35,47 @@ pub type Night {
   claim is_marked_truly(self)
   claim patches.lists_each_once(@cold)
 
-pub fn Night.new(job: Job, pace: Pace, last_load: LastLoad = :made_up) -> Night {
-  claim result.job == job and result.pace == pace and result.last_load == last_load
-  claim if haulage.can_keep_up(job, pace) and haulage.makes_up_nothing(job, last_load) {
-    never_stops(result)
-  }
+pub fn Night.new(job: Job, pace: Pace, take trips: List<Trip>) -> Night {
+  proved require haulage.is_schedule_of(trips, job, pace), last_load.carry_the_loads(trips, job)
+  claim result.job == job and result.pace == pace and result.trips == old trips
+  claim never_stops(result) == haulage.never_wait(old trips)
 
-  trips = haulage.schedule(job, pace, last_load)
   rows = mat.lay_rows(job, pace, trips)
   roller_lanes = lanes.plan_lanes(job)
   shifts = rolling.plan_shifts(rows, lanes.share_passes(job, roller_lanes.size))
   stops = haulage.find_stops(trips)
   cold = patches.find_cold_patches(rows, roller_lanes.size, all_passes(shifts), job.passes)
-  Night { job, pace, last_load, trips, stops, rows, lanes: roller_lanes, shifts, cold }
+  Night { job, pace, trips, stops, rows, lanes: roller_lanes, shifts, cold }
 }
 
-// The night whose last load is made up, unless that would stop the paver at this pace.
-pub fn Night.steady(job: Job, pace: Pace) -> Night {
+// The night with the loads that suit this pace.
+pub fn Night.with_own_loads(job: Job, pace: Pace) -> Night {
   claim result.job == job and result.pace == pace
   claim if haulage.can_keep_up(job, pace) { never_stops(result) }
   claim heeds_the_minimum(result)
-  claim if Night(job, pace, :made_up) returns made_up {
-    if job.min_load is none or never_stops(made_up) {
-      result == made_up
-    } else {
-      result.last_load is :left_alone
-    }
-  }
 
-  Night(job, pace, haulage.last_load_at(job, pace))
+  Night(job, pace, last_load.choose_trips(job, pace))
 }
 
-// The paver starts on each load just as it finishes the last, and no stop is reported.
+// The same job and loads at another pace, whether or not they suit it.
+pub fn Night.at_pace(self, pace: Pace) -> Night {
+  claim result.job == @job and result.pace == pace
+  claim result.trips.map(trip => trip.load) == @trips.map(trip => trip.load)
+
+  Night(@job, pace, haulage.schedule(@job, pace, @trips.map(trip => trip.load)))
+}
+
+// The paver never waits for a load, and no stop is reported.
 pub spec fn never_stops(night: Night) -> Bool {
-  night.stops.is_empty() and every index in 1..night.trips.size {
-    night.trips[index].laying_at == night.trips[index - 1].laid_at
-  }
+  night.stops.is_empty() and haulage.never_wait(night.trips)
 }
 
 pub spec fn sends_too_small_a_load(night: Night) -> Bool {
-  night.job.min_load is some(least) and any trip in night.trips { trip.load.kg < least.units * 100 }
+  last_load.send_too_small_a_load(night.trips, night.job)
 }
 
-// A load is only under the minimum if it's the only one, or if making it up would stop the paver at
-// this very pace.
 pub spec fn heeds_the_minimum(night: Night) -> Bool {
-  if sends_too_small_a_load(night) and night.trips.size > 1 {
-    if Night(night.job, night.pace, :made_up) returns made_up { not never_stops(made_up) }
-  }
+  last_load.heed_the_minimum(night.trips, night.job, night.pace)
 }
 
 // A patch is marked exactly when it cools before the working rollers have given it its passes.
@@ -116,12 +109,6 @@ proof fn shifts_add_up(shifts: [Shift], rows: [Row], row: Int, lane: Int) {
 fn all_passes(shifts: [Shift]) -> List<Pass> { shifts.flat_map(shift => shift.passes) }
 
 pub fn Night.patch_count(self) -> Int { @rows.size * @lanes.size }
-
-// What the load before the last gave up to it.
-pub fn Night.moved_kg(self) -> Int {
-  [.., before, _] = @trips else return 0
-  @job.trucks.sizes_kg()[before.load.truck] - before.load.kg
-}
 
 pub fn Night.laid_at(self) -> Micros { @trips[@trips.size - 1].laid_at }
 

@@ -2,6 +2,7 @@
 import time { TimeOfDay }
 import ./haulage { Trip }
 import ./job { Job }
+import ./last_load
 import ./mat { row_meters }
 import ./night { Night, heeds_the_minimum, never_stops, sends_too_small_a_load }
 import ./rolling
@@ -98,11 +99,14 @@ pub fn Opening.longest_part(self, take whole: Night) -> Night? {
     }
 
     job = whole.job.with_first_meters(rows * row_meters)
-    if not @can_cool_in_time(job, whole.pace) { continue }
-    is_too_small = would_send_too_small_a_load(job, whole.pace)
+    trips = @trips_if_cool_in_time(job, whole.pace) else continue
+
+    // Thousands of parts in a row may have a small load, so this is asked before the rollers are
+    // planned.
+    is_too_small = last_load.is_under_the_minimum(trips, job)
     if is_too_small and last_resort is not none { continue }
 
-    night = Night.steady(job, whole.pace)
+    night = Night(job, whole.pace, trips)
     if @ready_at(night) > @at { continue }
     if not is_too_small { return night }
     last_resort = night
@@ -121,7 +125,7 @@ pub spec fn is_part_of(part: Night, whole: Night) -> Bool {
 // As a road of its own, at the whole one's pace, this much wouldn't be ready in time.
 pub spec fn is_too_long(opening: Opening, whole: Night, meters: Int) -> Bool {
   if 1 <= meters <= whole.job.length
-      and Night.steady(whole.job.with_first_meters(meters), whole.pace) returns part {
+      and Night.with_own_loads(whole.job.with_first_meters(meters), whole.pace) returns part {
     if opening.ready_at(part) returns ready_at { ready_at > opening.at }
   }
 }
@@ -129,31 +133,31 @@ pub spec fn is_too_long(opening: Opening, whole: Night, meters: Int) -> Bool {
 // It wouldn't be ready in time, or it would send a load under the minimum.
 pub spec fn is_late_or_too_small(opening: Opening, whole: Night, meters: Int) -> Bool {
   if 1 <= meters <= whole.job.length
-      and Night.steady(whole.job.with_first_meters(meters), whole.pace) returns part {
+      and Night.with_own_loads(whole.job.with_first_meters(meters), whole.pace) returns part {
     sends_too_small_a_load(part) or is_too_long(opening, whole, meters)
   }
 }
 
-// Rules out most parts without planning their rollers, and those that take too long to lay without
-// even scheduling their loads.
-fn Opening.can_cool_in_time(self, job: Job, pace: Pace) -> Bool {
-  claim if not result and Night.steady(job, pace) returns night { @ready_at(night) > @at } by {
-    if Night.steady(job, pace) returns planned {
+// A part's trips, or none if its mat wouldn't be cool in time. This rules out most parts without
+// planning their rollers, and those that take too long to lay without even scheduling their loads.
+fn Opening.trips_if_cool_in_time(self, job: Job, pace: Pace) -> List<Trip>? {
+  claim if result is some(trips) {
+    last_load.choose_trips(job, pace) returns _ and trips == last_load.choose_trips(job, pace)
+  }
+
+  claim if result is none and Night.with_own_loads(job, pace) returns night {
+    @ready_at(night) > @at
+  } by {
+    if Night.with_own_loads(job, pace) returns planned {
       laying_takes_its_time(planned.trips, job, pace, planned.trips.size - 1)
     }
   }
 
   due_at = @at - @clear * minute
-  if job.total_kg() * pace > due_at { return false }
-  mat.cooled_at(job, haulage.schedule(job, pace, haulage.last_load_at(job, pace))) <= due_at
-}
-
-// Thousands of parts in a row may have a small load, so this doesn't plan their rollers either.
-fn would_send_too_small_a_load(job: Job, pace: Pace) -> Bool {
-  claim if Night.steady(job, pace) returns night { result == sends_too_small_a_load(night) }
-
-  min_kg = job.min_load_kg() else return false
-  haulage.schedule(job, pace, haulage.last_load_at(job, pace)).any(trip => trip.load.kg < min_kg)
+  if job.total_kg() * pace > due_at { return none }
+  trips = last_load.choose_trips(job, pace)
+  if mat.cooled_at(job, trips) > due_at { return none }
+  trips
 }
 
 proof fn laying_takes_its_time(trips: [Trip], job: Job, pace: Pace, index: Int) {

@@ -1,7 +1,7 @@
 import ./job { Fleet, Speeds, Tenths }
 import ./pacing
 import ./picture/scenes { Scene }
-import ./samples { Sample }
+import ./samples { Sample, made_up_night, plain_night }
 import ./units { second }
 
 fn watch(text: Str) -> TimeOfDay { TimeOfDay.read(text) else panic("that's no time") }
@@ -16,7 +16,7 @@ test "the opening is the first such time after the start" {
 
 // Its one load leaves the plant after 4 minutes, and is laid from 31.75 minutes to 40.
 fn one_load(job: Job) -> Night {
-  Night(Job { ..job, length: 50, width: 4, density: 2000 }, 24_750)
+  plain_night(Job { ..job, length: 50, width: 4, density: 2000 }, 24_750)
 }
 
 test "a night is ready once its last kilogram has cooled, and the cones are lifted" {
@@ -60,7 +60,7 @@ test "a part can be ready in time although a shorter one isn't" {
   })
 
   opening = Opening { at: 55 * minute, clear: 0 }
-  expect opening.ready_at(Night(whole.job.with_first_meters(120), whole.pace)) > opening.at
+  expect opening.ready_at(plain_night(whole.job.with_first_meters(120), whole.pace)) > opening.at
   expect length_by(whole, opening.at) == 125
 }
 
@@ -82,9 +82,8 @@ fn check_parts(whole: Night, clear: ClearMinutes) {
   var parts = List<Night>()
   for length in 5..whole.job.length by 5 {
     job = Job { ..whole.job, length }
-    made_up = Night(job, whole.pace, :made_up)
-    may_make_up = job.min_load is none or made_up.stops.is_empty()
-    parts.push(if may_make_up { made_up } else { Night(job, whole.pace, :left_alone) })
+    made_up = made_up_night(job, whole.pace)
+    parts.push(if made_up.stops.is_empty() { made_up } else { plain_night(job, whole.pace) })
   }
 
   parts.push(whole)

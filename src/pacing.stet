@@ -119,7 +119,7 @@ fn night_with_whole_list(job: Job) -> Night {
   claim every tenths in 0..11 { is_no_worse_than_step(result, job, tenths) }
 
   sustained = sustained_pace(job)
-  var best = Night.steady(job, sustained)
+  var best = Night.with_own_loads(job, sustained)
   for tenths in 1..=10 {
     invariant best.pace <= sustained + sustained * (tenths - 1) / 10
     invariant every tried in 0..tenths { is_no_worse_than_step(best, job, tried) }
@@ -127,7 +127,7 @@ fn night_with_whole_list(job: Job) -> Night {
     if best.cold.is_empty() { break }
     slower_pace = sustained + sustained * tenths / 10
     proof slower_keeps_up_too(job, sustained, slower_pace)
-    slower = Night.steady(job, slower_pace)
+    slower = Night.with_own_loads(job, slower_pace)
     if slower.cold.size < best.cold.size { best = slower }
   }
 
@@ -138,7 +138,7 @@ fn night_with_whole_list(job: Job) -> Night {
 // more patches cold, or as many and is no faster.
 spec fn is_no_worse_than_step(night: Night, job: Job, tenths: Int) -> Bool {
   pace = sustained_pace(job) * (10 + tenths) / 10
-  if 1 <= pace <= Int.max_value() and Night.steady(job, pace) returns other {
+  if 1 <= pace <= Int.max_value() and Night.with_own_loads(job, pace) returns other {
     (night.cold.size, night.pace) <= (other.cold.size, other.pace)
   }
 }
@@ -260,5 +260,5 @@ pub fn hurried_night(steady: Night, speed: PaverSpeed?) -> Night? {
 
   pace = if speed is some(given) { steady.job.pace_at(given) } else { steady.pace / 2 }
   if pace >= steady.pace { return none }
-  Night(steady.job, pace, steady.last_load)
+  steady.at_pace(pace)
 }

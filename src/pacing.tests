@@ -1,4 +1,5 @@
 import ./job { Fleet, Hundredths, Speeds }
+import ./samples { made_up_night, plain_night }
 
 fn fleet(count: Size) -> Fleet { Fleet { sizes: List.filled(count, 20) } }
 
@@ -21,8 +22,8 @@ test "more trucks don't help once the plant or the hopper is the limit" {
 
 test "with no minutes in hand, a hundredth more speed stops the paver" {
   job = Job { length: 5000, early: 0 }
-  expect haulage.find_stops(haulage.schedule(job, sustained_pace(job))).is_empty()
-  expect not haulage.find_stops(haulage.schedule(job, sustained_pace(job) * 100 / 101)).is_empty()
+  expect plain_night(job, sustained_pace(job)).stops.is_empty()
+  expect not plain_night(job, sustained_pace(job) * 100 / 101).stops.is_empty()
 }
 
 test "one slow roller holds the paver back" {
@@ -36,7 +37,7 @@ test "one slow roller holds the paver back" {
 test "the paver slows down if that lets the rollers reach the mat while it's warm" {
   job = Job { rollers: Speeds { speeds: [3.6] }, cooling: 4 }
   steady = steady_night(job)
-  expect not Night(job, sustained_pace(job)).cold.is_empty()
+  expect not plain_night(job, sustained_pace(job)).cold.is_empty()
   expect steady.cold.is_empty() and steady.pace > sustained_pace(job)
   expect reason_for_speed(steady) == "the cooling of the mat"
 }
@@ -123,8 +124,8 @@ test "a roller keeps its number when one ahead of it has no passes" {
 fn check_speed(job: Job) {
   nights = List.filled_by(11, tenths => {
     pace = sustained_pace(job) * (10 + tenths) / 10
-    made_up = Night(job, pace, :made_up)
-    if made_up.stops.is_empty() { made_up } else { Night(job, pace, :left_alone) }
+    made_up = made_up_night(job, pace)
+    if made_up.stops.is_empty() { made_up } else { plain_night(job, pace) }
   })
 
   best = nights.min_by(night => (night.cold.size, night.pace)) else panic("there are nights")

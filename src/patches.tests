@@ -1,6 +1,5 @@
 import ./job { Job }
-import ./night { Night }
-import ./samples { Sample }
+import ./samples { Sample, plain_night }
 
 fn two_rows(cold_at: Int) -> List<Row> {
   [0, 5].map(from_m => Row { from_m, to_m: from_m + 5, laying_at: 0, laid_at: 1, cold_at })
@@ -55,7 +54,7 @@ test "a patch that goes cold just as it's laid, or just as it's freed, isn't the
 }
 
 test "a long stop leaves the mat just behind the screed cold" {
-  night = Night(Job { length: 400, haul: 40, passes: 2 }, 15_000)
+  night = plain_night(Job { length: 400, haul: 40, passes: 2 }, 15_000)
   [stop] = night.stops else panic("the fleet runs out once")
   stop_m = stop.laid_kg * 400 / night.job.total_kg()
   expect night.cold.size >= night.lanes.size

@@ -1,6 +1,7 @@
 // The few lines that tell the foreman what was planned.
 import ./haulage
 import ./hiring { Hiring }
+import ./last_load
 import ./night { Night, sends_too_small_a_load }
 import ./opening { Opening }
 import ./pacing
@@ -89,11 +90,11 @@ fn last_line(night: Night) -> Text {
     return "{line}, under the minimum of {words.tonnes(min_kg)} t."
   }
 
-  moved_kg = night.moved_kg()
-  if moved_kg == 0 {
+  added_kg = last_load.made_up_by_kg(night.trips, night.job)
+  if added_kg == 0 {
     ""
   } else {
-    "{line}, with {words.tonnes(moved_kg)} t from the load before."
+    "{line}, with {words.tonnes(added_kg)} t from the load before."
   }
 }
 

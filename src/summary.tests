@@ -1,6 +1,6 @@
 import ./job { Speed, Tenths }
 import ./picture/scenes { Scene }
-import ./samples { Sample }
+import ./samples { Sample, made_up_night }
 import ./units { Micros, Pace, minute }
 
 // The m/min on the line that has this heading.
@@ -43,7 +43,7 @@ fn is_rounded_down(shown: F64, exact: F64) -> Bool { exact * 0.999 - 0.01 < show
 
 test "each speed in the summary is the one that its line names" (sample: Sample) {
   hurried = sample.night()
-  steady = Night(hurried.job, pacing.sustained_pace(hurried.job))
+  steady = made_up_night(hurried.job, pacing.sustained_pace(hurried.job))
   text = summary(Plan.whole(steady), hurried)
   expect is_rounded_down(speed_on(text, "Supply:"), supply_in_meters_a_minute(steady.job))
   expect is_rounded_down(speed_on(text, "Steady:"), meters_a_minute(steady))
@@ -94,7 +94,7 @@ fn why_cold_lines(night: Night) -> List<Text> {
 }
 
 fn check_causes(hurried: Night) {
-  steady = Night(hurried.job, pacing.sustained_pace(hurried.job))
+  steady = made_up_night(hurried.job, pacing.sustained_pace(hurried.job))
   text = summary(Plan.whole(steady), hurried)
   lines = text.lines().map(line => Text(line))
   first = lines.find_where(line => line.starts_with("Steady:")) else panic("no such line")
@@ -108,7 +108,9 @@ test "each cold patch is counted under its own cause, on any job" (sample: Sampl
 }
 
 test "each cold patch is counted under its own cause, on an everyday job" (scene: Scene) {
-  check_causes(Night(scene.job(), pacing.sustained_pace(scene.job()) * 100 / scene.haste_percent))
+  check_causes(
+    made_up_night(scene.job(), pacing.sustained_pace(scene.job()) * 100 / scene.haste_percent)
+  )
 }
 
 // A slow model of the loads' weights, and of the lines between `Road` and `Supply`.
@@ -118,7 +120,7 @@ fn loads_and_last_lines(job: Job, pace: Pace) -> (List<Int>, List<Text>) {
   rest = weights[weights.size - 1]
   if rest >= least { return (weights, []) }
   (rest_t, least_t) = (words.tonnes(rest), words.tonnes(least))
-  if weights.size == 1 or not Night(job, pace, :made_up).stops.is_empty() {
+  if weights.size == 1 or not made_up_night(job, pace).stops.is_empty() {
     return (weights, ["Last:    {rest_t} t, under the minimum of {least_t} t."])
   }
 

@@ -3,6 +3,7 @@ import /src/job { Fleet, Hundredths, Job, Speeds, Tenths }
 import /src/night { Night }
 import /src/pacing
 import /src/plan { Plan }
+import /src/samples { made_up_night }
 import /src/units { Micros, second }
 import ./layout
 import ./page { Playback }
@@ -71,8 +72,8 @@ pub fn Scene.panels(self) -> List<Panel> { @panels_of(@job()) }
 
 // For a job that's beyond a scene's ranges.
 pub fn Scene.panels_of(self, job: Job) -> List<Panel> {
-  steady = Night(job, pacing.sustained_pace(job))
-  hurried = Night(job, steady.pace * 100 / @haste_percent)
+  steady = made_up_night(job, pacing.sustained_pace(job))
+  hurried = made_up_night(job, steady.pace * 100 / @haste_percent)
   svg = Svg.read(page.draw(Plan.whole(steady), hurried, Playback { speedup: @speedup }))
 
   // The film starts four minutes before the first truck arrives.

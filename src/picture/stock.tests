@@ -1,5 +1,6 @@
 // The stock bar, the hopper and the trucks' beds all show what the ledger says.
 import /src/job { Speeds }
+import /src/last_load { made_up_by_kg }
 import /src/ledger
 import /src/night { Night }
 import /src/units { Micros }
@@ -115,6 +116,6 @@ test "the stock is drawn truly when one truck leaves at a telling time for anoth
 
 test "a made-up last load is drawn as it's sent" {
   scene = Scene { ..eventful, length: 60, min_load: 4 }
-  expect scene.panels().all(panel => panel.night.moved_kg() == 3360)
+  expect scene.panels().all(panel => made_up_by_kg(panel.night.trips, panel.night.job) == 3360)
   check_stock(scene)
 }

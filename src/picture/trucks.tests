@@ -1,11 +1,11 @@
-import /src/haulage
 import /src/job { Fleet, Job }
+import /src/samples { plain_night }
 import /src/units { second }
 import ./scenes { Panel, Scene, blink, eventful, spread }
 import ./viewer { Area, Shape }
 
 test "a truck joins the back of the queue, moves up, tips and goes home" {
-  trips = haulage.schedule(Job { early: 20 }, 30_000)
+  trips = plain_night(Job { early: 20 }, 30_000).trips
   var motion = Motion {}
   motion.drive_out(trips[..1], trips[1])
   motion.drive_home(trips[1])
