@@ -53,6 +53,7 @@ pub data Job {
 }
   where min_temp < mix_temp, "--min-temp must be below --mix-temp",
     overlap * 2 <= drum, "--overlap can't be more than half of --drum",
+    // Making up a last load relies on this. Options, in main.stet, asks it of the trucks on offer.
     trucks.can_make_up(min_load), "--min-load can't be more than half of the smallest truck"
 
 pub Job is cli.Cli {
@@ -173,7 +174,8 @@ pub fn Fleet.total_kg(self) -> Int {
 pub fn Fleet.smallest_kg(self) -> TruckKg { @sizes_kg().min() else panic("a fleet has a truck") }
 pub fn Fleet.largest_kg(self) -> TruckKg { @sizes_kg().max() else panic("a fleet has a truck") }
 
-// Any of these trucks could make up the next one's load, and still carry the minimum itself.
+// Any of these trucks could make up the next one's load, and still carry the minimum itself. It
+// gives up almost a whole minimum if that load is tiny, so it has to hold two.
 pub fn Fleet.can_make_up(self, min_load: MinLoad?) -> Bool {
   least = min_load else return true
   @sizes.all(size => least * 2 <= size)

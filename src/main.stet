@@ -26,6 +26,8 @@ data Options {
   out: cli.File?,  // save to this file instead of printing
 }
   where clear is none or open is not none, "--clear needs --open",
+    // A Job checks only its own trucks, and would panic if one that's too small joined them later.
+    // The message is Job's, and is written again because a `where` can't take it from a constant.
     hire?.can_make_up(job.min_load) else true,
     "--min-load can't be more than half of the smallest truck"
 
