@@ -1,60 +1,20 @@
-// These tests run the real main on a simulated machine.
+// Runs the real main on a simulated machine, for the tests in command/, which has a file for each
+// feature.
 import server/scenarios { CommandResult, read_file, run_command }
 import ./job { Speed }
-import ./picture/viewer { Svg }
 
-fn with_tool(scene: fn()) { scenarios.run(main, autostart: false, scene) }
+pub fn with_tool(scene: fn()) { scenarios.run(main, autostart: false, scene) }
 
-fn refusal(message: Str) -> CommandResult {
+pub const small_job = "--length 100 --width 4 --trucks 20,18 --haul 10"
+
+pub fn refusal(message: Str) -> CommandResult {
   CommandResult { exit_code: 2, stderr: "paver: {message} (see --help)\n" }
 }
 
-const small_job = "--length 100 --width 4 --trucks 20,18 --haul 10"
+pub fn summary_of(args: Str) -> Text { run_command("{args} --sheet").stderr }
 
-test "the sheet lists each load, and the summary gives the speed" with scenarios {
-  with_tool(() => {
-    run = run_command("{small_job} --sheet")
-    expect run.stdout == """
-      Load  Truck  Tonnes  Fills  Leaves  Arrives   Tips  Empty   Back
-         1      1  20.000  21:00   21:04    21:14  21:21  21:36  21:46
-         2      2  18.000  21:24   21:28    21:38  21:38  21:58  22:08
-         3      1  10.000  21:46   21:48    21:58  21:59  22:10  22:20
-
-      """
-    expect run.stderr == """
-      Road:    100 m by 4 m, 50 mm thick, takes 48.000 t in 3 loads.
-      Supply:  on average, enough for 2.95 m/min.
-      Rolling: 3 lanes; on each stretch, roller 1 makes 7 passes, roller 2 makes 5 passes.
-      Steady:  1.7 m/min, limited by the trucks' round trip.
-               No stops. No cold patches. Laid by 22:20.
-      Hurried: 3.41 m/min, for comparison.
-               1 stop, for 7 min. No cold patches. Laid by 21:57.
-
-      """
-  })
-}
-
-test "--out saves what would be printed" with scenarios {
-  with_tool(() => {
-    expect run_command("{small_job} --out plan").stdout == ""
-    expect read_file("plan") == run_command(small_job).stdout
-    expect run_command("{small_job} --out missing/plan")
-      == CommandResult { exit_code: 1, stderr: "paver: \"missing/plan\": no such file or folder\n" }
-  })
-}
-
-test "a job that makes no sense is refused" with scenarios {
-  with_tool(() => {
-    expect run_command("--length 0") == refusal("--length must be 1 to 20000")
-    expect run_command("--width 370") == refusal("--width must be 0.5 to 16")
-    expect run_command("--min-temp 150") == refusal("--min-temp must be below --mix-temp")
-    expect run_command("--overlap 0.9") == refusal("--overlap can't be more than half of --drum")
-    expect run_command("--rollers 4,0")
-      == refusal("--rollers must be speeds from 0.5 to 20 km/h, such as 4.5,4")
-    expect run_command("--trucks 20,0")
-      == refusal("--trucks must be sizes from 1 to 100 tonnes, such as 20,20,18.5")
-  })
-}
+// The summary's lines about the two nights.
+pub fn nights_of(args: Str) -> Text { summary_of(args).lines()[3..].join("\n") }
 
 test "the hurried speed can be given, but has to be a hurry" with scenarios {
   with_tool(() => {
@@ -63,17 +23,6 @@ test "the hurried speed can be given, but has to be a hurry" with scenarios {
       == refusal("--hurry must be above the steady speed of 1.706 m/min")
   })
 }
-
-test "the picture repeats, unless it's to play once" with scenarios {
-  with_tool(() => {
-    picture = run_command(small_job).stdout
-    expect picture.starts_with("<svg ") and picture.ends_with("</svg>\n")
-    expect picture.contains("indefinite") and not picture.contains("freeze")
-    expect not run_command("{small_job} --once").stdout.contains("indefinite")
-  })
-}
-
-fn summary_of(args: Str) -> Text { run_command("{args} --sheet").stderr }
 
 test "a roller that does harm stays parked, on both nights" with scenarios {
   with_tool(() => {
@@ -145,26 +94,6 @@ test "--hurry is judged against the speed that was chosen" with scenarios {
   })
 }
 
-test "the picture gives each night's speed and outcome, and the supply" with scenarios {
-  with_tool(() => {
-    picture = run_command(small_job).stdout
-    (steady, some(hurried)) = picture.cut_text(">Hurried: 3.41 m/min<") else panic("no heading")
-    expect steady.contains(">Steady: 1.7 m/min<")
-    expect steady.contains(">No stops. No cold patches. Laid by 22:20.<")
-    expect hurried.contains(">1 stop, for 7 min. No cold patches. Laid by 21:57.<")
-    expect hurried.contains("the average supply of 2.95 m/min")
-  })
-}
-
-// It starts at 21:00. The hurried night takes 25 hours, and the steady one almost 39.
-test "a job that runs past a second midnight is laid two days later" with scenarios {
-  with_tool(() => {
-    summary = summary_of("--trucks 20")
-    expect summary.contains("477 of 480 patches left cold. Laid by 22:00+1d.")
-    expect summary.contains("480 of 480 patches left cold. Laid by 11:49+2d.")
-  })
-}
-
 test "the first roller doesn't wait for more mat while a slow paver's goes cold" with scenarios {
   with_tool(() => {
     expect summary_of("--trucks 20,20,20,20 --haul 45 --width 5")
@@ -181,18 +110,6 @@ test "the rollers aren't blamed for asphalt that they couldn't save" with scenar
       .contains("Why cold: 508 too near the paver to roll, 120 rolled too late.")
   })
 }
-
-test "the picture names the passes in its legend, and leaves the causes out" with scenarios {
-  with_tool(() => {
-    picture = run_command("--haul 90 --cooling 8 --length 100 --passes 1").stdout
-    expect picture.contains(">Went cold before 1 pass<")
-    expect picture.contains(">No stops. 60 of 60 patches left cold. Laid by 22:50.<")
-    expect not picture.contains("Why cold")
-  })
-}
-
-// The summary's lines about the two nights.
-fn nights_of(args: Str) -> Text { summary_of(args).lines()[3..].join("\n") }
 
 test "each night says why its patches went cold" with scenarios {
   with_tool(() => {
@@ -392,18 +309,6 @@ test "a hurried night that's ready late says so" with scenarios {
   })
 }
 
-test "the picture is of tonight's part, and says so across from its title" with scenarios {
-  with_tool(() => {
-    picture = run_command("--open 23:30").stdout
-    line = "Tonight: 320 m of 800 m, to open at 23:30."
-    top = Svg.read(picture).frame(none).filter(shape => shape.tag == "text" and shape.area.top < 58)
-    expect top.map(shape => (shape.text, shape.class, shape.area.left))
-      == [("Keeping the Paver Fed", "title", 20), (line, "end", 1180)]
-    expect picture.replace("<text class='end' x='1180' y='38'>{line}</text>", "")
-      == run_command("--length 320").stdout.replace("The whole road", "Tonight's part")
-  })
-}
-
 test "the fewest trucks that pave the longest part are hired" with scenarios {
   with_tool(() => {
     summary = summary_of("--length 2500 --open 05:00 --hire 20,20,20,20,20")
@@ -524,14 +429,6 @@ test "a choice with no part ready in time is left out, even that of hiring none"
     expect run_command(slow_job) == refusal("no road can be ready by 23:30")
     expect summary_of("{slow_job} --hire 1")
       .contains("Hire:    1 of the 1 on offer.\n         With 1:")
-  })
-}
-
-test "the picture shows the hired trucks as if they were the foreman's own" with scenarios {
-  with_tool(() => {
-    job = "--haul 30 --cooling 5.5"
-    expect run_command("{job} --trucks 20,20,20 --hire 20,20,20").stdout
-      == run_command("{job} --trucks 20,20,20,20").stdout
   })
 }
 
@@ -974,81 +871,6 @@ test "the night isn't slowed to make up its last load" with scenarios {
   })
 }
 
-test "the strips of a cut road are labeled as tonight's part" with scenarios {
-  with_tool(() => {
-    picture = run_command("--length 2500 --open 05:00").stdout
-    expect picture.count(">Tonight's part<") == 2 and picture.count(">1,815 m<") == 2
-    expect not picture.contains("The whole road")
-  })
-}
-
-test "a road that isn't cut keeps its label" with scenarios {
-  with_tool(() => {
-    picture = run_command(each("--length 800", "--open 01:16")).stdout
-    expect picture.count(">The whole road<") == 2 and not picture.contains("Tonight's part")
-  })
-}
-
-// An option's line in the help.
-fn help_for(option: Str) -> Text {
-  help = run_command("--help").stdout
-  help.lines().first_where(line => line.starts_with("  {option} ")) else panic("no such option")
-}
-
-test "the help gives the ranges of the lists" with scenarios {
-  with_tool(() => {
-    expect help_for(each("--trucks", "--hire")).contains("(1 to 100)")
-    expect help_for("--rollers").contains("(0.5 to 20)")
-  })
-}
-
-test "the help gives each number the range that its refusal names" with scenarios {
-  with_tool(() => {
-    for line in run_command("--help").stdout.lines() {
-      // Leave out the flags, the file and the times of day.
-      [option, value] = line.trim().cut_text("  ").0.words().list() else continue
-      if value == "HH:MM" or value == "--help" { continue }
-
-      refused = run_command("{option} 999999").stderr
-      (before, some(after)) = refused.cut_text(" to ") else panic("the refusal gives no range")
-      (low, high) = (before.cut_last(' ').1 else "", after.cut(' ').0)
-      expect line.contains("({low} to {high})")
-      for end in [low, high] {
-        expect run_command("{option} {end} --sheet").stderr != refused
-      }
-    }
-  })
-}
-
-test "every line of the summary is in its place" with scenarios {
-  with_tool(() => {
-    job = "--length 1800 --width 3.65 --thickness 40 --trucks 20,20,20,18 --haul 25"
-    expect summary_of(
-      "{job} --start 20:30 --open 04:30 --hire 20,20,20,20 --min-load 5 --cooling 4.5"
-    ) == """
-      Road:    1,800 m by 3.65 m, 40 mm thick, takes 630.720 t in 33 loads.
-      Tonight: 1,800 m of 1,800 m, to open at 04:30.
-      Hire:    2 of the 4 on offer.
-               With 0: 1,225 m at 3.05 m/min, 0 of 735 cold.
-               With 1: 1,595 m at 3.97 m/min, 0 of 957 cold.
-               With 2: 1,800 m at 4.89 m/min, 0 of 1,080 cold.
-               With 3: 1,800 m at 5.82 m/min, 0 of 1,080 cold.
-               With 4: 1,800 m at 6.74 m/min, 0 of 1,080 cold.
-      Last:    5.000 t, with 4.280 t from the load before.
-      Supply:  on average, enough for 5.93 m/min.
-      Rolling: 3 lanes; on each stretch, roller 1 makes 7 passes, roller 2 makes 5 passes.
-      Steady:  4.89 m/min, limited by the trucks' round trip.
-               No stops. No cold patches. Laid by 03:14.
-               Ready for traffic by 03:57.
-      Hurried: 9.79 m/min, for comparison.
-               5 stops, for 120 min. 126 of 1,080 patches left cold. Laid by 02:09.
-               Why cold: 30 too near the paver to roll, 96 rolled too late.
-               Ready for traffic by 02:53.
-
-      """
-  })
-}
-
 test "the sheet shows a last load that's left too small" with scenarios {
   with_tool(() => {
     job = "--length 23 --trucks 10,10,10,10,10,10,10,10,10,10"
@@ -1166,30 +988,6 @@ test "the fastest --hurry stops at every load" with scenarios {
       Hurried: 100.02 m/min, for comparison.
                18 stops, for 126 min. 80 of 480 patches left cold. Laid by 23:44.
                Why cold: 18 too near the paver to roll, 62 rolled too late.
-
-      """
-  })
-}
-
-test "the plant, the mix and the drums can all be given" with scenarios {
-  with_tool(() => {
-    job = "--length 120 --density 2350 --plant 90 --mix-temp 160 --min-temp 90"
-    run = run_command("{job} --drum 2.1 --overlap 0.2 --hopper 12 --early 3 --sheet")
-    expect run.stdout == """
-      Load  Truck  Tonnes  Fills  Leaves  Arrives   Tips  Empty   Back
-         1      1  20.000  21:00   21:13    21:33  21:37  21:42  22:02
-         2      2  20.000  21:13   21:26    21:46  21:47  21:55  22:15
-         3      3  12.170  21:26   21:34    21:54  21:56  22:03  22:23
-
-      """
-    expect run.stderr == """
-      Road:    120 m by 3.7 m, 50 mm thick, takes 52.170 t in 3 loads.
-      Supply:  on average, enough for 3.45 m/min.
-      Rolling: 2 lanes; on each stretch, roller 1 makes 5 passes, roller 2 makes 3 passes.
-      Steady:  3.45 m/min, limited by the plant's output.
-               No stops. No cold patches. Laid by 22:11.
-      Hurried: 6.9 m/min, for comparison.
-               2 stops, for 6 min. No cold patches. Laid by 21:59.
 
       """
   })
