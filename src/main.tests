@@ -1,7 +1,6 @@
 // Runs the real main on a simulated machine, for the tests in command/, which has a file for each
 // feature.
 import server/scenarios { CommandResult, read_file, run_command }
-import ./job { Speed }
 
 pub fn with_tool(scene: fn()) { scenarios.run(main, autostart: false, scene) }
 
@@ -15,207 +14,6 @@ pub fn summary_of(args: Str) -> Text { run_command("{args} --sheet").stderr }
 
 // The summary's lines about the two nights.
 pub fn nights_of(args: Str) -> Text { summary_of(args).lines()[3..].join("\n") }
-
-test "the hurried speed can be given, but has to be a hurry" with scenarios {
-  with_tool(() => {
-    expect run_command("{small_job} --hurry 7.5").stderr.contains("Hurried: 7.5 m/min")
-    expect run_command("{small_job} --hurry 1.7")
-      == refusal("--hurry must be above the steady speed of 1.706 m/min")
-  })
-}
-
-test "a roller that does harm stays parked, on both nights" with scenarios {
-  with_tool(() => {
-    run = run_command("--cooling 6 --rollers 4.5,4,4")
-    expect run.stderr.contains("No stops. No cold patches. Laid by 00:28.")
-    expect run.stderr.contains("3 stops, for 55 min. 124 of 480 patches left cold. Laid by 23:54.")
-    expect run == run_command("--cooling 6 --rollers 4.5,4")
-  })
-}
-
-test "a small job can be better off with the first roller alone" with scenarios {
-  with_tool(() => {
-    run = run_command("--length 100 --trucks 20,20 --sheet")
-    expect run.stderr.contains("on each stretch, roller 1 makes 13 passes.")
-    expect run.stdout == """
-      Load  Truck  Tonnes  Fills  Leaves  Arrives   Tips  Empty   Back
-         1      1  20.000  21:00   21:04    21:24  21:31  21:53  22:13
-         2      2  20.000  21:36   21:40    22:00  22:01  22:30  22:50
-         3      1   4.400  22:13   22:14    22:34  22:35  22:39  22:59
-
-      """
-  })
-}
-
-test "a smaller one, with no truck to wait for, goes as fast as both rollers" with scenarios {
-  with_tool(() => {
-    run = run_command("--length 80 --trucks 20,20 --sheet")
-    expect run.stderr.contains(
-      "roller 2 makes 5 passes.\nSteady:  8.57 m/min, limited by the rollers."
-    )
-    expect run.stdout == """
-      Load  Truck  Tonnes  Fills  Leaves  Arrives   Tips  Empty   Back
-         1      1  20.000  21:00   21:04    21:24  21:31  21:34  21:54
-         2      2  15.520  21:05   21:08    21:28  21:35  21:38  21:58
-
-      """
-  })
-}
-
-test "the list of rollers that leaves the fewest patches cold wins" with scenarios {
-  with_tool(() => {
-    expect summary_of("--cooling 7 --rollers 4.5,4,4,4")
-      .contains("No stops. No cold patches. Laid by 00:46.")
-
-    // Here every list leaves some.
-    expect summary_of("--cooling 8 --rollers 4.5,4,4,4")
-      .contains("No stops. 204 of 480 patches left cold. Laid by 00:46.")
-  })
-}
-
-test "a tie goes to the faster speed, and then to the longer list" with scenarios {
-  with_tool(() => {
-    expect summary_of("--cooling 5.5 --trucks 20,20,20,20,20,20,20,20 --rollers 4.5,4,4")
-      .contains("Steady:  6.44 m/min, limited by the trucks' round trip.")
-    expect summary_of("--rollers 4.5,4,4")
-      .contains("roller 1 makes 5 passes, roller 2 makes 5 passes, roller 3 makes 3 passes.")
-  })
-}
-
-// The trucks and both rollers could keep up 4.52 m/min.
-test "--hurry is judged against the speed that was chosen" with scenarios {
-  with_tool(() => {
-    expect summary_of("--cooling 9 --hurry 4")
-      .contains("Steady:  3.77 m/min, limited by the cooling of the mat.")
-    expect run_command("--cooling 9 --hurry 3.7")
-      == refusal("--hurry must be above the steady speed of 3.771 m/min")
-    expect run_command("--cooling 8 --hurry 4")
-      == refusal("--hurry must be above the steady speed of 4.114 m/min")
-  })
-}
-
-test "the first roller doesn't wait for more mat while a slow paver's goes cold" with scenarios {
-  with_tool(() => {
-    expect summary_of("--trucks 20,20,20,20 --haul 45 --width 5")
-      .contains("No stops. 1 of 640 patches left cold. Laid by 09:54.")
-  })
-}
-
-test "the rollers aren't blamed for asphalt that they couldn't save" with scenarios {
-  with_tool(() => {
-    run = run_command("--haul 90 --cooling 8 --length 100")
-    expect run.stdout.contains(">Went cold before 4 passes<")
-    expect run.stderr.count("\n         Why cold: 60 laid cold.\n") == 2
-    expect summary_of("--trucks 20,20 --haul 30 --width 5")
-      .contains("Why cold: 508 too near the paver to roll, 120 rolled too late.")
-  })
-}
-
-test "each night says why its patches went cold" with scenarios {
-  with_tool(() => {
-    expect nights_of("--trucks 20,20,20,20 --haul 45 --width 5") == """
-      Steady:  1.11 m/min, limited by the trucks' round trip.
-               No stops. 1 of 640 patches left cold. Laid by 09:54.
-               Why cold: 1 rolled too late.
-      Hurried: 2.22 m/min, for comparison.
-               5 stops, for 220 min. 36 of 640 patches left cold. Laid by 07:35.
-               Why cold: 36 too near the paver to roll.
-      """
-
-    expect nights_of("--trucks 20,20 --haul 30 --width 5") == """
-      Steady:  0.65 m/min, limited by the trucks' round trip.
-               No stops. 628 of 640 patches left cold. Laid by 18:11.
-               Why cold: 508 too near the paver to roll, 120 rolled too late.
-      Hurried: 1.3 m/min, for comparison.
-               11 stops, for 318 min. 76 of 640 patches left cold. Laid by 13:14.
-               Why cold: 76 too near the paver to roll.
-      """
-
-    expect nights_of("--cooling 8 --hurry 4.3") == """
-      Steady:  4.11 m/min, limited by the cooling of the mat.
-               No stops. 204 of 480 patches left cold. Laid by 00:46.
-               Why cold: 204 rolled too late.
-      Hurried: 4.3 m/min, for comparison.
-               No stops. 260 of 480 patches left cold. Laid by 00:37.
-               Why cold: 260 rolled too late.
-      """
-  })
-}
-
-test "asphalt that's laid cold comes first, and thousands have commas" with scenarios {
-  with_tool(() => {
-    expect nights_of("--haul 90 --cooling 8 --length 2000") == """
-      Steady:  1.22 m/min, limited by the trucks' round trip.
-               No stops. 1,200 of 1,200 patches left cold. Laid by 01:59+2d.
-               Why cold: 1,200 laid cold.
-      Hurried: 2.44 m/min, for comparison.
-               7 stops, for 623 min. 1,200 of 1,200 patches left cold. Laid by 22:42+1d.
-               Why cold: 1,200 laid cold.
-      """
-
-    expect nights_of("--haul 60 --cooling 8") == """
-      Steady:  1.77 m/min, limited by the trucks' round trip.
-               No stops. 480 of 480 patches left cold. Laid by 05:41.
-               Why cold: 93 laid cold, 387 too near the paver to roll.
-      Hurried: 3.55 m/min, for comparison.
-               3 stops, for 175 min. 480 of 480 patches left cold. Laid by 04:50.
-               Why cold: 477 too near the paver to roll, 3 rolled too late.
-      """
-  })
-}
-
-test "slower speeds are tried all the way down to half" with scenarios {
-  with_tool(() => {
-    expect nights_of("--cooling 6 --rollers 4.5") == """
-      Steady:  2.26 m/min, limited by the cooling of the mat.
-               No stops. No cold patches. Laid by 03:25.
-      Hurried: 4.52 m/min, for comparison.
-               No stops. 276 of 480 patches left cold. Laid by 00:28.
-               Why cold: 276 rolled too late.
-      """
-  })
-}
-
-test "a roller that's left behind takes 50 m at a time" with scenarios {
-  with_tool(() => {
-    expect nights_of("--hurry 12") == """
-      Steady:  4.52 m/min, limited by the trucks' round trip.
-               No stops. No cold patches. Laid by 00:28.
-      Hurried: 12 m/min, for comparison.
-               11 stops, for 74 min. 27 of 480 patches left cold. Laid by 23:51.
-               Why cold: 18 too near the paver to roll, 9 rolled too late.
-      """
-  })
-}
-
-test "a refused --hurry isn't told to beat a speed that it's already above" with scenarios {
-  with_tool(() => {
-    expect run_command("--hurry 4.525")
-      == refusal("--hurry must be above the steady speed of 4.526 m/min")
-  })
-}
-
-type ShortLength = Int where 1 <= it <= 60
-type Thickness = Int where 10 <= it <= 300
-type Haul = Int where 1 <= it <= 120
-type Trucks = Int where 1 <= it <= 8
-
-test "a refusal names the fastest --hurry that's refused" (
-  length: ShortLength,
-  thickness: Thickness,
-  haul: Haul,
-  trucks: Trucks,
-) with scenarios {
-  with_tool(() => {
-    fleet = List.filled(trucks, "20").join(",")
-    args = "--length {length} --thickness {thickness} --haul {haul} --trucks {fleet} --sheet"
-    slowest = run_command("{args} --hurry 0.001")
-    named = slowest.stderr.cut_text("speed of ").1 else panic("it wasn't refused")
-    speed = Speed.read(named.cut(' ').0) else panic("that's no speed")
-    expect run_command("{args} --hurry {speed}") == slowest
-    expect run_command("{args} --hurry {speed + 0.001}").exit_code == 0
-  })
-}
 
 test "a road that's ready in time is paved whole" with scenarios {
   with_tool(() => {
@@ -429,16 +227,6 @@ test "a choice with no part ready in time is left out, even that of hiring none"
     expect run_command(slow_job) == refusal("no road can be ready by 23:30")
     expect summary_of("{slow_job} --hire 1")
       .contains("Hire:    1 of the 1 on offer.\n         With 1:")
-  })
-}
-
-// With none hired the speed would be 1.5 m/min, and with all three, 3.39.
-test "--hurry is judged against the choice that's taken, and doesn't sway it" with scenarios {
-  with_tool(() => {
-    job = "--trucks 20,20,20 --haul 30 --cooling 5.5 --hire 20,20,20"
-    expect run_command("{job} --hurry 2")
-      == refusal("--hurry must be above the steady speed of 2.134 m/min")
-    expect summary_of("{job} --hurry 2.2").contains("Hire:    1 of the 3 on offer.")
   })
 }
 
@@ -679,74 +467,6 @@ test "a shorter part wins if a longer one's last load would be left too small" w
   })
 }
 
-test "a one-load job doesn't creep for a truck that never comes back" with scenarios {
-  with_tool(() => {
-    run = run_command("--length 40 --trucks 20 --haul 30 --sheet")
-    expect run.stdout == """
-      Load  Truck  Tonnes  Fills  Leaves  Arrives   Tips  Empty   Back
-         1      1  17.760  21:00   21:03    21:33  21:41  21:44  22:14
-
-      """
-    expect run.stderr == """
-      Road:    40 m by 3.7 m, 50 mm thick, takes 17.760 t in 1 load.
-      Supply:  on average, enough for 11.26 m/min.
-      Rolling: 3 lanes; on each stretch, roller 1 makes 7 passes, roller 2 makes 5 passes.
-      Steady:  8.57 m/min, limited by the rollers.
-               No stops. No cold patches. Laid by 21:46.
-      Hurried: 17.14 m/min, for comparison.
-               No stops. No cold patches. Laid by 21:44.
-
-      """
-  })
-}
-
-test "a road that just fills the fleet isn't limited by the round trip" with scenarios {
-  with_tool(() => {
-    run = run_command("--length 100 --width 4 --trucks 24,24 --haul 30 --sheet")
-    expect run.stdout == """
-      Load  Truck  Tonnes  Fills  Leaves  Arrives   Tips  Empty   Back
-         1      1  24.000  21:00   21:04    21:34  21:42  21:46  22:16
-         2      2  24.000  21:05   21:10    21:40  21:47  21:52  22:22
-
-      """
-    expect run.stderr == """
-      Road:    100 m by 4 m, 50 mm thick, takes 48.000 t in 2 loads.
-      Supply:  on average, enough for 10.41 m/min.
-      Rolling: 3 lanes; on each stretch, roller 1 makes 7 passes, roller 2 makes 5 passes.
-      Steady:  8.57 m/min, limited by the rollers.
-               No stops. No cold patches. Laid by 21:54.
-      Hurried: 17.14 m/min, for comparison.
-               1 stop, for 1 min. No cold patches. Laid by 21:48.
-
-      """
-  })
-}
-
-test "a meter more sends a truck twice, so the round trip limits it" with scenarios {
-  with_tool(() => {
-    run = run_command("--length 101 --width 4 --trucks 24,24 --haul 30 --sheet")
-    expect run.stdout == """
-      Load  Truck  Tonnes  Fills  Leaves  Arrives   Tips  Empty   Back
-         1      1  24.000  21:00   21:04    21:34  21:42  22:18  22:48
-         2      2  24.000  21:54   21:59    22:29  22:29  23:13  23:43
-         3      1   0.480  22:48   22:48    23:18  23:19  23:19  23:49
-
-      """
-    expect run.stderr == """
-      Road:    101 m by 4 m, 50 mm thick, takes 48.480 t in 3 loads.
-      Supply:  on average, enough for 1.47 m/min.
-      Rolling: 3 lanes; on each stretch, roller 1 makes 13 passes.
-      Steady:  0.918 m/min, limited by the trucks' round trip.
-               No stops. 11 of 63 patches left cold. Laid by 23:32.
-               Why cold: 11 rolled too late.
-      Hurried: 1.83 m/min, for comparison.
-               1 stop, for 25 min. 3 of 63 patches left cold. Laid by 23:02.
-               Why cold: 3 too near the paver to roll.
-
-      """
-  })
-}
-
 test "a choice of trucks to hire goes by whether its own fleet goes twice" with scenarios {
   with_tool(() => {
     summary = summary_of("--length 100 --width 4 --trucks 24 --haul 30 --hire 24")
@@ -956,38 +676,6 @@ test "a road that takes all day is ready at the same time tomorrow" with scenari
                23 stops, for 435 min. 207 of 3,696 patches left cold. Laid by 16:06.
                Why cold: 138 too near the paver to roll, 69 rolled too late.
                Ready for traffic by 16:54.
-
-      """
-  })
-}
-
-test "a parked roller is missing from the summary, and the rest keep their numbers" with scenarios {
-  with_tool(() => {
-    expect summary_of("--cooling 6 --rollers 4.5,0.5,4,4 --passes 1") == """
-      Road:    800 m by 3.7 m, 50 mm thick, takes 355.200 t in 19 loads.
-      Supply:  on average, enough for 5.58 m/min.
-      Rolling: 3 lanes; on each stretch, roller 1 makes 1 pass, roller 3 makes 1 pass, roller 4 makes 1 pass.
-      Steady:  4.52 m/min, limited by the trucks' round trip.
-               No stops. No cold patches. Laid by 00:28.
-      Hurried: 9.05 m/min, for comparison.
-               3 stops, for 55 min. 27 of 480 patches left cold. Laid by 23:54.
-               Why cold: 18 too near the paver to roll, 9 rolled too late.
-
-      """
-  })
-}
-
-test "the fastest --hurry stops at every load" with scenarios {
-  with_tool(() => {
-    expect summary_of("--hurry 100") == """
-      Road:    800 m by 3.7 m, 50 mm thick, takes 355.200 t in 19 loads.
-      Supply:  on average, enough for 5.58 m/min.
-      Rolling: 3 lanes; on each stretch, roller 1 makes 7 passes, roller 2 makes 5 passes.
-      Steady:  4.52 m/min, limited by the trucks' round trip.
-               No stops. No cold patches. Laid by 00:28.
-      Hurried: 100.02 m/min, for comparison.
-               18 stops, for 126 min. 80 of 480 patches left cold. Laid by 23:44.
-               Why cold: 18 too near the paver to roll, 62 rolled too late.
 
       """
   })
