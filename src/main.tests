@@ -1,6 +1,6 @@
 // Runs the real main on a simulated machine, for the tests in command/, which has a file for each
 // feature.
-import server/scenarios { CommandResult, read_file, run_command }
+import server/scenarios { CommandResult, run_command }
 
 pub fn with_tool(scene: fn()) { scenarios.run(main, autostart: false, scene) }
 
@@ -14,228 +14,6 @@ pub fn summary_of(args: Str) -> Text { run_command("{args} --sheet").stderr }
 
 // The summary's lines about the two nights.
 pub fn nights_of(args: Str) -> Text { summary_of(args).lines()[3..].join("\n") }
-
-test "a road that's ready in time is paved whole" with scenarios {
-  with_tool(() => {
-    expect summary_of("--open 01:16") == """
-      Road:    800 m by 3.7 m, 50 mm thick, takes 355.200 t in 19 loads.
-      Tonight: 800 m of 800 m, to open at 01:16.
-      Supply:  on average, enough for 5.58 m/min.
-      Rolling: 3 lanes; on each stretch, roller 1 makes 7 passes, roller 2 makes 5 passes.
-      Steady:  4.52 m/min, limited by the trucks' round trip.
-               No stops. No cold patches. Laid by 00:28.
-               Ready for traffic by 01:16.
-      Hurried: 9.05 m/min, for comparison.
-               3 stops, for 55 min. 27 of 480 patches left cold. Laid by 23:54.
-               Why cold: 12 too near the paver to roll, 15 rolled too late.
-               Ready for traffic by 00:42.
-
-      """
-  })
-}
-
-test "a road that's too long is cut, on both nights" with scenarios {
-  with_tool(() => {
-    expect summary_of("--length 2500 --open 05:00") == """
-      Road:    1,815 m by 3.7 m, 50 mm thick, takes 805.860 t in 42 loads.
-      Tonight: 1,815 m of 2,500 m, to open at 05:00.
-      Supply:  on average, enough for 5.58 m/min.
-      Rolling: 3 lanes; on each stretch, roller 1 makes 7 passes, roller 2 makes 5 passes.
-      Steady:  4.52 m/min, limited by the trucks' round trip.
-               No stops. No cold patches. Laid by 04:12.
-               Ready for traffic by 05:00.
-      Hurried: 9.05 m/min, for comparison.
-               6 stops, for 114 min. 54 of 1,089 patches left cold. Laid by 02:45.
-               Why cold: 36 too near the paver to roll, 18 rolled too late.
-               Ready for traffic by 03:33.
-
-      """
-  })
-}
-
-test "the sheet has just the loads for tonight's part" with scenarios {
-  with_tool(() => {
-    expect run_command("--length 2500 --open 05:00 --sheet").stdout
-      == run_command("--length 1815 --sheet").stdout
-  })
-}
-
-test "an opening that makes no sense is refused" with scenarios {
-  with_tool(() => {
-    expect run_command("--clear 30") == refusal("--clear needs --open")
-    expect run_command("--open 05:00 --clear {each(-1, 241)}")
-      == refusal("--clear must be 0 to 240")
-    expect run_command("--open {each("05:00:00", "05:00:30", "05:00.5", "24:00", "5")}")
-      == refusal("--open must be a time of day with no seconds, such as 05:00")
-  })
-}
-
-test "nothing is written if no road can be ready" with scenarios {
-  with_tool(() => {
-    expect run_command("--open 22:19 --out plan {each("", "--sheet", "--hurry 1")}")
-      == refusal("no road can be ready by 22:19")
-    expect read_file("plan") is none
-  })
-}
-
-test "an opening at the starting time is 24 hours on" with scenarios {
-  with_tool(() => {
-    summary = summary_of("--length 20000 --open 21:00")
-    expect summary.contains("Tonight: 6,160 m of 20,000 m, to open at 21:00+1d.")
-    expect summary.contains("Ready for traffic by 21:00+1d.\nHurried:")
-  })
-}
-
-// The part's weight is rounded up by more, so on its own it would be allowed a faster pace.
-test "the reason for the speed is the whole road's" with scenarios {
-  with_tool(() => {
-    mat = "--width 2.55 --thickness 25 --density 2345"
-    run = run_command("{mat} --rollers 1 --cooling 1 --open 22:50 --clear 0")
-    expect run.stderr.contains("Tonight: 20 m of 800 m")
-    expect run.stderr.contains("Steady:  1.75 m/min, limited by the rollers.")
-    expect run.stdout.contains("The steady one is limited by the rollers.")
-  })
-}
-
-test "a hurried night that's ready late says so" with scenarios {
-  with_tool(() => {
-    fleet = List.filled(14, "20").join(",")
-    summary =
-      summary_of("--trucks {fleet} --rollers 3,3,3 --cooling 20 --early 0 --hurry 9 --open 23:17")
-    expect summary.contains("Ready for traffic by 23:17.\nHurried:")
-    expect summary.ends_with("Ready for traffic by 23:18.\n")
-  })
-}
-
-test "the fewest trucks that pave the longest part are hired" with scenarios {
-  with_tool(() => {
-    summary = summary_of("--length 2500 --open 05:00 --hire 20,20,20,20,20")
-    expect summary == """
-      Road:    2,500 m by 3.7 m, 50 mm thick, takes 1,110.000 t in 57 loads.
-      Tonight: 2,500 m of 2,500 m, to open at 05:00.
-      Hire:    2 of the 5 on offer.
-               With 0: 1,815 m at 4.52 m/min, 0 of 1,089 cold.
-               With 1: 2,165 m at 5.39 m/min, 0 of 1,299 cold.
-               With 2: 2,500 m at 6.26 m/min, 0 of 1,500 cold.
-               With 3: 2,500 m at 7.13 m/min, 0 of 1,500 cold.
-               With 4: 2,500 m at 8 m/min, 0 of 1,500 cold.
-               With 5: 2,500 m at 8.57 m/min, 0 of 1,500 cold.
-      Supply:  on average, enough for 7.51 m/min.
-      Rolling: 3 lanes; on each stretch, roller 1 makes 7 passes, roller 2 makes 5 passes.
-      Steady:  6.26 m/min, limited by the trucks' round trip.
-               No stops. No cold patches. Laid by 04:10.
-               Ready for traffic by 04:58.
-      Hurried: 12.53 m/min, for comparison.
-               49 stops, for 132 min. 78 of 1,500 patches left cold. Laid by 03:02.
-               Why cold: 6 too near the paver to roll, 72 rolled too late.
-               Ready for traffic by 03:51.
-
-      """
-  })
-}
-
-test "a stray cold patch hires no truck" with scenarios {
-  with_tool(() => {
-    summary = summary_of("--trucks 20,20,20 --haul 30 --cooling 5.5 --hire 20,20,20")
-    expect summary == """
-      Road:    800 m by 3.7 m, 50 mm thick, takes 355.200 t in 18 loads.
-      Hire:    1 of the 3 on offer.
-               With 0: 800 m at 1.5 m/min, 353 of 480 cold.
-               With 1: 800 m at 2.13 m/min, 4 of 480 cold.
-               With 2: 800 m at 2.3 m/min, 0 of 480 cold.
-               With 3: 800 m at 3.39 m/min, 0 of 480 cold.
-      Supply:  on average, enough for 2.69 m/min.
-      Rolling: 3 lanes; on each stretch, roller 1 makes 13 passes.
-      Steady:  2.13 m/min, limited by the trucks' round trip.
-               No stops. 4 of 480 patches left cold. Laid by 03:56.
-               Why cold: 4 rolled too late.
-      Hurried: 4.26 m/min, for comparison.
-               4 stops, for 116 min. 120 of 480 patches left cold. Laid by 02:44.
-               Why cold: 24 too near the paver to roll, 96 rolled too late.
-
-      """
-  })
-}
-
-test "a lower share of cold patches beats a longer part" with scenarios {
-  with_tool(() => {
-    summary = summary_of(
-      "--length 1500 --width 5 --haul 30 --cooling 8 --rollers 4.5 --open 03:00 --hire 20,20,20,20"
-    )
-    expect summary == """
-      Road:    825 m by 5 m, 50 mm thick, takes 495.000 t in 26 loads.
-      Tonight: 825 m of 1,500 m, to open at 03:00.
-      Hire:    3 of the 4 on offer.
-               With 0: 680 m at 2.41 m/min, 543 of 544 cold.
-               With 1: 805 m at 2.88 m/min, 634 of 644 cold.
-               With 2: 930 m at 3.34 m/min, 731 of 744 cold.
-               With 3: 825 m at 2.94 m/min, 633 of 660 cold.
-               With 4: 825 m at 2.94 m/min, 633 of 660 cold.
-      Supply:  on average, enough for 4.39 m/min.
-      Rolling: 4 lanes; on each stretch, roller 1 makes 17 passes.
-      Steady:  2.94 m/min, limited by the cooling of the mat.
-               No stops. 633 of 660 patches left cold. Laid by 02:22.
-               Why cold: 633 rolled too late.
-               Ready for traffic by 03:00.
-      Hurried: 5.88 m/min, for comparison.
-               2 stops, for 37 min. 648 of 660 patches left cold. Laid by 00:38.
-               Why cold: 16 too near the paver to roll, 632 rolled too late.
-               Ready for traffic by 01:53.
-
-      """
-  })
-}
-
-test "hired trucks are numbered on from the fleet, and each carries a load" with scenarios {
-  with_tool(() => {
-    run = run_command(
-      "--length 400 --trucks 20,20 --open 22:42 --clear 5 --hire 18,18,18,18 --sheet"
-    )
-    expect run.stdout == """
-      Load  Truck  Tonnes  Fills  Leaves  Arrives   Tips  Empty   Back
-         1      1  20.000  21:00   21:04    21:24  21:31  21:41  22:01
-         2      2  20.000  21:16   21:20    21:40  21:42  21:57  22:17
-         3      3  18.000  21:32   21:35    21:55  21:58  22:12  22:32
-         4      4   1.940  21:46   21:47    22:07  22:12  22:13  22:33
-
-      """
-    expect run.stderr == """
-      Road:    135 m by 3.7 m, 50 mm thick, takes 59.940 t in 4 loads.
-      Tonight: 135 m of 400 m, to open at 22:42.
-      Hire:    2 of the 4 on offer.
-               With 0: 60 m at 1.21 m/min, 0 of 36 cold.
-               With 1: 95 m at 2 m/min, 0 of 57 cold.
-               With 2: 135 m at 2.78 m/min, 0 of 81 cold.
-      Supply:  on average, enough for 3.66 m/min.
-      Rolling: 3 lanes; on each stretch, roller 1 makes 7 passes, roller 2 makes 5 passes.
-      Steady:  2.78 m/min, limited by the trucks' round trip.
-               No stops. No cold patches. Laid by 22:20.
-               Ready for traffic by 22:42.
-      Hurried: 5.57 m/min, for comparison.
-               No stops. No cold patches. Laid by 21:55.
-               Ready for traffic by 22:18.
-
-      """
-  })
-}
-
-test "a choice with no part ready in time is left out, even that of hiring none" with scenarios {
-  with_tool(() => {
-    expect run_command("--open 22:19 --hire 20") == refusal("no road can be ready by 22:19")
-
-    slow_job = "--trucks 1 --hopper 1 --open 23:30"
-    expect run_command(slow_job) == refusal("no road can be ready by 23:30")
-    expect summary_of("{slow_job} --hire 1")
-      .contains("Hire:    1 of the 1 on offer.\n         With 1:")
-  })
-}
-
-test "an offer is written like a fleet" with scenarios {
-  with_tool(() => {
-    expect run_command("--hire 20,0")
-      == refusal("--hire must be sizes from 1 to 100 tonnes, such as 20,20,18.5")
-  })
-}
 
 test "a tiny last load is made up from the one before it" with scenarios {
   with_tool(() => {
@@ -467,36 +245,6 @@ test "a shorter part wins if a longer one's last load would be left too small" w
   })
 }
 
-test "a choice of trucks to hire goes by whether its own fleet goes twice" with scenarios {
-  with_tool(() => {
-    summary = summary_of("--length 100 --width 4 --trucks 24 --haul 30 --hire 24")
-    expect summary.contains("With 0: 100 m at 0.229 m/min, 60 of 60 cold.")
-    expect summary.contains("With 1: 100 m at 8.57 m/min, 0 of 60 cold.")
-    expect summary.contains("Supply:  on average, enough for 10.41 m/min.")
-  })
-}
-
-test "a part that takes one load keeps the whole road's supply and speed" with scenarios {
-  with_tool(() => {
-    run = run_command("--min-load 7 --open 22:22")
-    expect run.stdout.contains("the average supply of 5.58 m/min")
-    expect run.stderr == """
-      Road:    15 m by 3.7 m, 50 mm thick, takes 6.660 t in 1 load.
-      Tonight: 15 m of 800 m, to open at 22:22.
-      Last:    6.660 t, under the minimum of 7.000 t.
-      Supply:  on average, enough for 5.58 m/min.
-      Rolling: 3 lanes; on each stretch, roller 1 makes 7 passes, roller 2 makes 5 passes.
-      Steady:  4.52 m/min, limited by the trucks' round trip.
-               No stops. No cold patches. Laid by 21:35.
-               Ready for traffic by 22:22.
-      Hurried: 9.05 m/min, for comparison.
-               No stops. No cold patches. Laid by 21:33.
-               Ready for traffic by 22:21.
-
-      """
-  })
-}
-
 test "the opening adds no load that the plant won't weigh out" with scenarios {
   with_tool(() => {
     run = run_command("--length 500 --trucks 20,20 --haul 25 --min-load 7 --open 00:40 --sheet")
@@ -610,72 +358,6 @@ test "the sheet shows a last load that's left too small" with scenarios {
                No stops. No cold patches. Laid by 21:16.
       Hurried: 22.52 m/min, for comparison.
                1 stop, for 1 min. No cold patches. Laid by 21:16.
-
-      """
-  })
-}
-
-test "no choice is listed after the one whose fleet holds the road" with scenarios {
-  with_tool(() => {
-    run = run_command("--length 80 --trucks 20 --haul 30 --hire 20,20 --sheet")
-    expect run.stdout == """
-      Load  Truck  Tonnes  Fills  Leaves  Arrives   Tips  Empty   Back
-         1      1  20.000  21:00   21:04    21:34  21:41  21:44  22:14
-         2      2  15.520  21:05   21:08    21:38  21:45  21:48  22:18
-
-      """
-    expect run.stderr == """
-      Road:    80 m by 3.7 m, 50 mm thick, takes 35.520 t in 2 loads.
-      Hire:    1 of the 2 on offer.
-               With 0: 80 m at 0.251 m/min, 48 of 48 cold.
-               With 1: 80 m at 8.57 m/min, 0 of 48 cold.
-      Supply:  on average, enough for 11.26 m/min.
-      Rolling: 3 lanes; on each stretch, roller 1 makes 7 passes, roller 2 makes 5 passes.
-      Steady:  8.57 m/min, limited by the rollers.
-               No stops. No cold patches. Laid by 21:51.
-      Hurried: 17.14 m/min, for comparison.
-               1 stop, for 1 min. No cold patches. Laid by 21:46.
-
-      """
-  })
-}
-
-test "a choice is listed by its own number when hiring none is left out" with scenarios {
-  with_tool(() => {
-    expect summary_of("--trucks 1 --hopper 1 --open 23:30 --hire 1") == """
-      Road:    5 m by 3.7 m, 50 mm thick, takes 2.220 t in 3 loads.
-      Tonight: 5 m of 800 m, to open at 23:30.
-      Hire:    1 of the 1 on offer.
-               With 1: 5 m at 0.093 m/min, 3 of 3 cold.
-      Supply:  on average, enough for 0.109 m/min.
-      Rolling: 3 lanes; on each stretch, roller 1 makes 7 passes, roller 2 makes 5 passes.
-      Steady:  0.093 m/min, limited by the trucks' round trip.
-               No stops. 3 of 3 patches left cold. Laid by 22:21.
-               Why cold: 3 too near the paver to roll.
-               Ready for traffic by 23:08.
-      Hurried: 0.187 m/min, for comparison.
-               1 stop, for 17 min. 3 of 3 patches left cold. Laid by 22:11.
-               Why cold: 3 too near the paver to roll.
-               Ready for traffic by 23:00.
-
-      """
-  })
-}
-
-test "a road that takes all day is ready at the same time tomorrow" with scenarios {
-  with_tool(() => {
-    expect summary_of("--length 20000 --open 21:00") == """
-      Road:    6,160 m by 3.7 m, 50 mm thick, takes 2,735.040 t in 142 loads.
-      Tonight: 6,160 m of 20,000 m, to open at 21:00+1d.
-      Supply:  on average, enough for 5.58 m/min.
-      Rolling: 3 lanes; on each stretch, roller 1 makes 7 passes, roller 2 makes 5 passes.
-      Steady:  4.52 m/min, limited by the trucks' round trip.
-               No stops. No cold patches. Laid by 20:12.
-               Ready for traffic by 21:00+1d.
-      Hurried: 9.05 m/min, for comparison.
-               23 stops, for 435 min. 207 of 3,696 patches left cold. Laid by 16:06.
-               Why cold: 138 too near the paver to roll, 69 rolled too late.
-               Ready for traffic by 16:54.
 
       """
   })
