@@ -59,8 +59,8 @@ pub fn draw(plan: Plan, hurried: Night, playback: Playback) -> Text {
 
 // It's across the page from the title, since the line under that runs most of the way over.
 fn tonight(plan: Plan) -> Html {
-  line = summary.tonight_line(plan) else return ""
-  "<text class='end' x='1180' y='38'>{line}</text>"
+  [line] = summary.tonight_lines(plan) else return ""
+  "<text class='end' x='1180' y='38'>Tonight: {line}</text>"
 }
 
 // The film starts as the first truck nears the paver, and lingers on the finished road.
