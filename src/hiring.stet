@@ -146,7 +146,7 @@ fn Choice.beats(self, other: Choice) -> Bool {
 fn Choice.cold_percent(self) -> Int { @cold * 100 / @patches }
 
 // Whatever is hired, the road opens on time, and no truck is paid to stand idle.
-pub proof fn hiring_does_no_harm(job: Job, offer: [Tonnes], opening: Opening?) {
+pub proof fn road_opens_on_time_with_no_idle_hire(job: Job, offer: [Tonnes], opening: Opening?) {
   claim if choose(job, offer, opening) returns some((plan, hiring)) {
     plan.steady.job.trucks.sizes == job.trucks.sizes + offer[..hiring.hired]
       and all_carry_a_load(plan.steady, job.trucks.sizes.size)
@@ -155,7 +155,7 @@ pub proof fn hiring_does_no_harm(job: Job, offer: [Tonnes], opening: Opening?) {
 }
 
 // With nothing on offer and no opening, the plan is the steady night of the whole job.
-pub proof fn plain_job_is_unchanged(job: Job, offer: [Tonnes]) {
+pub proof fn no_offer_or_opening_gives_the_steady_night(job: Job, offer: [Tonnes]) {
   require offer.is_empty()
   claim if choose(job, offer, none) returns chosen and plan_with(job, offer[..0], none) returns _ {
     chosen is some((plan, _)) and plan.steady == pacing.steady_night(job)

@@ -33,10 +33,10 @@ pub fn plan_lanes(job: Job) -> List<Lane> {
   spare_cm = job.width.units - drum_cm
   if spare_cm == 0 { return [Lane { left_cm: 0, right_cm: drum_cm }] }
 
-  shifts = spare_cm.ceil_div(drum_cm - job.overlap.units)
+  steps = spare_cm.ceil_div(drum_cm - job.overlap.units)
   var lanes = List<Lane>()
-  for index in 0..shifts + 1 {
-    left_cm = spare_cm * index / shifts
+  for index in 0..steps + 1 {
+    left_cm = spare_cm * index / steps
     lanes.push(Lane { left_cm, right_cm: left_cm + drum_cm })
   }
 

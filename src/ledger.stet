@@ -101,8 +101,8 @@ pub fn stock_of_load(trip: Trip, at: Micros) -> Stock {
   claim if at >= trip.laid_at { result.on_road_kg == trip.load.kg }
 
   dispatched_kg = if at >= trip.leaves_at { trip.load.kg } else { 0 }
-  tipped_kg = moved_kg(trip.load.kg, trip.tipping_at, trip.emptied_at, at)
-  laid_kg = moved_kg(trip.load.kg, trip.laying_at, trip.laid_at, at)
+  tipped_kg = flowed_kg(trip.load.kg, trip.tipping_at, trip.emptied_at, at)
+  laid_kg = flowed_kg(trip.load.kg, trip.laying_at, trip.laid_at, at)
   proof if trip.laying_at < at < trip.emptied_at {
     earlier_flow_is_ahead(
       trip.load.kg,
@@ -122,7 +122,7 @@ pub fn stock_of_load(trip: Trip, at: Micros) -> Stock {
 }
 
 // How much of a load has moved, if it flows evenly between two times.
-fn moved_kg(kg: Int, from: Micros, until: Micros, at: Micros) -> Int {
+fn flowed_kg(kg: Int, from: Micros, until: Micros, at: Micros) -> Int {
   if at <= from { 0 } else if at >= until { kg } else { kg * (at - from) / (until - from) }
 }
 

@@ -66,7 +66,7 @@ pub fn Opening.longest_part(self, take whole: Night) -> Night? {
       if result is some(part) and not sends_too_small_a_load(part) {
         is_late_or_too_small(self, old whole, rows * 5)
       } else {
-        is_too_long(self, old whole, rows * 5)
+        is_late(self, old whole, rows * 5)
       }
     }
   }
@@ -94,7 +94,7 @@ pub fn Opening.longest_part(self, take whole: Night) -> Night? {
 
     invariant every tried: Int {
       if rows <= tried and (last_resort?.job.length else 0) < tried * 5 < whole.job.length {
-        is_too_long(self, whole, tried * 5)
+        is_late(self, whole, tried * 5)
       }
     }
 
@@ -123,7 +123,7 @@ pub spec fn is_part_of(part: Night, whole: Night) -> Bool {
 }
 
 // As a road of its own, at the whole one's pace, this much wouldn't be ready in time.
-pub spec fn is_too_long(opening: Opening, whole: Night, meters: Int) -> Bool {
+pub spec fn is_late(opening: Opening, whole: Night, meters: Int) -> Bool {
   if 1 <= meters <= whole.job.length
       and Night.with_own_loads(whole.job.with_first_meters(meters), whole.pace) returns part {
     if opening.ready_at(part) returns ready_at { ready_at > opening.at }
@@ -134,7 +134,7 @@ pub spec fn is_too_long(opening: Opening, whole: Night, meters: Int) -> Bool {
 pub spec fn is_late_or_too_small(opening: Opening, whole: Night, meters: Int) -> Bool {
   if 1 <= meters <= whole.job.length
       and Night.with_own_loads(whole.job.with_first_meters(meters), whole.pace) returns part {
-    sends_too_small_a_load(part) or is_too_long(opening, whole, meters)
+    sends_too_small_a_load(part) or is_late(opening, whole, meters)
   }
 }
 

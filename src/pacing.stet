@@ -110,7 +110,7 @@ pub proof fn only_a_second_load_waits_for_a_truck(night: Night) {
 
 // Rollers that keep up can still trail too far behind a mat that cools quickly. So if patches go
 // cold, this tries slower paces, down to half the speed, and keeps the first that leaves fewest.
-fn night_with_whole_list(job: Job) -> Night {
+fn night_at_best_speed(job: Job) -> Night {
   claim result.job == job and sustained_pace(job) <= result.pace <= 2 * sustained_pace(job)
   claim is_within_supply(job, result.pace) and haulage.can_keep_up(job, result.pace)
   claim never_stops(result) and heeds_the_minimum(result)
@@ -160,10 +160,10 @@ pub fn steady_night(job: Job) -> Night {
   claim is_choice(job, result.job.rollers.speeds.size) returns _
     and is_choice(job, result.job.rollers.speeds.size)
   claim result.job == job.with_first_rollers(result.job.rollers.speeds.size)
-  claim night_with_whole_list(result.job) returns _ and night_with_whole_list(result.job) == result
+  claim night_at_best_speed(result.job) returns _ and night_at_best_speed(result.job) == result
   claim every count: Int {
     if is_choice(job, count) returns true {
-      if night_with_whole_list(job.with_first_rollers(count)) returns other {
+      if night_at_best_speed(job.with_first_rollers(count)) returns other {
         not beats(other, result)
       }
     }
@@ -174,7 +174,7 @@ pub fn steady_night(job: Job) -> Night {
     invariant if best is some(kept) { kept.job.rollers.speeds.size >= count }
     invariant every tried: Int {
       if tried >= count and is_choice(job, tried) returns true {
-        if night_with_whole_list(job.with_first_rollers(tried)) returns other {
+        if night_at_best_speed(job.with_first_rollers(tried)) returns other {
           best is some(kept) and not beats(other, kept)
         }
       }
@@ -188,7 +188,7 @@ pub fn steady_night(job: Job) -> Night {
       continue
     }
 
-    night = night_with_whole_list(choice)
+    night = night_at_best_speed(choice)
     if best is some(kept) and not beats(night, kept) { continue }
     best = night
   }

@@ -97,7 +97,7 @@ test "one more roller never leaves more patches cold" (call: CloseCall) {
 // The model plans every list, with none of the short cuts.
 test "the choice of rollers matches a slow model" (call: CloseCall) {
   job = call.job()
-  nights = List.filled_by(job.rollers.speeds.size, last => night_with_whole_list(Job {
+  nights = List.filled_by(job.rollers.speeds.size, last => night_at_best_speed(Job {
     ..job,
     rollers: Speeds { speeds: job.rollers.speeds[..last + 1] },
   }))
@@ -129,7 +129,7 @@ fn check_speed(job: Job) {
   })
 
   best = nights.min_by(night => (night.cold.size, night.pace)) else panic("there are nights")
-  chosen = night_with_whole_list(job)
+  chosen = night_at_best_speed(job)
   expect (chosen.pace, chosen.trips) == (best.pace, best.trips)
 }
 

@@ -3,10 +3,10 @@ import time { TimeOfDay }
 import ./job { Job, Speed }
 import ./units { Micros, Pace, hour, minute, second }
 
-type Tonnes = Decimal(3)
+type TonnesToTheKg = Decimal(3)
 
 // Gives every kilogram, so that a column of these adds up.
-pub fn tonnes(kg: Int) -> Text { Tonnes.units(kg).text().with_commas() }
+pub fn tonnes(kg: Int) -> Text { TonnesToTheKg.units(kg).text().with_commas() }
 
 pub fn road(job: Job) -> Text {
   width = job.width.text().without_trailing_zeros()

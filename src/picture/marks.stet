@@ -38,8 +38,8 @@ fn seam(night: Night, lane: Int) -> F64 {
 
 const least_flag_width = 3.0
 
-// On a strip of the whole road, a cold patch can be too thin to see. So each row that has one also
-// gets a flag above the strip, clear of the stops' lines.
+// On the strip, which shows all of tonight's road, a cold patch can be too thin to see. So each row
+// that has one also gets a flag above the strip, clear of the stops' lines.
 pub fn cold_flags(film: Film, night: Night, strip_width: F64) -> Html {
   scale = strip_width / F64(night.job.length)
   flags = Set.of(night.cold.map(patch => patch.row)).map(index => {

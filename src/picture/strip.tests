@@ -1,4 +1,4 @@
-// Once the view has moved on, only the strip of the whole road shows a cold patch. There it can be
+// Once the view has moved on, only the strip of tonight's road shows a cold patch. There it can be
 // thinner than a line, so these tests allow for the widths that the style sheet gives to lines.
 import /src/job { Job }
 import /src/mat { Row }
