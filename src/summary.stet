@@ -136,26 +136,9 @@ fn cold_by_cause(night: Night) -> Text {
   counts.join(", ")
 }
 
-// The steady speed that's shown is never above the supply that's shown, and a crew that keeps to it
-// doesn't outrun the trucks or the plant.
-pub proof fn shown_speed_is_within_supply(job: Job) {
-  claim if pacing.steady_night(job) returns steady {
-    words.shown_speed(steady.job, steady.pace)
-      <= words.shown_speed(steady.job, haulage.supply_pace(steady.job))
-  }
-
-  claim if pacing.steady_night(job) returns steady {
-    haulage.is_within_supply(job, steady.pace)
-      and job.can_reach(steady.pace, words.shown_speed(steady.job, steady.pace))
-  }
-
-  if pacing.steady_night(job) returns steady {
-    words.slower_is_never_shown_faster(steady.job, haulage.supply_pace(steady.job), steady.pace)
-  }
-}
-
-// Nor is it for a part of the road, whose weight is rounded up on its own.
-pub proof fn shown_speed_of_a_part_is_within_supply(job: Job, opening: Opening?) {
+// The steady speed that's shown is never above the supply that's shown, even for a part of the
+// road, whose weight is rounded up on its own.
+pub proof fn shown_speed_is_within_supply(job: Job, opening: Opening?) {
   claim if Plan.tonight(job, opening) returns some(plan) {
     words.shown_speed(plan.steady.job, plan.steady.pace)
       <= words.shown_speed(plan.steady.job, plan.supply)
@@ -163,5 +146,13 @@ pub proof fn shown_speed_of_a_part_is_within_supply(job: Job, opening: Opening?)
 
   if Plan.tonight(job, opening) returns some(plan) {
     words.slower_is_never_shown_faster(plan.steady.job, plan.supply, plan.steady.pace)
+  }
+}
+
+// A crew that keeps to the steady speed that's shown doesn't outrun the trucks or the plant.
+pub proof fn shown_speed_can_be_kept_up(job: Job) {
+  claim if pacing.steady_night(job) returns steady {
+    haulage.is_within_supply(job, steady.pace)
+      and job.can_reach(steady.pace, words.shown_speed(steady.job, steady.pace))
   }
 }
