@@ -1,6 +1,6 @@
 import ./job { Fleet }
 import ./pacing
-import ./picture/scenes { Scene }
+import ./samples { Everyday }
 import ./units { minute }
 
 fn choice(hired: Int, length: Int, cold: Int) -> Choice {
@@ -22,11 +22,15 @@ type Offer = Fleet where it.sizes.size <= 4
 type OpensAfter = Int where 20 <= it <= 200
 
 // The model keeps every night, and narrows them down by one rule at a time.
-test "the hiring matches a slow model" (scene: Scene, offer: Offer, opens_after: OpensAfter?) {
+test "the hiring matches a slow model" (
+  everyday: Everyday,
+  offer: Offer,
+  opens_after: OpensAfter?,
+) {
   // The command refuses a minimum load that doesn't suit the offer.
   job = Job {
-    ..scene.job(),
-    min_load: if offer.can_make_up(scene.min_load) { scene.min_load } else { none },
+    ..everyday.job(),
+    min_load: if offer.can_make_up(everyday.min_load) { everyday.min_load } else { none },
   }
 
   opening = opens_after.map(minutes => Opening { at: minutes * minute, clear: 5 })

@@ -1,7 +1,6 @@
-import ./job { Fleet, Speeds, Tenths }
+import ./job { Fleet, Speeds }
 import ./pacing
-import ./picture/scenes { Scene }
-import ./samples { Sample, made_up_night, plain_night }
+import ./samples { Everyday, Sample, fleet, made_up_night, plain_night }
 import ./units { second }
 
 fn watch(text: Str) -> TimeOfDay { TimeOfDay.read(text) else panic("that's no time") }
@@ -54,7 +53,7 @@ test "no part is under 5 m, unless it's the whole road" {
 test "a part can be ready in time although a shorter one isn't" {
   whole = pacing.steady_night(Job {
     length: 500,
-    trucks: Fleet { sizes: List.filled(10, 20) },
+    trucks: fleet(10),
     cooling: 20,
     rollers: Speeds { speeds: [3, 3, 3] },
   })
@@ -103,8 +102,8 @@ test "the part matches a slow model, on any job" (sample: Sample, clear: ClearMi
   check_parts(sample.night(), clear)
 }
 
-test "the part matches a slow model, on an everyday job" (scene: Scene, clear: ClearMinutes) {
-  check_parts(pacing.steady_night(scene.job()), clear)
+test "the part matches a slow model, on an everyday job" (everyday: Everyday, clear: ClearMinutes) {
+  check_parts(pacing.steady_night(everyday.job()), clear)
 }
 
 test "the part matches a slow model, where some parts' last loads can't be made up" {
@@ -112,8 +111,8 @@ test "the part matches a slow model, where some parts' last loads can't be made 
   check_parts(pacing.steady_night(job), 0)
 }
 
-test "the part matches a slow model, with a high minimum and no minutes in hand" (scene: Scene) {
-  job = scene.job()
-  half = Tenths.units(job.trucks.smallest_kg() / 200)
-  check_parts(pacing.steady_night(Job { ..job, early: 0, min_load: half }), 0)
+test "the part matches a slow model, with a high minimum and no minutes in hand" (
+  everyday: Everyday,
+) {
+  check_parts(pacing.steady_night(everyday.tight_job()), 0)
 }

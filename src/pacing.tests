@@ -1,7 +1,5 @@
-import ./job { Fleet, Hundredths, Speeds }
-import ./samples { made_up_night, plain_night }
-
-fn fleet(count: Size) -> Fleet { Fleet { sizes: List.filled(count, 20) } }
+import ./job { Speeds }
+import ./samples { CloseCall, fleet, made_up_night, plain_night }
 
 test "six trucks are limited by their round trip" {
   job = Job { trucks: fleet(6) }
@@ -59,31 +57,6 @@ test "with asphalt to spare, it's the rollers that fall behind a hurried paver" 
   steady = steady_night(Job { trucks: fleet(30), plant: 1000 })
   hurried = hurried_night(steady, 14) else panic("the rollers limit it to 8.56 m/min")
   expect hurried.stops.is_empty() and hurried.cold.size > hurried.patch_count() / 2
-}
-
-type ShortLength = Int where 1 <= it <= 120
-type FewTrucks = Int where 1 <= it <= 10
-type UsualCooling = Int where 3 <= it <= 9
-type FewPasses = Int where 1 <= it <= 5
-type FewRollers = Speeds where it.speeds.size <= 6
-
-// A job on which the rollers matter. On most others, all of the patches go cold or none do.
-data CloseCall {
-  length: ShortLength,
-  trucks: FewTrucks,
-  cooling: UsualCooling,
-  passes: FewPasses,
-  rollers: FewRollers,
-}
-
-fn CloseCall.job(self) -> Job {
-  Job {
-    length: @length,
-    trucks: fleet(@trucks),
-    cooling: Hundredths.units(@cooling * 100),
-    passes: @passes,
-    rollers: @rollers,
-  }
 }
 
 test "one more roller never leaves more patches cold" (call: CloseCall) {

@@ -1,7 +1,8 @@
-import ./job { Speed, Tenths }
-import ./picture/scenes { Scene }
-import ./samples { Sample, made_up_night }
-import ./units { Micros, Pace, minute }
+import ./job { Speed }
+import ./samples {
+  Everyday, EverydayHaste, Sample, made_up_night, night_at_percent, opening_short_by,
+}
+import ./units { Micros, Pace }
 
 // The m/min on the line that has this heading.
 fn speed_on(text: Str, heading: Str) -> F64 {
@@ -43,7 +44,7 @@ fn is_rounded_down(shown: F64, exact: F64) -> Bool { exact * 0.999 - 0.01 < show
 
 test "each speed in the summary is the one that its line names" (sample: Sample) {
   hurried = sample.night()
-  steady = made_up_night(hurried.job, pacing.sustained_pace(hurried.job))
+  steady = night_at_percent(hurried.job, 100)
   text = summary(Plan.whole(steady), hurried)
   expect is_rounded_down(speed_on(text, "Supply:"), supply_in_meters_a_minute(steady.job))
   expect is_rounded_down(speed_on(text, "Steady:"), meters_a_minute(steady))
@@ -54,10 +55,9 @@ test "each speed in the summary is the one that its line names" (sample: Sample)
 type MinutesShort = Int where 0 <= it <= 60
 
 // The mat takes a whole number of kilograms a meter, so a part's m/min are the whole road's.
-test "the supply is the whole road's, wherever it's cut" (scene: Scene, short: MinutesShort) {
-  job = Job { ..scene.job(), density: 2000 }
-  ready_at = Opening { at: 0, clear: 0 }.ready_at(pacing.steady_night(job))
-  plan = Plan.tonight(job, Opening { at: ready_at - short * minute, clear: 0 }) else return
+test "the supply is the whole road's, wherever it's cut" (everyday: Everyday, short: MinutesShort) {
+  job = Job { ..everyday.job(), density: 2000 }
+  plan = Plan.tonight(job, opening_short_by(job, short)) else return
   shown = speed_on(summary(plan, plan.steady), "Supply:")
   expect is_rounded_down(shown, supply_in_meters_a_minute(job))
 }
@@ -94,7 +94,7 @@ fn why_cold_lines(night: Night) -> List<Text> {
 }
 
 fn check_causes(hurried: Night) {
-  steady = made_up_night(hurried.job, pacing.sustained_pace(hurried.job))
+  steady = night_at_percent(hurried.job, 100)
   text = summary(Plan.whole(steady), hurried)
   lines = text.lines().map(line => Text(line))
   first = lines.find_where(line => line.starts_with("Steady:")) else panic("no such line")
@@ -107,10 +107,11 @@ test "each cold patch is counted under its own cause, on any job" (sample: Sampl
   check_causes(sample.night())
 }
 
-test "each cold patch is counted under its own cause, on an everyday job" (scene: Scene) {
-  check_causes(
-    made_up_night(scene.job(), pacing.sustained_pace(scene.job()) * 100 / scene.haste_percent)
-  )
+test "each cold patch is counted under its own cause, on an everyday job" (
+  everyday: Everyday,
+  haste_percent: EverydayHaste,
+) {
+  check_causes(night_at_percent(everyday.job(), haste_percent))
 }
 
 // A slow model of the loads' weights, and of the lines between `Road` and `Supply`.
@@ -143,15 +144,15 @@ fn check_last_load(job: Job) {
 }
 
 test "the loads and the Last line match a slow model, on any job" (sample: Sample) {
-  check_last_load(sample.night().job)
+  check_last_load(sample.job())
 }
 
-test "the loads and the Last line match a slow model, on an everyday job" (scene: Scene) {
-  check_last_load(scene.job())
+test "the loads and the Last line match a slow model, on an everyday job" (everyday: Everyday) {
+  check_last_load(everyday.job())
 }
 
-test "the loads and the Last line match a slow model, with no minutes in hand" (scene: Scene) {
-  job = scene.job()
-  half = Tenths.units(job.trucks.smallest_kg() / 200)
-  check_last_load(Job { ..job, early: 0, min_load: half })
+test "the loads and the Last line match a slow model, with no minutes in hand" (
+  everyday: Everyday,
+) {
+  check_last_load(everyday.tight_job())
 }

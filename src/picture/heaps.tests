@@ -1,4 +1,5 @@
 // Asphalt on a truck or in the hopper glows only while it's warm enough to roll.
+import /src/samples { Everyday }
 import ./scenes { Panel, Scene, blink, eventful, spread }
 import ./viewer { Shape }
 
@@ -63,16 +64,15 @@ test "a load glows until it's cold, wherever it's heaped" (scene: Scene, min_tem
 }
 
 test "a load that's seconds from cold as the film starts still glows" {
-  scene = Scene {
-    ..eventful,
+  everyday = Everyday {
+    ..eventful.everyday,
     length: 22,
     width_cm: 379,
     trucks: [10, 13, 13],
     haul: 39,
     hopper: 7,
     cooling: 11,
-    haste_percent: 274,
   }
 
-  check_loads(scene, min_temp: 121)
+  check_loads(Scene { ..eventful, everyday, haste_percent: 274 }, min_temp: 121)
 }

@@ -1,5 +1,6 @@
 import /src/job { Speeds }
 import /src/ledger
+import /src/samples { Everyday }
 import /src/units { Micros }
 import ./scenes { Panel, Road, Scene, blink, eventful, hair, spread }
 import ./viewer { Area, Shape }
@@ -150,14 +151,15 @@ test "an eventful night's marks are in their places" {
 
 test "a film at life speed doesn't end with a roller on a mark" {
   one_slow_roller = Speeds { speeds: [0.5] }
-  check_marks(Scene {
-    ..eventful,
+  everyday = Everyday {
+    ..eventful.everyday,
     length: 5,
     haul: 3,
     cooling: 10,
     rollers: one_slow_roller,
-    speedup: 1,
-  })
+  }
+
+  check_marks(Scene { ..eventful, everyday, speedup: 1 })
 }
 
 test "the distances beside the road, and a stop's label, agree with the mat" {

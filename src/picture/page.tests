@@ -1,5 +1,4 @@
-import /src/pacing
-import /src/samples { Sample, plain_night }
+import /src/samples { Sample, night_at_percent }
 
 // The values of an attribute, wherever it's given.
 fn attributes(svg: Str, name: Str) -> List<Text> {
@@ -16,7 +15,7 @@ test "each cold patch and each stop is drawn" (sample: Sample) {
 }
 
 test "a mark appears when its patch goes cold, and is never hidden again" {
-  night = plain_night(Job {}, pacing.sustained_pace(Job {}) / 2)
+  night = night_at_percent(Job {}, 200)
   film = Film { from: 0, until: 100_000 * second, speedup: 1, repeats: true }
   rows = Set.of(night.cold.map(patch => patch.row)).keys().sorted()
   drawn = marks.cold_patches(film, night)

@@ -1,52 +1,30 @@
 // Draws whole pictures for the tests, and measures things in them against the road that's drawn.
-import /src/job { Fleet, Hundredths, Job, Speeds, Tenths }
+import /src/job { Job, Speeds }
 import /src/night { Night }
-import /src/pacing
 import /src/plan { Plan }
-import /src/samples { made_up_night }
+import /src/samples { Everyday, EverydayHaste, night_at_percent }
 import /src/units { Micros, second }
 import ./layout
 import ./page { Playback }
 import ./viewer { Area, Shape, Svg }
 
-type Length = Int where 1 <= it <= 150
-type WidthCm = Int where 100 <= it <= 500
-type TruckTonnes = Int where 8 <= it <= 25
-type Trucks = List<TruckTonnes> where 1 <= it.size <= 4
-type Haul = Int where 1 <= it <= 40
-type MinLoad = Tenths where 0.1 <= it <= 4
-type Hopper = Int where 2 <= it <= 15
-type Cooling = Int where 2 <= it <= 12
-type Passes = Int where 1 <= it <= 4
-type FewRollers = Speeds where it.speeds.size <= 3
 type Speedup = Int where 1 <= it <= 10
-type Haste = Int where 101 <= it <= 500
 
-// An everyday job, so that its nights often have some stops, and some cold patches among warm ones.
-pub data Scene {
-  length: Length,
-  width_cm: WidthCm,
-  trucks: Trucks,
-  haul: Haul,
-  min_load: MinLoad? = none,
-  hopper: Hopper,
-  cooling: Cooling,
-  passes: Passes,
-  rollers: FewRollers,
-  haste_percent: Haste,
-  speedup: Speedup,
-}
+// An everyday job, with how much it's hurried and how fast its film plays.
+pub data Scene { everyday: Everyday, haste_percent: EverydayHaste, speedup: Speedup }
 
 // Its hurried night has stops, and its steady one has a row that's cold in only some lanes.
 pub const eventful = Scene {
-  length: 148,
-  width_cm: 370,
-  trucks: [14, 12],
-  haul: 15,
-  hopper: 8,
-  cooling: 5,
-  passes: 4,
-  rollers: Speeds { speeds: [4.5, 4] },
+  everyday: Everyday {
+    length: 148,
+    width_cm: 370,
+    trucks: [14, 12],
+    haul: 15,
+    hopper: 8,
+    cooling: 5,
+    passes: 4,
+    rollers: Speeds { speeds: [4.5, 4] },
+  },
   haste_percent: 300,
   speedup: 10,
 }
@@ -54,26 +32,14 @@ pub const eventful = Scene {
 // One night's half of a picture.
 pub data Panel { name: Text, night: Night, svg: Svg, from: Micros, speedup: Int }
 
-pub fn Scene.job(self) -> Job {
-  Job {
-    length: @length,
-    width: Hundredths.units(@width_cm),
-    trucks: Fleet { sizes: @trucks.map(tonnes => Tenths.units(tonnes * 10)) },
-    haul: @haul,
-    min_load: @min_load,
-    hopper: Tenths.units(@hopper * 10),
-    cooling: Hundredths.units(@cooling * 100),
-    passes: @passes,
-    rollers: @rollers,
-  }
-}
+pub fn Scene.job(self) -> Job { @everyday.job() }
 
 pub fn Scene.panels(self) -> List<Panel> { @panels_of(@job()) }
 
 // For a job that's beyond a scene's ranges.
 pub fn Scene.panels_of(self, job: Job) -> List<Panel> {
-  steady = made_up_night(job, pacing.sustained_pace(job))
-  hurried = made_up_night(job, steady.pace * 100 / @haste_percent)
+  steady = night_at_percent(job, 100)
+  hurried = night_at_percent(job, @haste_percent)
   svg = Svg.read(page.draw(Plan.whole(steady), hurried, Playback { speedup: @speedup }))
 
   // The film starts four minutes before the first truck arrives.

@@ -3,6 +3,7 @@ import /src/job { Speeds }
 import /src/last_load { made_up_by_kg }
 import /src/ledger
 import /src/night { Night }
+import /src/samples { Everyday }
 import /src/units { Micros }
 import ./layout { cooled, hot, machine_yellow, unpaved }
 import ./scenes { Panel, Scene, blink, eventful, hair, spread }
@@ -100,7 +101,7 @@ test "the asphalt is drawn where the ledger says that it is" (scene: Scene) { ch
 test "an eventful night's asphalt is drawn where it is" { check_stock(eventful) }
 
 test "the stock is drawn truly when one truck leaves at a telling time for another" {
-  check_stock(Scene {
+  everyday = Everyday {
     length: 101,
     width_cm: 274,
     trucks: [23, 10, 24, 23],
@@ -109,13 +110,13 @@ test "the stock is drawn truly when one truck leaves at a telling time for anoth
     cooling: 2,
     passes: 1,
     rollers: Speeds { speeds: [2.2] },
-    haste_percent: 158,
-    speedup: 1,
-  })
+  }
+
+  check_stock(Scene { everyday, haste_percent: 158, speedup: 1 })
 }
 
 test "a made-up last load is drawn as it's sent" {
-  scene = Scene { ..eventful, length: 60, min_load: 4 }
+  scene = Scene { ..eventful, everyday: Everyday { ..eventful.everyday, length: 60, min_load: 4 } }
   expect scene.panels().all(panel => made_up_by_kg(panel.night.trips, panel.night.job) == 3360)
   check_stock(scene)
 }

@@ -2,10 +2,8 @@
 // thinner than a line, so these tests allow for the widths that the style sheet gives to lines.
 import /src/job { Job }
 import /src/mat { Row }
-import /src/opening { Opening }
-import /src/pacing
 import /src/plan { Plan }
-import /src/units { minute }
+import /src/samples { opening_short_by }
 import ./layout { cold_blue }
 import ./page { Playback }
 import ./scenes { Road, Scene, eventful, spread }
@@ -70,8 +68,7 @@ type MinutesShort = Int where 0 <= it <= 30
 
 test "only a strip that shows all of the road says so" (scene: Scene, short: MinutesShort?) {
   job = scene.job()
-  ready_at = Opening { at: 0, clear: 0 }.ready_at(pacing.steady_night(job))
-  opening = short.map(minutes => Opening { at: ready_at - minutes * minute, clear: 0 })
+  opening = short.map(minutes => opening_short_by(job, minutes))
   plan = Plan.tonight(job, opening) else return
   texts = Svg.read(page.draw(plan, plan.steady, Playback {})).frame(none).map(shape => shape.text)
 
