@@ -1,4 +1,4 @@
-import ./job { Fleet }
+import ./fleet { Fleet }
 import ./loads { plain_loads }
 
 // It takes 48 tonnes. A full truck takes 4 minutes to load and 2 to tip.

@@ -1,9 +1,11 @@
 // Chooses how many of the trucks on offer to hire.
-import ./job { Job, Speed, Tonnes }
+import ./fleet { Tonnes }
+import ./job { Job }
 import ./night { Night }
 import ./opening { Opening }
 import ./pacing
 import ./plan { Plan }
+import ./units { Speed }
 import ./words
 
 // Tonight's steady night in brief, with the first `hired` trucks on offer.

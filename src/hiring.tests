@@ -1,4 +1,4 @@
-import ./job { Fleet }
+import ./fleet { Fleet }
 import ./pacing
 import ./samples { Everyday }
 import ./units { minute }

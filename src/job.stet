@@ -4,24 +4,19 @@
 // unit, and keep the arithmetic exact.
 import cli
 import time
-import ./units { Micros, Pace, hour, minute }
-
-pub type Tenths = Decimal(1)
-pub type Hundredths = Decimal(2)
-pub type Speed = Decimal(3)
+import ./fleet { Fleet, MinLoad, Tonnes }
+import ./speeds { Speeds }
+import ./units { Hundredths, Micros, Pace, Speed, hour, minute }
 
 type Length = Int where 1 <= it <= 20_000
 type Width = Hundredths where 0.5 <= it <= 16
 type Thickness = Int where 10 <= it <= 300
 type Density = Int where 1000 <= it <= 3000
-pub type Tonnes = Tenths where 1 <= it <= 100
-pub type MinLoad = Tenths where 0.1 <= it <= 50
 type Haul = Int where 1 <= it <= 360
 type Early = Int where 0 <= it <= 60
 type PlantRate = Int where 10 <= it <= 2000
 type Celsius = Int where 20 <= it <= 250
 type Cooling = Hundredths where 0.01 <= it <= 50
-type RollerSpeed = Tenths where 0.5 <= it <= 20
 type Drum = Hundredths where 0.5 <= it <= 3
 type Overlap = Hundredths where 0.01 <= it <= 1.5
 type Passes = Int where 1 <= it <= 20
@@ -144,72 +139,5 @@ pub fn Job.with_more_trucks(self, sizes: [Tonnes]) -> Job {
   Job { ..self, trucks: Fleet { sizes: @trucks.sizes + sizes } }
 }
 
-// The trucks, in the order that they take turns.
-pub data Fleet { sizes: List<Tonnes> } where sizes.size > 0
-
-pub Fleet is Shown {
-  fn text(self) -> Text { numbers_text(@sizes.map(size => Tenths(size))) }
-}
-
-pub Fleet is FromText {
-  misfit = "must be sizes from 1 to 100 tonnes, such as 20,20,18.5"
-
-  fn read(text: Str) -> Fleet? {
-    var sizes = List<Tonnes>()
-    for part in text.split(',') { sizes.push(try Tonnes.of(try Tenths.read(part))) }
-    Fleet { sizes }
-  }
-}
-
-pub type TruckKg = Int where 1000 <= it <= 100_000
-
-pub fn Fleet.sizes_kg(self) -> List<TruckKg> { @sizes.map(size => TruckKg(size.units * 100)) }
-
-pub fn Fleet.total_kg(self) -> Int {
-  claim result == @sizes.sum(size => size.units * 100)
-
-  @sizes_kg().sum()
-}
-
-pub fn Fleet.smallest_kg(self) -> TruckKg { @sizes_kg().min() else panic("a fleet has a truck") }
-pub fn Fleet.largest_kg(self) -> TruckKg { @sizes_kg().max() else panic("a fleet has a truck") }
-
-// Any of these trucks could make up the next one's load, and still carry the minimum itself. It
-// gives up almost a whole minimum if that load is tiny, so it has to hold two.
-pub fn Fleet.can_make_up(self, min_load: MinLoad?) -> Bool {
-  least = min_load else return true
-  @sizes.all(size => least * 2 <= size)
-}
-
-// The rollers' speeds, in the order that they follow the paver.
-pub data Speeds { speeds: List<RollerSpeed> } where speeds.size > 0
-
-pub Speeds is Shown {
-  fn text(self) -> Text { numbers_text(@speeds.map(speed => Tenths(speed))) }
-}
-
-pub Speeds is FromText {
-  misfit = "must be speeds from 0.5 to 20 km/h, such as 4.5,4"
-
-  fn read(text: Str) -> Speeds? {
-    var speeds = List<RollerSpeed>()
-    for part in text.split(',') { speeds.push(try RollerSpeed.of(try Tenths.read(part))) }
-    Speeds { speeds }
-  }
-}
-
-fn numbers_text(numbers: [Tenths]) -> Text {
-  numbers.map(number => number.text().without_trailing_zeros()).join(",")
-}
-
 expect Job { length: 100, width: 4, thickness: 50, density: 2400 }.total_kg() == 48_000
 expect Job { length: 1, width: 0.55, thickness: 10, density: 1000 }.total_kg() == 6
-
-test "a fleet is a list of sizes" {
-  expect Fleet.read("20,18.5")?.sizes_kg() == [20_000, 18_500]
-  expect Fleet.read(each("", "20,", "20,x", "0.9", "100.1", "-20", "18.55")) is none
-}
-
-test "a fleet reads back as it prints" (fleet: Fleet) { expect Fleet.read("{fleet}") == fleet }
-
-test "speeds read back as they print" (speeds: Speeds) { expect Speeds.read("{speeds}") == speeds }

@@ -1,4 +1,4 @@
-import ./job { Speeds }
+import ./speeds { Speeds }
 
 fn edges(job: Job) -> List<(Int, Int)> {
   plan_lanes(job).map(lane => (lane.left_cm, lane.right_cm))

@@ -1,5 +1,6 @@
+import ./fleet { Fleet }
 import ./haulage
-import ./job { Fleet, Job }
+import ./job { Job }
 import ./samples { Sample, plain_night }
 import ./units { second }
 

@@ -1,5 +1,6 @@
 // Splits the road's asphalt into truckloads.
-import ./job { Job, TruckKg }
+import ./fleet { TruckKg }
+import ./job { Job }
 
 pub type LoadKg = Int where 1 <= it <= 100_000
 

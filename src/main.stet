@@ -2,8 +2,9 @@
 import cli
 import io
 import system
+import ./fleet { Fleet }
 import ./hiring
-import ./job { Fleet, Job, PaverSpeed }
+import ./job { Job, PaverSpeed }
 import ./opening { ClearMinutes, OpenTime, Opening }
 import ./pacing
 import ./picture/page

@@ -1,5 +1,5 @@
+import ./fleet { Fleet }
 import ./haulage
-import ./job { Fleet }
 import ./loads { plain_loads }
 import ./samples { Sample }
 import ./units { second }

@@ -1,6 +1,7 @@
-import ./job { Fleet, Speeds }
+import ./fleet { Fleet }
 import ./pacing
-import ./samples { Everyday, Sample, fleet, made_up_night, plain_night }
+import ./samples { Everyday, Sample, fleet_of, made_up_night, plain_night }
+import ./speeds { Speeds }
 import ./units { second }
 
 fn watch(text: Str) -> TimeOfDay { TimeOfDay.read(text) else panic("that's no time") }
@@ -53,7 +54,7 @@ test "no part is under 5 m, unless it's the whole road" {
 test "a part can be ready in time although a shorter one isn't" {
   whole = pacing.steady_night(Job {
     length: 500,
-    trucks: fleet(10),
+    trucks: fleet_of(10),
     cooling: 20,
     rollers: Speeds { speeds: [3, 3, 3] },
   })

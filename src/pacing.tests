@@ -1,8 +1,8 @@
-import ./job { Speeds }
-import ./samples { CloseCall, fleet, made_up_night, plain_night }
+import ./samples { CloseCall, fleet_of, made_up_night, plain_night }
+import ./speeds { Speeds }
 
 test "six trucks are limited by their round trip" {
-  job = Job { trucks: fleet(6) }
+  job = Job { trucks: fleet_of(6) }
   expect tightest_limit(job) == :trucks
 
   // A truck is away from the hopper for 51.75 minutes, while 100 + 8 tonnes are laid.
@@ -10,12 +10,12 @@ test "six trucks are limited by their round trip" {
 }
 
 test "a lone truck has to get around while the paver lays one hopperful" {
-  expect sustained_pace(Job { trucks: fleet(1) }) == 388_125
+  expect sustained_pace(Job { trucks: fleet_of(1) }) == 388_125
 }
 
 test "more trucks don't help once the plant or the hopper is the limit" {
-  expect tightest_limit(Job { trucks: fleet(30), passes: 1 }) == :plant
-  expect tightest_limit(Job { trucks: fleet(30), hopper: 1, passes: 1 }) == :changeovers
+  expect tightest_limit(Job { trucks: fleet_of(30), passes: 1 }) == :plant
+  expect tightest_limit(Job { trucks: fleet_of(30), hopper: 1, passes: 1 }) == :changeovers
 }
 
 test "with no minutes in hand, a hundredth more speed stops the paver" {
@@ -54,7 +54,7 @@ test "hurrying brings stops and cold patches" {
 }
 
 test "with asphalt to spare, it's the rollers that fall behind a hurried paver" {
-  steady = steady_night(Job { trucks: fleet(30), plant: 1000 })
+  steady = steady_night(Job { trucks: fleet_of(30), plant: 1000 })
   hurried = hurried_night(steady, 14) else panic("the rollers limit it to 8.56 m/min")
   expect hurried.stops.is_empty() and hurried.cold.size > hurried.patch_count() / 2
 }

@@ -1,6 +1,7 @@
-import ./job { Job, Speeds }
+import ./job { Job }
 import ./night { Night }
 import ./samples { Sample }
+import ./speeds { Speeds }
 import ./units { minute, second }
 
 // The paver lays a row a minute, and stops for an hour after the eighth.

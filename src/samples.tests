@@ -1,12 +1,14 @@
 // The jobs that the tests draw, and the nights and openings that they make of them.
+import ./fleet { Fleet }
 import ./haulage
-import ./job { Fleet, Hundredths, Job, Speeds, Tenths }
+import ./job { Job }
 import ./last_load
 import ./loads { plain_loads }
 import ./night { Night }
 import ./opening { Opening }
 import ./pacing
-import ./units { Pace, minute }
+import ./speeds { Speeds }
+import ./units { Hundredths, Pace, Tenths, minute }
 
 // A night whose last load is left as it falls.
 pub fn plain_night(job: Job, pace: Pace) -> Night {
@@ -30,7 +32,7 @@ pub fn opening_short_by(job: Job, minutes: Int) -> Opening {
   Opening { at: ready_at - minutes * minute, clear: 0 }
 }
 
-pub fn fleet(count: Size) -> Fleet { Fleet { sizes: List.filled(count, 20) } }
+pub fn fleet_of(count: Size) -> Fleet { Fleet { sizes: List.filled(count, 20) } }
 
 type ShortLength = Int where 1 <= it <= 120
 type AnyHaste = Int where 100 <= it <= 1000
@@ -105,7 +107,7 @@ pub data CloseCall {
 pub fn CloseCall.job(self) -> Job {
   Job {
     length: @length,
-    trucks: fleet(@trucks),
+    trucks: fleet_of(@trucks),
     cooling: Hundredths.units(@cooling * 100),
     passes: @passes,
     rollers: @rollers,

@@ -1,8 +1,7 @@
-import ./job { Speed }
 import ./samples {
   Everyday, EverydayHaste, Sample, made_up_night, night_at_percent, opening_short_by,
 }
-import ./units { Micros, Pace }
+import ./units { Micros, Pace, Speed }
 
 // The m/min on the line that has this heading.
 fn speed_on(text: Str, heading: Str) -> F64 {

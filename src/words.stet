@@ -1,7 +1,7 @@
 // Writes quantities as the crew would read them.
 import time { TimeOfDay }
-import ./job { Job, Speed }
-import ./units { Micros, Pace, hour, minute, second }
+import ./job { Job }
+import ./units { Micros, Pace, Speed, hour, minute, second }
 
 type TonnesToTheKg = Decimal(3)
 

@@ -1,7 +1,7 @@
 // The hurried night, and which --hurry is refused.
 import server/scenarios { run_command }
-import /src/job { Speed }
 import /src/main { refusal, small_job, summary_of, with_tool }
+import /src/units { Speed }
 
 test "the hurried speed can be given, but has to be a hurry" with scenarios {
   with_tool(() => {

@@ -1,6 +1,6 @@
-import /src/job { Speeds }
 import /src/ledger
 import /src/samples { Everyday }
+import /src/speeds { Speeds }
 import /src/units { Micros }
 import ./scenes { Panel, Road, Scene, blink, eventful, hair, spread }
 import ./viewer { Area, Shape }

@@ -1,8 +1,9 @@
 // Draws whole pictures for the tests, and measures things in them against the road that's drawn.
-import /src/job { Job, Speeds }
+import /src/job { Job }
 import /src/night { Night }
 import /src/plan { Plan }
 import /src/samples { Everyday, EverydayHaste, night_at_percent }
+import /src/speeds { Speeds }
 import /src/units { Micros, second }
 import ./layout
 import ./page { Playback }

@@ -1,9 +1,9 @@
 // The stock bar, the hopper and the trucks' beds all show what the ledger says.
-import /src/job { Speeds }
 import /src/last_load { made_up_by_kg }
 import /src/ledger
 import /src/night { Night }
 import /src/samples { Everyday }
+import /src/speeds { Speeds }
 import /src/units { Micros }
 import ./layout { cooled, hot, machine_yellow, unpaved }
 import ./scenes { Panel, Scene, blink, eventful, hair, spread }

@@ -1,4 +1,5 @@
-import /src/job { Fleet, Job }
+import /src/fleet { Fleet }
+import /src/job { Job }
 import /src/samples { plain_night }
 import /src/units { second }
 import ./scenes { Panel, Scene, blink, eventful, spread }
