@@ -1,5 +1,3 @@
-import ./speeds { Speeds }
-
 fn edges(job: Job) -> List<(Int, Int)> {
   plan_lanes(job).map(lane => (lane.left_cm, lane.right_cm))
 }
@@ -9,23 +7,4 @@ test "lanes are spread evenly, and no more are used than the overlap needs" {
   expect edges(Job { width: 3.25, drum: 1.7, overlap: 0.15 }) == [(0, 170), (155, 325)]
   expect edges(Job { width: 3.26, drum: 1.7, overlap: 0.15 }).size == 3
   expect edges(Job { width: 1.2, drum: 1.7 }) == [(0, 120)]
-}
-
-test "the faster roller takes more of the passes" {
-  rollers = share_passes(Job { rollers: Speeds { speeds: [3, 6] }, passes: 4 }, 3)
-  expect rollers.map(roller => roller.pattern.size) == [5, 7]
-}
-
-test "a roller that would only hold the others up stays parked" {
-  rollers = share_passes(Job { rollers: Speeds { speeds: [0.5, 6] }, passes: 1 }, 3)
-  expect rollers.map(roller => roller.number) == [2]
-}
-
-test "every lane gets its passes, with at most one to spare in all" (job: Job) {
-  lane_count = plan_lanes(job).size
-  rollers = share_passes(job, lane_count)
-  passes = rollers.flat_map(roller => roller.pattern)
-  for lane in 0..lane_count { expect passes.count(each => each == lane) >= job.passes }
-  expect passes.size <= lane_count * job.passes + 1
-  expect rollers.all(roller => roller.pattern.size % 2 == 1)
 }

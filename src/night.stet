@@ -5,6 +5,7 @@ import ./lanes { Lane }
 import ./last_load
 import ./mat { Row }
 import ./patches { Cause, Patch }
+import ./roller { passes_in, share_passes, share_the_work }
 import ./rolling { Pass, Shift }
 import ./units { Micros, Pace }
 
@@ -26,7 +27,7 @@ pub type Night {
   claim mat.are_laid_in_turn(@rows)
   claim every row in @rows { mat.is_timed_truly(row, @job, @pace, @trips) }
   claim lanes.cover_the_mat(@lanes, @job)
-  claim lanes.share_the_work(@shifts.map(shift => shift.roller), @job, @lanes.size)
+  claim share_the_work(@shifts.map(shift => shift.roller), @job, @lanes.size)
   claim every shift in @shifts { rolling.is_driven_truly(shift, @rows) }
   claim rolling.never_collide(@shifts, @rows)
   claim rolling.last_roller_ends_last(@shifts, @rows)
@@ -42,7 +43,7 @@ pub fn Night.new(job: Job, pace: Pace, take trips: List<Trip>) -> Night {
 
   rows = mat.lay_rows(job, pace, trips)
   roller_lanes = lanes.plan_lanes(job)
-  shifts = rolling.plan_shifts(rows, lanes.share_passes(job, roller_lanes.size))
+  shifts = rolling.plan_shifts(rows, share_passes(job, roller_lanes.size))
   stops = haulage.find_stops(trips)
   cold = patches.find_cold_patches(rows, roller_lanes.size, all_passes(shifts), job.passes)
   Night { job, pace, trips, stops, rows, lanes: roller_lanes, shifts, cold }
@@ -101,7 +102,7 @@ pub proof fn every_patch_is_rolled(night: Night, row: Int, lane: Int) {
 proof fn shifts_add_up(shifts: [Shift], rows: [Row], row: Int, lane: Int) {
   require 0 <= row < rows.size, every shift in shifts { rolling.is_driven_truly(shift, rows) }
   claim rolling.passes_over(shifts.flat_map(shift => shift.passes), row, lane)
-    == lanes.passes_in(shifts.map(shift => shift.roller), lane)
+    == passes_in(shifts.map(shift => shift.roller), lane)
 
   if shifts.size > 0 { shifts_add_up(shifts[..shifts.size - 1], rows, row, lane) }
 }

@@ -3,8 +3,9 @@ import ./haulage {
   changeover, is_within_supply, paving_starts_at, sends_a_truck_twice, tipping_pace,
 }
 import ./job { Job, PaverSpeed }
-import ./lanes { usual_stretch_m }
+import ./lanes
 import ./night { Night, heeds_the_minimum, never_stops }
+import ./roller { share_passes, usual_stretch_m }
 import ./units { Micros, Pace }
 
 // What can hold the paver back.
@@ -59,7 +60,7 @@ fn pace_to_last(time: Micros, kg: Int) -> Pace {
 
 // The pace at which the busiest roller just keeps up, if it works in stretches of the usual length.
 fn rollers_pace(job: Job) -> Pace {
-  rollers = lanes.share_passes(job, lanes.plan_lanes(job).size)
+  rollers = share_passes(job, lanes.plan_lanes(job).size)
   stretch_times = rollers.map(roller => roller.pattern.size * roller.pass_time(usual_stretch_m))
   longest = stretch_times.max() else panic("some roller has work")
   (longest * job.length).ceil_div(usual_stretch_m * job.total_kg())
@@ -200,7 +201,7 @@ pub fn steady_night(job: Job) -> Night {
 // planned again.
 fn is_choice(job: Job, count: Int) -> Bool {
   if not (1 <= count <= job.rollers.speeds.size) { return false }
-  working = lanes.share_passes(job.with_first_rollers(count), lanes.plan_lanes(job).size)
+  working = share_passes(job.with_first_rollers(count), lanes.plan_lanes(job).size)
   working.any(roller => roller.number == count)
 }
 

@@ -2,8 +2,8 @@
 // up to the next, always a row short of the machine ahead.
 part proofs/rolling
 
-import ./lanes { Roller, reversal }
 import ./mat { Row, are_laid_in_turn }
+import ./roller { Roller, reversal }
 import ./units { Micros }
 
 const longest_stretch_rows = 10

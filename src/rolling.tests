@@ -1,5 +1,6 @@
 import ./job { Job }
 import ./night { Night }
+import ./roller { share_passes }
 import ./samples { Sample }
 import ./speeds { Speeds }
 import ./units { minute, second }
@@ -20,8 +21,7 @@ fn rows_with_a_stop() -> List<Row> {
 
 test "passes that were worked out by hand" {
   job = Job { passes: 3, rollers: Speeds { speeds: [3.6] } }  // A meter a second.
-  [shift] =
-    plan_shifts(rows_with_a_stop(), lanes.share_passes(job, 1)) else panic("there's one roller")
+  [shift] = plan_shifts(rows_with_a_stop(), share_passes(job, 1)) else panic("there's one roller")
   passes = shift.passes.map(pass => (pass.from_m, pass.to_m, pass.starts_at / second))
   expect passes.chunks(3).map(stretch => copy stretch) == [
     [(0, 5, 126), (5, 0, 137), (0, 5, 148)],
@@ -51,7 +51,7 @@ test "a roller that's far behind takes 50 m, and then what's left" {
   })
 
   job = Job { passes: 1, rollers: Speeds { speeds: [0.9] } }  // Four seconds a meter.
-  expect plan_shifts(rows, lanes.share_passes(job, 1))[0].passes
+  expect plan_shifts(rows, share_passes(job, 1))[0].passes
       .map(pass => (pass.from_m, pass.to_m, pass.starts_at / second))
     == [(0, 5, 8), (5, 55, 34), (55, 105, 240), (105, 115, 446)]
 }

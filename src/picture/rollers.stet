@@ -1,7 +1,7 @@
 // Draws the rollers on the road, and the lanes that they've been over.
 import markup
-import /src/lanes { reversal }
 import /src/night { Night }
+import /src/roller { reversal }
 import /src/rolling { Pass, Shift }
 import ./film { Film, Key }
 import ./layout { across, along, pull_off_time }

@@ -1,5 +1,5 @@
 // Why dealing passes to each lane in turn gives every lane enough.
-part of lanes
+part of roller
 
 // How many of the first `dealt` passes go to a lane.
 spec fn dealt_to(lane: Int, lane_count: Int, dealt: Int) -> Int {
