@@ -122,6 +122,7 @@ fn night_at_best_speed(job: Job) -> Night {
   sustained = sustained_pace(job)
   var best = Night.with_own_loads(job, sustained)
   for tenths in 1..=10 {
+    invariant never_stops(best)  // This spares the prover a long search.
     invariant best.pace <= sustained + sustained * (tenths - 1) / 10
     invariant every tried in 0..tenths { is_no_worse_than_step(best, job, tried) }
 
