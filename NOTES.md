@@ -23,13 +23,14 @@ With `--open` or `--hire`, the road and the trucks in these rules are tonight's 
 **Trucks**
 - Trucks take turns in the order given, and go full, apart from the last load and one that makes it up. The plant loads one at a time, and sends asphalt out at the pace at which it's laid. A load counts as dispatched when it leaves.
 - One truck tips at a time, at up to 10 t a minute, or faster if the paver lays faster. Changing trucks takes 45 seconds. A truck stays until the rest of its load fits in the hopper.
+- `--min-load` is at most half of the smallest truck, counting every truck on offer, even one that isn't hired.
 - The paver sets off as the first truck starts to tip. It has one speed, or stands still.
 
 **Speed**
 - The average supply is the whole fleet's load for each round trip of its largest truck, or the plant's output if that's less or no truck would go twice.
-- The steady speed is one that the trucks, the plant, the changing of trucks and the rollers could keep up on an endless road, even if the job is short. It allows for the `--early` minutes, and for trucks that a full hopper holds. The round trip counts in full for even one second load.
+- The steady speed is one that the trucks, the plant, the changing of trucks and the rollers could keep up on an endless road, even if the job is short. It goes by the trucks' sizes, and not by a short load. It allows for the `--early` minutes, and for trucks that a full hopper holds. The round trip counts in full for even one second load.
 - Two of those limits are cautious, so a faster night may do no harm. The rollers have to keep up on stretches of 30 m, and even the smallest truck's full load has to last while it's tipped and the trucks change.
-- If patches go cold at that speed, slower ones are tried, down to half of it. The fastest that leaves the fewest cold is chosen. Rule 14 gives each speed its own loads, so a faster night may win with a small last load.
+- If patches go cold at that speed, ten slower ones are tried, which take 10%, 20% and so on to 100% longer. The fastest that leaves the fewest cold is chosen. Rule 14 gives each speed its own loads, as it does each part that's tried for an opening. So a faster night may win with a small last load.
 - The hurried night carries the steady one's loads, even if they stop it. It may end sooner, since it spends the minutes in hand, and the hopper holds its trucks for less time.
 - A `--hurry` that's no faster than the chosen steady speed is refused. That message alone gives the speed to three decimals, rounded down and without trailing zeros.
 - A pace is a whole number of microseconds a kilogram, so the hurried night can be a little faster than `--hurry`, by about 2% on the heaviest mat. Its true speed is shown.
@@ -38,7 +39,7 @@ With `--open` or `--hire`, the road and the trucks in these rules are tonight's 
 **Cooling**
 - Cooling is a straight line: the mat loses the same degrees each minute, and a load loses a tenth of that until it's laid. A real mat cools fastest at first, so enter the average rate down to the lowest rolling temperature.
 - A patch is 5 m of one roller lane. It goes cold when its oldest asphalt does. Only passes in its own lane count, so an overlap is a margin and not an extra pass.
-- The summary leaves out a cause that has no cold patches.
+- A cold patch counts under the first cause that fits. It's `laid cold` if it's cold as its oldest asphalt is laid. It's `too near the paver to roll` if it goes cold by the time that the paver finishes it and the next 5 m, or reaches the road's end. Any other is `rolled too late`. The summary leaves out a cause that has no patches.
 
 **Rolling**
 - The choices of rollers are the whole list, and each shorter one made by dropping rollers from its end, down to the first alone. Each gets its own steady speed. The one that leaves the fewest patches cold is taken, then the faster, then the longer list.
@@ -47,18 +48,20 @@ With `--open` or `--hire`, the road and the trucks in these rules are tonight's 
 - A roller makes an odd number of passes on each stretch, warm or cold, and takes 6 seconds to reverse before each pass.
 
 **Opening**
-- `--open` takes no seconds. An opening that's 24 hours on is written like any such time, as `21:00+1d`. Any fraction of a second in `--start` is ignored.
-- The last kilogram starts to cool on the road when the paver finishes. If it's already too cold to roll, it counts as cool from then. The trucks don't have to be home for the road to open.
-- The reason for the speed is the whole road's, like the speed and the rollers, even if the part alone would get others. So cutting the road may leave a few patches cold at its new end.
+- `--open` is the first such time after `--start`, and takes no seconds. An opening that's 24 hours on is written like any such time, as `21:00+1d`. Any fraction of a second in `--start` is ignored.
+- A night is ready for traffic `--clear` minutes after the last roller pass has ended and the last kilogram is down to `--min-temp`. That kilogram starts to cool on the road when the paver finishes. If it's already too cold to roll, it counts as cool from then. The trucks don't have to be home for the road to open.
+- A part is a multiple of 5 m. Both nights pave just that part, and the summary, the sheet and the picture describe it. The hurried night may be ready late.
+- The speed, its reason and the rollers are the whole road's, even if the part alone would get others. So cutting the road may leave a few patches cold at its new end.
 - The part keeps the whole road's microseconds a kilogram. Its weight is rounded up on its own, so the m/min that's shown, and that `--hurry` has to beat, can differ a little from the whole road's.
 
 **Hiring**
-- Hired trucks join the end of the fleet, and are numbered on from it. Only they have to carry a load, so hiring none is never left out for an idle truck.
+- Hired trucks join the end of the fleet, and are numbered on from it. Each choice gets its own speed, rollers and part.
+- A choice is left out if it has no part ready in time, or if a hired truck would carry no load on its part. The foreman's own trucks may stand idle.
 - Neither a small load nor `--hurry` sways the pick among the choices. `--hurry` is judged against the night that's taken, and not at all if no road can be ready.
 
 **Picture and options**
 - The view follows the paver. Distance along the mat is to scale, but its width, the machines and the haul road aren't. Only four trucks of a queue are shown, and any more share the last place. Trucks don't give way, so one that's turning may cross over another.
 - Tonight's part is drawn as a road of its own. The strips are labeled "Tonight's part" if the road is cut, and otherwise "The whole road".
-- All cold patches get the same blue mark, whatever their cause. A mark stays until the night replays.
+- All cold patches get the same blue mark, whatever their cause, and a flag above the strip shows where they are, however long the road. A mark stays until the night replays.
 - The film lingers for 8 seconds at the end, and at least until the rollers have parked. A viewer that can't animate shows the end of the night.
 - Each number has a generous range, which `--help` gives. A job may outlast the night. After its first 24 hours, a time also counts the midnights since the start, so `03:10+2d` is on the day after tomorrow.
