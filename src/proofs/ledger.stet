@@ -89,6 +89,7 @@ proof fn earlier_flow_is_ahead(kg: Int, gone: Int, left: Int, later_gone: Int, l
   require kg > 0, gone >= later_gone > 0, later_left >= left > 0
   claim kg * later_gone / (later_gone + later_left) <= kg * gone / (gone + left)
 
+  // The later flow has moved no more for each microsecond gone than it has left for each to come.
   moved = kg * later_gone / (later_gone + later_left)
   prove 0 <= moved <= kg and moved * later_left <= (kg - moved) * later_gone
 }
